@@ -1,0 +1,14 @@
+// Helpers for the tests that run the real server on a simulated network, disk and clock. It starts
+// on 2027-03-01, just after 09:00 UTC.
+import server/scenarios { TestClient, as_user }
+import ./main
+
+const clerk_token = "a-long-token-for-the-clerk"
+
+pub fn with_server(scene: fn()) {
+  scenarios.run(main.main, settings: ["CLERK_TOKENS=carol:{clerk_token}"], scene)
+}
+
+pub fn clerk() -> TestClient {
+  as_user("carol").with_header("authorization", "Bearer {clerk_token}")
+}
