@@ -1,5 +1,6 @@
 // Helpers for the tests that run the real server on a simulated network, disk and clock. It starts
 // on 2027-03-01, just after 09:00 UTC.
+import json
 import server/scenarios { TestClient, as_user }
 import ./main
 
@@ -11,4 +12,16 @@ pub fn with_server(scene: fn()) {
 
 pub fn clerk() -> TestClient {
   as_user("carol").with_header("authorization", "Bearer {clerk_token}")
+}
+
+pub data Councillor { id: Text, client: TestClient }
+
+// Adds a member, and signs them in.
+pub fn add_member(name: Str) -> Councillor {
+  id = clerk().post("/members", json.object().put("name", name).finish()).text_at("id")
+  Councillor { id, client: with_new_token(name, id) }
+}
+
+pub fn with_new_token(name: Str, member_id: Str) -> TestClient {
+  as_user(name).with_login(clerk().post("/members/{member_id}/token", ""))
 }

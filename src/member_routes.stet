@@ -1,11 +1,21 @@
-// The routes for members.
+// The routes for members and their tokens.
+import codec
+import error
 import json { Json }
-import server/http { Created, Reply, Request, Response, Staff }
+import server/auth
+import server/http { Created, Reply, Request, Response, SignedIn, Staff }
 import server/verbs { Verbs }
+import ./paging { Listing, listing, Paging }
 import ./seats { Member, Name }
 import ./state { database }
 
-pub fn add_routes(edit router: http.Router<Text>) { router.write("POST /members", add) }
+pub fn add_routes(edit router: http.Router<Text>) {
+  router.write("POST /members", add)
+  router.read("GET /members", list)
+  router.read("GET /members/:id", show)
+  router.write("POST /members/:id/token", issue_token)
+  router.write("DELETE /members/:id/token", revoke_token)
+}
 
 data MemberInput is Json { name: Name }
 data MemberView is Json { id: Text, name: Text }
@@ -18,5 +28,36 @@ fn add(clerk: Staff<Text>, request: Request, input: MemberInput) -> Response {
     member = Member { name: input.name }
     state.members.insert(id, member)
     Created(view(id, member)).respond()
+  })
+}
+
+fn list(_: SignedIn<Text>, request: Request, wanted: Paging) -> Listing<MemberView> {
+  database.read(request, state => {
+    listing(state.members.all().page(wanted.from, wanted.limit, (id, row) => some(view(id, row))))
+  })
+}
+
+fn show(_: SignedIn<Text>, request: Request, id: Str) -> MemberView {
+  database.read(request, state => view(id, error.found(state.members.get(id))))
+}
+
+// The new token replaces any that the member had, and is shown only this once.
+fn issue_token(clerk: Staff<Text>, request: Request, id: Str) -> Response {
+  token = auth.new_token()
+  hash = codec.hex(token.hash)
+  response = database.write(request, clerk, (state, _) => {
+    member = error.found(state.members.get(id))
+    state.token_hashes.put(id, hash)
+    Created(view(id, member)).respond()
+  })
+
+  response.with_token("token", token)
+}
+
+fn revoke_token(clerk: Staff<Text>, request: Request, id: Str) -> Response {
+  database.write(request, clerk, (state, _) => {
+    if not state.members.has(id) { fail error.not_found() }
+    state.token_hashes.remove(id)
+    http.empty(204)
   })
 }

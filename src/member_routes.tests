@@ -1,5 +1,5 @@
 import server/scenarios { anonymous }
-import ./council { clerk, with_server }
+import ./council { add_member, clerk, with_new_token, with_server }
 
 with scenarios
 
@@ -9,5 +9,33 @@ test "a clerk adds a member, and a stranger can't" {
     expect added.status() == 201 and added.text_at("name") == "Ann"
     expect clerk().post("/members", `{"name":" "}`).status() == 400
     expect anonymous().post("/members", `{"name":"Bo"}`).status() == 401
+  })
+}
+
+test "a member reads the list of members a page at a time, and can't change it" {
+  with_server(() => {
+    (ann, bo) = (add_member("Ann"), add_member("Bo"))
+    first = ann.client.get("/members?limit=1")
+    expect first.int_at("items.size") == 1 and first.text_at("items.0.name") == "Ann"
+    second = ann.client.get("/members?limit=1&from={first.text_at("next")}")
+    expect second.text_at("items.0.id") == bo.id and second.json_at("next") == "null"
+
+    expect ann.client.post("/members", `{"name":"Cy"}`).status() == 403
+    expect ann.client.post("/members/{bo.id}/token", "").status() == 403
+    expect ann.client.delete("/members/{bo.id}/token").status() == 403
+    expect anonymous().get("/members").status() == 401
+  })
+}
+
+test "a token stops working once it's replaced or revoked" {
+  with_server(() => {
+    ann = add_member("Ann")
+    renewed = with_new_token("Ann", ann.id)
+    expect ann.client.get("/members/{ann.id}").status() == 401
+    expect renewed.get("/members/{ann.id}").text_at("name") == "Ann"
+
+    expect clerk().delete("/members/{ann.id}/token").status() == 204
+    expect renewed.get("/members/{ann.id}").status() == 401
+    expect clerk().post("/members/nobody/token", "").status() == 404
   })
 }

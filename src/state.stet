@@ -1,22 +1,49 @@
 // The stored data, and the rules that every change to it has to follow.
+import error
 import server/saved_state { Tx }
 import server/store
 import ./seats { Member }
 
+pub const member_role = 0
 pub const clerk_role = 1
 
-pub type State { pub members: store.Table<Text, Member> = store.Table() }
+pub type State {
+  pub members: store.Table<Text, Member> = store.Table(),
+  // by member
+  pub token_hashes: store.Table<Text, Text, store.InMemory, TokenIndexes> = store.Table(),
+}
+
 pub State is store.Tables
 
 pub const database = saved_state.Database<State>.new()
 
+pub data TokenIndexes { hash: store.Index<Text> }
+
+TokenIndexes is store.Indexes<Text, Text> {
+  fn add_keys(edit self, _member_id: Text, hash: Text) { @hash.add_unique(hash) }
+}
+
+// Returns the id of the member whose token has this hash.
+pub fn State.token_holder(self, hash: Str) -> Text? {
+  (member_id, _) = try @token_hashes.find(it => it.hash, hash)
+  member_id
+}
+
 pub State is saved_state.Stored {
+  // A token may be revoked while a request that used it is waiting for its turn.
+  fn check_caller(self, user: saved_state.AppUser, _now: Moment) {
+    hash = user.key_hash else return
+    if @token_holder(hash) is none { fail error.new(401, code: "token_revoked") }
+  }
+
   // These run after every change, and are proved for every route, including any added later.
   fn rules(before: State, after: State, edit tx: Tx) {
-    State { members } = after  // A new table won't compile until it's listed here.
+    State { members, token_hashes } = after  // A new table won't compile until it's listed here.
 
-    only_clerks = tx.role >= clerk_role or members.all_changes(before.members, (_, _, _) => false)
-    kept_only_clerks = tx.keeps_rule("only a clerk keeps the record", only_clerks)
+    is_record_unchanged = members.all_changes(before.members, (_, _, _) => false)
+      and token_hashes.all_changes(before.token_hashes, (_, _, _) => false)
+    kept_only_clerks =
+      tx.keeps_rule("only a clerk keeps the record", tx.role >= clerk_role or is_record_unchanged)
     proved require kept_only_clerks
   }
 }
