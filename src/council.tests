@@ -1,7 +1,7 @@
 // Helpers for the tests that run the real server on a simulated network, disk and clock. It starts
 // on 2027-03-01, just after 09:00 UTC.
 import json
-import server/scenarios { TestClient, as_user }
+import server/scenarios { Reply, TestClient, as_user }
 import ./main
 
 const clerk_token = "a-long-token-for-the-clerk"
@@ -16,12 +16,22 @@ pub fn clerk() -> TestClient {
 
 pub data Councillor { id: Text, client: TestClient }
 
+pub const since_2020 = `[{"from":"2020-01-01"}]`
+
+pub fn member_json(name: Str, terms: Str) -> Text {
+  "\{\"name\":{json.quote(name)},\"terms\":{terms}}"
+}
+
 // Adds a member, and signs them in.
-pub fn add_member(name: Str) -> Councillor {
-  id = clerk().post("/members", json.object().put("name", name).finish()).text_at("id")
+pub fn add_member(name: Str, terms: Str = since_2020) -> Councillor {
+  id = clerk().post("/members", member_json(name, terms)).text_at("id")
   Councillor { id, client: with_new_token(name, id) }
 }
 
 pub fn with_new_token(name: Str, member_id: Str) -> TestClient {
   as_user(name).with_login(clerk().post("/members/{member_id}/token", ""))
+}
+
+pub fn set_terms(member: Councillor, terms: Str) -> Reply {
+  clerk().put("/members/{member.id}", member_json(member.client.name, terms))
 }

@@ -1,14 +1,16 @@
 import server/scenarios { anonymous }
-import ./council { add_member, clerk, with_new_token, with_server }
+import ./council {
+  add_member, clerk, member_json, set_terms, since_2020, with_new_token, with_server,
+}
 
 with scenarios
 
 test "a clerk adds a member, and a stranger can't" {
   with_server(() => {
-    added = clerk().post("/members", `{"name":"Ann"}`)
+    added = clerk().post("/members", member_json("Ann", since_2020))
     expect added.status() == 201 and added.text_at("name") == "Ann"
-    expect clerk().post("/members", `{"name":" "}`).status() == 400
-    expect anonymous().post("/members", `{"name":"Bo"}`).status() == 401
+    expect clerk().post("/members", member_json(" ", since_2020)).status() == 400
+    expect anonymous().post("/members", member_json("Bo", since_2020)).status() == 401
   })
 }
 
@@ -20,7 +22,7 @@ test "a member reads the list of members a page at a time, and can't change it" 
     second = ann.client.get("/members?limit=1&from={first.text_at("next")}")
     expect second.text_at("items.0.id") == bo.id and second.json_at("next") == "null"
 
-    expect ann.client.post("/members", `{"name":"Cy"}`).status() == 403
+    expect ann.client.post("/members", member_json("Cy", since_2020)).status() == 403
     expect ann.client.post("/members/{bo.id}/token", "").status() == 403
     expect ann.client.delete("/members/{bo.id}/token").status() == 403
     expect anonymous().get("/members").status() == 401
@@ -37,5 +39,23 @@ test "a token stops working once it's replaced or revoked" {
     expect clerk().delete("/members/{ann.id}/token").status() == 204
     expect renewed.get("/members/{ann.id}").status() == 401
     expect clerk().post("/members/nobody/token", "").status() == 404
+  })
+}
+
+test "a clerk ends a term, and the seats on each date follow" {
+  with_server(() => {
+    ann = add_member("Ann")
+    bo = add_member("Bo", `[{"from":"2026-07-01"}]`)
+    expect set_terms(ann, `[{"from":"2020-01-01","through":"2026-07-01"}]`).status() == 200
+
+    expect bo.client.get("/seats/2019-12-31").int_at("items.size") == 0
+    expect bo.client.get("/seats/2026-07-01").int_at("items.size") == 2
+    later = bo.client.get("/seats/2026-07-02")
+    expect later.int_at("items.size") == 1 and later.text_at("items.0.name") == "Bo"
+
+    expect set_terms(ann, `[{"from":"2020-01-02","through":"2020-01-01"}]`).status() == 400
+    expect set_terms(ann, `[{"from":"2021-02-29"}]`).status() == 400
+    expect ann.client.put("/members/{ann.id}", member_json("Ann", since_2020)).status() == 403
+    expect clerk().put("/members/nobody", member_json("Ann", since_2020)).status() == 404
   })
 }
