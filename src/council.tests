@@ -35,3 +35,9 @@ pub fn with_new_token(name: Str, member_id: Str) -> TestClient {
 pub fn set_terms(member: Councillor, terms: Str) -> Reply {
   clerk().put("/members/{member.id}", member_json(member.client.name, terms))
 }
+
+// Returns the new meeting's id.
+pub fn add_meeting(date: Str) -> Text {
+  body = json.object().put("date", date).put("title", "Regular meeting").finish()
+  clerk().post("/meetings", body).text_at("id")
+}

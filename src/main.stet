@@ -8,11 +8,13 @@ import server/config
 import server/http
 import server/saved_state
 import ./access
+import ./meeting_routes
 import ./member_routes
 import ./state { clerk_role, database }
 
 fn add_routes(edit router: http.Router<Text>) {
   member_routes.add_routes(edit router)
+  meeting_routes.add_routes(edit router)
   router.health("/healthz", () => true)
 }
 

@@ -1,16 +1,20 @@
 // The stored data, and the rules that every change to it has to follow.
 import error
+import time { Date }
 import server/saved_state { Tx }
 import server/store
-import ./seats { Member }
+import ./seats { Member, Name }
 
 pub const member_role = 0
 pub const clerk_role = 1
+
+pub data Meeting { date: Date, title: Name }
 
 pub type State {
   pub members: store.Table<Text, Member> = store.Table(),
   // by member
   pub token_hashes: store.Table<Text, Text, store.InMemory, TokenIndexes> = store.Table(),
+  pub meetings: store.Table<Text, Meeting, store.InMemory, MeetingIndexes> = store.Table(),
 }
 
 pub State is store.Tables
@@ -21,6 +25,12 @@ pub data TokenIndexes { hash: store.Index<Text> }
 
 TokenIndexes is store.Indexes<Text, Text> {
   fn add_keys(edit self, _member_id: Text, hash: Text) { @hash.add_unique(hash) }
+}
+
+pub data MeetingIndexes { date: store.Index<Date> }
+
+MeetingIndexes is store.Indexes<Text, Meeting> {
+  fn add_keys(edit self, _id: Text, meeting: Meeting) { @date.add(meeting.date) }
 }
 
 // Returns the id of the member whose token has this hash.
@@ -38,10 +48,12 @@ pub State is saved_state.Stored {
 
   // These run after every change, and are proved for every route, including any added later.
   fn rules(before: State, after: State, edit tx: Tx) {
-    State { members, token_hashes } = after  // A new table won't compile until it's listed here.
+    // A new table won't compile until it's listed here.
+    State { members, token_hashes, meetings } = after
 
     is_record_unchanged = members.all_changes(before.members, (_, _, _) => false)
       and token_hashes.all_changes(before.token_hashes, (_, _, _) => false)
+      and meetings.all_changes(before.meetings, (_, _, _) => false)
     kept_only_clerks =
       tx.keeps_rule("only a clerk keeps the record", tx.role >= clerk_role or is_record_unchanged)
     proved require kept_only_clerks
