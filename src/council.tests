@@ -3,6 +3,7 @@
 import json
 import server/scenarios { Reply, TestClient, as_user }
 import ./main
+import ./roll { Roll }
 
 const clerk_token = "a-long-token-for-the-clerk"
 
@@ -40,4 +41,23 @@ pub fn set_terms(member: Councillor, terms: Str) -> Reply {
 pub fn add_meeting(date: Str) -> Text {
   body = json.object().put("date", date).put("title", "Regular meeting").finish()
   clerk().post("/meetings", body).text_at("id")
+}
+
+pub data Council { ann: Councillor, bo: Councillor, cy: Councillor }
+
+pub fn seat_council() -> Council {
+  Council { ann: add_member("Ann"), bo: add_member("Bo"), cy: add_member("Cy") }
+}
+
+pub fn Council.ayes(self) -> Roll { Roll { in_favor: [@ann.id, @bo.id], against: [@cy.id] } }
+
+pub fn Council.tie(self) -> Roll {
+  Roll { in_favor: [@ann.id], against: [@bo.id], abstaining: [@cy.id] }
+}
+
+pub const motion = `{"type":"motion","text":"That the hall be painted"}`
+
+pub fn vote(meeting: Str, subject: Str, roll: Roll) -> Reply {
+  body = "\{\"subject\":{subject},\"roll\":{json.encode(roll)}}"
+  clerk().post("/meetings/{meeting}/votes", body)
 }

@@ -10,11 +10,14 @@ import server/saved_state
 import ./access
 import ./meeting_routes
 import ./member_routes
+import ./refusals
 import ./state { clerk_role, database }
+import ./vote_routes
 
 fn add_routes(edit router: http.Router<Text>) {
   member_routes.add_routes(edit router)
   meeting_routes.add_routes(edit router)
+  vote_routes.add_routes(edit router)
   router.health("/healthz", () => true)
 }
 
@@ -34,7 +37,7 @@ fn main() {
         port,
         http_config,
         request => access.sign_in(clerks, request),
-        http.coded_errors,
+        refusals.respond,
         add_routes,
         store: database.upkeep(),
       )

@@ -1,0 +1,85 @@
+// These tests break each rule in `State.rules` on purpose. The routes never do, so nothing else
+// would notice if a rule were weakened or removed.
+import ./roll { Roll }
+import ./seats { Term }
+import ./vote { Motion, Subject }
+
+const january = Date { year: 2027, month: 1, day: 4 }
+const february = Date { year: 2027, month: 2, day: 1 }
+
+fn seated_from(from: Date) -> Member {
+  Member { name: "A member", terms: [Term { from, through: none }] }
+}
+
+fn vote_on(date: Date, subject: Subject, roll: Roll) -> Vote {
+  Vote {
+    meeting_id: "{date}",
+    date,
+    subject,
+    roll,
+    entered_by: "carol",
+    entered_at: Moment.epoch(),
+  }
+}
+
+fn motion_on(date: Date, roll: Roll) -> Vote {
+  vote_on(date, :motion(Motion { text: "Rise" }), roll)
+}
+
+fn ayes() -> Roll { Roll { in_favor: ["ann"] } }
+
+// Ann is the only member, and has voted in January. A meeting's id is its date.
+fn small_council() -> State {
+  var state = State {}
+  state.members.insert("ann", seated_from(january))
+  for date in [january, february] {
+    state.meetings.insert("{date}", Meeting { date, title: "M" })
+  }
+
+  state.votes.insert("first", motion_on(january, ayes()))
+  state
+}
+
+// Returns the name of the first rule that this edit breaks, or "" if it's allowed.
+fn broken_by(before: State, user: Str, make_edit: fn(edit State)) -> Text {
+  role = if user == "carol" { clerk_role } else { member_role }
+  var after = copy before, tx = saved_state.fake_tx(user, february.start_of_day(), role)
+  make_edit(edit after)
+  saved_state.run_rules(before, after, edit tx)
+  if tx.broken_rule is some(broken) { "{broken.text()}" } else { "" }
+}
+
+fn broken_by_clerk(make_edit: fn(edit State)) -> Text {
+  broken_by(small_council(), "carol", make_edit)
+}
+
+test "only a clerk keeps the record" {
+  broken = broken_by(small_council(), "ann", state => match each(0..4) {
+    0 => state.members.insert("bo", seated_from(february))
+    1 => state.token_hashes.put("ann", "hash")
+    2 => state.meetings.insert("extra", Meeting { date: february, title: "M" })
+    else => state.votes.insert("second", motion_on(february, ayes()))
+  })
+
+  expect broken == "only a clerk keeps the record"
+}
+
+test "a vote counts each seated member once" {
+  expect broken_by_clerk(state => state.votes.insert("second", motion_on(february, ayes()))) == ""
+
+  bad_vote = each(
+    motion_on(february, Roll {}),
+    motion_on(february, Roll { in_favor: ["ann"], absent: ["ann"] }),
+    Vote { ..motion_on(february, ayes()), date: january },
+  )
+
+  broken = broken_by_clerk(state => state.votes.insert("second", bad_vote))
+  expect broken == "a vote counts each seated member once"
+}
+
+test "what was recorded is never changed" {
+  rule = "what was recorded is never changed"
+  expect broken_by_clerk(state => state.votes.remove("first")) == rule
+  reversed = motion_on(january, Roll { against: ["ann"] })
+  expect broken_by_clerk(state => state.votes.put("first", reversed)) == rule
+}

@@ -1,0 +1,23 @@
+// A recorded vote, and what it can be about.
+import json { Json }
+import time { Date }
+import ./roll { Roll }
+
+pub type MotionText = Text
+  where not it.is_blank() and it.size <= 4_000, "must have 1 to 4,000 bytes, and not be blank"
+
+// Any other business of the meeting. A vote on it changes no minutes.
+pub data Motion { text: MotionText }
+
+pub type Subject = motion(Motion)
+pub Subject is Json { tag = :member("type") }
+
+// `meeting_id` and `date` are those of the meeting at which the vote was taken.
+pub data Vote {
+  meeting_id: Text,
+  date: Date,
+  subject: Subject,
+  roll: Roll,
+  entered_by: Text,
+  entered_at: Moment,
+}

@@ -1,0 +1,59 @@
+import server/scenarios { wait }
+import ./council { add_meeting, add_member, clerk, motion, seat_council, vote, with_server }
+import ./roll { Roll }
+
+with scenarios
+
+test "a vote is recorded with its roll and its result, and a tie is lost" {
+  with_server(() => {
+    council = seat_council()
+    meeting = add_meeting("2027-02-01")
+    won = vote(meeting, motion, council.ayes())
+    expect won.status() == 201 and won.json_at("carried") == "true"
+    expect vote(meeting, motion, council.tie()).json_at("carried") == "false"
+
+    reader = council.ann.client
+    expect reader.get("/votes/{won.text_at("id")}").body == won.body
+    listed = reader.get("/meetings/{meeting}/votes")
+    expect listed.int_at("items.size") == 2 and listed.text_at("items.0.entered_by") == "carol"
+    expect listed.text_at("items.1.roll.for.0") == council.ann.id
+    expect reader.post("/meetings/{meeting}/votes", "").status() == 403
+  })
+}
+
+test "a vote has to count just those who were seated on the day of the meeting" {
+  with_server(() => {
+    ann = add_member("Ann").id
+    left = add_member("Bo", `[{"from":"2020-01-01","through":"2027-02-01"}]`).id
+    joined = add_member("Cy", `[{"from":"2027-02-02"}]`).id
+    meeting = add_meeting("2027-02-01")
+    miscounts = [
+      (Roll { in_favor: [ann] }, "not_counted", left),
+      (Roll { in_favor: [ann], absent: [ann] }, "counted_twice", ann),
+      (Roll { in_favor: [ann, joined] }, "not_seated", joined),
+      (Roll { in_favor: [ann, left], abstaining: ["nobody"] }, "not_seated", "nobody"),
+    ]
+
+    for (roll, code, member) in miscounts {
+      refused = vote(meeting, motion, roll)
+      expect refused.status() == 422 and refused.text_at("error") == code
+      expect refused.text_at("member") == member
+    }
+
+    expect clerk().get("/meetings/{meeting}/votes").int_at("items.size") == 0
+    expect vote(meeting, motion, Roll { in_favor: [ann], absent: [left] }).status() == 201
+    expect vote(add_meeting("2019-01-01"), motion, Roll {}).text_at("error") == "nobody_seated"
+  })
+}
+
+test "a vote can't be entered until the day of its meeting has begun somewhere" {
+  with_server(() => {
+    ayes = seat_council().ayes()
+    tomorrow = add_meeting("2027-03-02")
+    expect vote(tomorrow, motion, ayes).text_at("error") == "meeting_not_held"
+    wait(1h)
+    expect vote(tomorrow, motion, ayes).status() == 201
+    expect vote(add_meeting("9999-12-31"), motion, ayes).text_at("error") == "meeting_not_held"
+    expect vote("nothing", motion, ayes).status() == 404
+  })
+}
