@@ -45,6 +45,10 @@ fn show(_: SignedIn<Text>, request: Request, id: Str) -> MeetingView {
 fn update(clerk: Staff<Text>, request: Request, id: Str, input: MeetingInput) -> Response {
   database.write(request, clerk, (state, _) => {
     if not state.meetings.has(id) { fail error.not_found() }
+    if state.has_votes_on(id) {
+      fail error.conflict("a recorded vote relies on this meeting", code: "contradicts_vote")
+    }
+
     meeting = Meeting { date: input.date, title: input.title }
     state.meetings.put(id, meeting)
     http.json_of(200, view(id, meeting))

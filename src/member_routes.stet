@@ -8,7 +8,7 @@ import server/http { Created, Reply, Request, Response, SignedIn, Staff }
 import server/verbs { Verbs }
 import ./paging { Listing, listing, Paging }
 import ./seats { Member, Name, Term, Terms }
-import ./state { database }
+import ./state { database, keeps_votes_whole, State }
 
 pub fn add_routes(edit router: http.Router<Text>) {
   router.write("POST /members", add)
@@ -27,11 +27,22 @@ fn view(id: Str, member: Member) -> MemberView {
   MemberView { id, name: member.name, terms: member.terms }
 }
 
+fn save(edit state: State, id: Str, member: Member) {
+  if not keeps_votes_whole(state.votes, state.members.get(id), member) {
+    fail error.conflict(
+      "that would change who was seated for a vote that's already recorded",
+      code: "contradicts_vote",
+    )
+  }
+
+  state.members.put(id, member)
+}
+
 fn add(clerk: Staff<Text>, request: Request, input: MemberInput) -> Response {
   database.write(request, clerk, (state, tx) => {
     id = tx.new_id()
     member = Member { name: input.name, terms: input.terms }
-    state.members.insert(id, member)
+    save(edit state, id, member)
     Created(view(id, member)).respond()
   })
 }
@@ -50,7 +61,7 @@ fn update(clerk: Staff<Text>, request: Request, id: Str, input: MemberInput) -> 
   database.write(request, clerk, (state, _) => {
     if not state.members.has(id) { fail error.not_found() }
     member = Member { name: input.name, terms: input.terms }
-    state.members.put(id, member)
+    save(edit state, id, member)
     http.json_of(200, view(id, member))
   })
 }

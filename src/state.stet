@@ -11,12 +11,14 @@ pub const clerk_role = 1
 
 pub data Meeting { date: Date, title: Name }
 
+pub type Votes = store.Table<Text, Vote, store.InMemory, VoteIndexes>
+
 pub type State {
   pub members: store.Table<Text, Member> = store.Table(),
   // by member
   pub token_hashes: store.Table<Text, Text, store.InMemory, TokenIndexes> = store.Table(),
   pub meetings: store.Table<Text, Meeting, store.InMemory, MeetingIndexes> = store.Table(),
-  pub votes: store.Table<Text, Vote, store.InMemory, VoteIndexes> = store.Table(),
+  pub votes: Votes = store.Table(),
 }
 
 pub State is store.Tables
@@ -53,6 +55,43 @@ pub fn seated_on(members: store.Table<Text, Member>, date: Date) -> Set<Text> {
 
   seated
 }
+
+// Whether every recorded vote still adds up if a member's row is replaced. None stands for no row.
+pub fn keeps_votes_whole(votes: Votes, was: Member?, now: Member?) -> Bool {
+  claim result == every id: Text {
+    if votes.row(id) is some(vote) { has_seat(was, vote.date) == has_seat(now, vote.date) }
+  }
+
+  for row in votes.all() {
+    date = row.value().date
+    if has_seat(was, date) != has_seat(now, date) { return false }
+  }
+
+  true
+}
+
+fn has_seat(member: Member?, date: Date) -> Bool { member is some(it) and it.is_seated_on(date) }
+
+// Whether a vote was taken at this meeting.
+pub fn State.has_votes_on(self, meeting_id: Str) -> Bool {
+  @votes.count_by(it => it.taken_at, meeting_id) > 0
+}
+
+// Every vote that was ever recorded agrees with the seats as they're recorded now.
+spec fn State.accounts_for_every_vote(self) -> Bool {
+  every vote_id: Text, member_id: Text {
+    if @votes.row(vote_id) is some(vote) {
+      vote.roll.times_counted(member_id)
+        == if @members.row(member_id) is some(member) and member.is_seated_on(vote.date) {
+          1
+        } else {
+          0
+        }
+    }
+  }
+}
+
+pub proof fn new_state_accounts_for_every_vote() { claim State {}.accounts_for_every_vote() }
 
 // Returns the id of the member whose token has this hash.
 pub fn State.token_holder(self, hash: Str) -> Text? {
@@ -92,5 +131,21 @@ pub State is saved_state.Stored {
 
     kept_count = tx.keeps_rule("a vote counts each seated member once", votes_add_up)
     proved require kept_count
+
+    is_footing_fixed = members.all_changes(
+      before.members,
+      (_, was, now) => keeps_votes_whole(before.votes, was, now),
+    )
+      and meetings.all_changes(before.meetings, (id, was, _) => {
+        was is none or not before.has_votes_on(id)
+      })
+
+    kept_footing =
+      tx.keeps_rule("the seats and the meeting behind a vote stay fixed", is_footing_fixed)
+    proved require kept_footing
+
+    if not tx.skips_proof {
+      proved require if before.accounts_for_every_vote() { after.accounts_for_every_vote() }
+    }
   }
 }

@@ -83,3 +83,15 @@ test "what was recorded is never changed" {
   reversed = motion_on(january, Roll { against: ["ann"] })
   expect broken_by_clerk(state => state.votes.put("first", reversed)) == rule
 }
+
+test "the seats and the meeting behind a vote stay fixed" {
+  broken = broken_by_clerk(state => match each(0..4) {
+    0 => state.members.put("ann", seated_from(february))
+    1 => state.members.remove("ann")
+    2 => state.members.insert("bo", seated_from(january))
+    else => state.meetings.put("{january}", Meeting { date: february, title: "M" })
+  })
+
+  expect broken == "the seats and the meeting behind a vote stay fixed"
+  expect broken_by_clerk(state => state.members.insert("bo", seated_from(february))) == ""
+}

@@ -1,5 +1,8 @@
 import server/scenarios { wait }
-import ./council { add_meeting, add_member, clerk, motion, seat_council, vote, with_server }
+import ./council {
+  add_meeting, add_member, clerk, member_json, motion, seat_council, set_terms, since_2020, vote,
+  with_server,
+}
 import ./roll { Roll }
 
 with scenarios
@@ -55,5 +58,24 @@ test "a vote can't be entered until the day of its meeting has begun somewhere" 
     expect vote(tomorrow, motion, ayes).status() == 201
     expect vote(add_meeting("9999-12-31"), motion, ayes).text_at("error") == "meeting_not_held"
     expect vote("nothing", motion, ayes).status() == 404
+  })
+}
+
+test "seats and meetings can't be changed so that a recorded vote stops adding up" {
+  with_server(() => {
+    council = seat_council()
+    meeting = add_meeting("2027-02-01")
+    expect vote(meeting, motion, council.ayes()).status() == 201
+
+    refusals = [
+      set_terms(council.ann, `[{"from":"2020-01-01","through":"2027-01-31"}]`),
+      set_terms(council.ann, "[]"),
+      clerk().post("/members", member_json("Di", since_2020)),
+      clerk().put("/meetings/{meeting}", `{"date":"2019-01-01","title":"Moved"}`),
+    ]
+
+    expect refusals.all(reply => reply.text_at("error") == "contradicts_vote")
+    expect set_terms(council.ann, `[{"from":"2020-01-01","through":"2027-02-01"}]`).status() == 200
+    expect clerk().post("/members", member_json("Di", `[{"from":"2027-02-02"}]`)).status() == 201
   })
 }
