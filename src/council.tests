@@ -61,3 +61,14 @@ pub fn vote(meeting: Str, subject: Str, roll: Roll) -> Reply {
   body = "\{\"subject\":{subject},\"roll\":{json.encode(roll)}}"
   clerk().post("/meetings/{meeting}/votes", body)
 }
+
+pub fn draft(meeting: Str, passages: [Str]) -> Reply {
+  clerk().post("/meetings/{meeting}/minutes", json.object().put("passages", passages).finish())
+}
+
+// Returns the wording of the version in this field of the reply.
+pub fn texts_at(reply: Reply, field: Str) -> List<Text> {
+  List.filled_by(reply.int_at("{field}.passages.size"), at => {
+    reply.text_at("{field}.passages.{at}.text")
+  })
+}

@@ -10,6 +10,7 @@ import server/saved_state
 import ./access
 import ./meeting_routes
 import ./member_routes
+import ./minutes_routes
 import ./refusals
 import ./state { clerk_role, database }
 import ./vote_routes
@@ -17,6 +18,7 @@ import ./vote_routes
 fn add_routes(edit router: http.Router<Text>) {
   member_routes.add_routes(edit router)
   meeting_routes.add_routes(edit router)
+  minutes_routes.add_routes(edit router)
   vote_routes.add_routes(edit router)
   router.health("/healthz", () => true)
 }

@@ -2,7 +2,10 @@
 import error { Error }
 import json
 import server/http { Request, Response }
+import ./minutes { Refusal }
 import ./roll { Miscount }
+
+pub fn of(refusal: Refusal) -> Error { error.conflict("{refusal.message}", code: "{refusal}") }
 
 pub fn of_miscount(miscount: Miscount) -> Error {
   match miscount {

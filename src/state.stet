@@ -3,6 +3,7 @@ import error
 import time { Date }
 import server/saved_state { Tx }
 import server/store
+import ./minutes { Minutes, Version }
 import ./seats { Member, Name }
 import ./vote { Vote }
 
@@ -19,6 +20,8 @@ pub type State {
   pub token_hashes: store.Table<Text, Text, store.InMemory, TokenIndexes> = store.Table(),
   pub meetings: store.Table<Text, Meeting, store.InMemory, MeetingIndexes> = store.Table(),
   pub votes: Votes = store.Table(),
+  pub minutes: store.Table<Text, Minutes> = store.Table(),          // by meeting
+  pub versions: store.Table<(Text, Int), Version> = store.Table(),  // by meeting and number
 }
 
 pub State is store.Tables
@@ -93,6 +96,12 @@ spec fn State.accounts_for_every_vote(self) -> Bool {
 
 pub proof fn new_state_accounts_for_every_vote() { claim State {}.accounts_for_every_vote() }
 
+// Saves minutes that have a new version, and adds that to their history.
+pub fn State.save_version(edit self, meeting_id: Str, take minutes: Minutes) {
+  @versions.insert((meeting_id, minutes.current.number), minutes.current)
+  @minutes.put(meeting_id, minutes)
+}
+
 // Returns the id of the member whose token has this hash.
 pub fn State.token_holder(self, hash: Str) -> Text? {
   (member_id, _) = try @token_hashes.find(it => it.hash, hash)
@@ -109,19 +118,30 @@ pub State is saved_state.Stored {
   // These run after every change, and are proved for every route, including any added later.
   fn rules(before: State, after: State, edit tx: Tx) {
     // A new table won't compile until it's listed here.
-    State { members, token_hashes, meetings, votes } = after
+    State { members, token_hashes, meetings, votes, minutes, versions } = after
 
     is_record_unchanged = members.all_changes(before.members, (_, _, _) => false)
       and token_hashes.all_changes(before.token_hashes, (_, _, _) => false)
       and meetings.all_changes(before.meetings, (_, _, _) => false)
       and votes.all_changes(before.votes, (_, _, _) => false)
+      and minutes.all_changes(before.minutes, (_, _, _) => false)
+      and versions.all_changes(before.versions, (_, _, _) => false)
     kept_only_clerks =
       tx.keeps_rule("only a clerk keeps the record", tx.role >= clerk_role or is_record_unchanged)
     proved require kept_only_clerks
 
     only_adds = votes.all_old_rows(before.votes, _ => false)
+      and versions.all_old_rows(before.versions, _ => false)
     kept_history = tx.keeps_rule("what was recorded is never changed", only_adds)
     proved require kept_history
+
+    is_in_history = minutes.all_changes(before.minutes, (id, was, new) => {
+      now = new else return false
+      was?.current == now.current or versions.get((id, now.current.number)) == now.current
+    })
+
+    kept_versions = tx.keeps_rule("every version is stored", is_in_history)
+    proved require kept_versions
 
     votes_add_up = votes.all_changes(before.votes, (_, _, new_vote) => {
       vote = new_vote else return true

@@ -28,7 +28,12 @@ fn motion_on(date: Date, roll: Roll) -> Vote {
 
 fn ayes() -> Roll { Roll { in_favor: ["ann"] } }
 
-// Ann is the only member, and has voted in January. A meeting's id is its date.
+fn first_draft() -> Minutes {
+  Minutes.draft(["Opened.", "Closed."], "carol", Moment.epoch()) catch _ { panic("that fits") }
+}
+
+// Ann is the only member, and has voted in January, whose minutes are in draft. A meeting's id is
+// its date.
 fn small_council() -> State {
   var state = State {}
   state.members.insert("ann", seated_from(january))
@@ -37,6 +42,7 @@ fn small_council() -> State {
   }
 
   state.votes.insert("first", motion_on(january, ayes()))
+  state.save_version("{january}", first_draft())
   state
 }
 
@@ -54,10 +60,11 @@ fn broken_by_clerk(make_edit: fn(edit State)) -> Text {
 }
 
 test "only a clerk keeps the record" {
-  broken = broken_by(small_council(), "ann", state => match each(0..4) {
+  broken = broken_by(small_council(), "ann", state => match each(0..5) {
     0 => state.members.insert("bo", seated_from(february))
     1 => state.token_hashes.put("ann", "hash")
     2 => state.meetings.insert("extra", Meeting { date: february, title: "M" })
+    3 => state.save_version("{february}", first_draft())
     else => state.votes.insert("second", motion_on(february, ayes()))
   })
 
@@ -82,6 +89,7 @@ test "what was recorded is never changed" {
   expect broken_by_clerk(state => state.votes.remove("first")) == rule
   reversed = motion_on(january, Roll { against: ["ann"] })
   expect broken_by_clerk(state => state.votes.put("first", reversed)) == rule
+  expect broken_by_clerk(state => state.versions.remove(("{january}", 1))) == rule
 }
 
 test "the seats and the meeting behind a vote stay fixed" {
@@ -94,4 +102,11 @@ test "the seats and the meeting behind a vote stay fixed" {
 
   expect broken == "the seats and the meeting behind a vote stay fixed"
   expect broken_by_clerk(state => state.members.insert("bo", seated_from(february))) == ""
+}
+
+test "every version is stored" {
+  rule = "every version is stored"
+  expect broken_by_clerk(state => state.save_version("{february}", first_draft())) == ""
+  expect broken_by_clerk(state => state.minutes.insert("{february}", first_draft())) == rule
+  expect broken_by_clerk(state => state.minutes.remove("{january}")) == rule
 }

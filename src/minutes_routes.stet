@@ -1,0 +1,85 @@
+// The routes for drafting a meeting's minutes, and for reading their versions.
+import error
+import json { Json }
+import server/http { Created, Reply, Request, Response, SignedIn, Staff }
+import server/verbs { Verbs }
+import ./minutes { Minutes, Version }
+import ./paging { Listing, listing, Paging }
+import ./refusals
+import ./state { database, State }
+import ./wording { Passage, PassageText }
+
+// This has room for the longest minutes, even if every byte is sent as a JSON escape.
+const max_draft_body = 8_000_000
+
+pub fn add_routes(edit router: http.Router<Text>) {
+  router.with(http.Options { max_body: max_draft_body }, group => {
+    group.write("POST /meetings/:meeting/minutes", add_draft)
+  })
+
+  router.read("GET /meetings/:meeting/minutes", show)
+  router.read("GET /meetings/:meeting/minutes/versions", list_versions)
+  router.read("GET /meetings/:meeting/minutes/versions/:number", show_version)
+}
+
+// A list of versions leaves out their passages.
+data VersionView is Json {
+  version: Int,
+  saved_at: Moment,
+  clerk: Text? = none,
+  passages: List<Passage>? = none,
+}
+
+data MinutesView is Json { meeting: Text, current: VersionView }
+
+fn summary(version: Version) -> VersionView {
+  view = VersionView { version: version.number, saved_at: version.saved_at }
+  match version.origin {
+    :clerk(name) => VersionView { ..view, clerk: name }
+  }
+}
+
+fn in_full(version: Version) -> VersionView {
+  VersionView { ..summary(version), passages: version.passages }
+}
+
+fn find(state: State, meeting: Str) -> MinutesView {
+  minutes = error.found(state.minutes.get(meeting))
+  MinutesView { meeting, current: in_full(minutes.current) }
+}
+
+data DraftInput is Json { passages: List<PassageText> }
+
+fn add_draft(clerk: Staff<Text>, request: Request, meeting: Str, input: DraftInput) -> Response {
+  database.write(request, clerk, (state, tx) => {
+    if not state.meetings.has(meeting) { fail error.not_found() }
+    if state.minutes.has(meeting) {
+      fail error.conflict("this meeting already has minutes", code: "already_drafted")
+    }
+
+    minutes = Minutes.draft(input.passages, tx.user_id, tx.now) catch e { fail refusals.of(e) }
+    state.save_version(meeting, minutes)
+    Created(find(state, meeting)).respond()
+  })
+}
+
+fn show(_: SignedIn<Text>, request: Request, meeting: Str) -> MinutesView {
+  database.read(request, state => find(state, meeting))
+}
+
+fn list_versions(
+  _: SignedIn<Text>,
+  request: Request,
+  meeting: Str,
+  wanted: Paging,
+) -> Listing<VersionView> {
+  database.read(request, state => {
+    if not state.minutes.has(meeting) { fail error.not_found() }
+    versions = state.versions.all().under(meeting)
+    listing(versions.page(wanted.from, wanted.limit, (_, version) => some(summary(version))))
+  })
+}
+
+fn show_version(_: SignedIn<Text>, request: Request, meeting: Str, number: Int) -> VersionView {
+  database.read(request, state => in_full(error.found(state.versions.get((meeting, number)))))
+}
