@@ -72,3 +72,21 @@ pub fn texts_at(reply: Reply, field: Str) -> List<Text> {
     reply.text_at("{field}.passages.{at}.text")
   })
 }
+
+pub fn change(action: Str, passage: Int, wording: [Str] = []) -> Text {
+  json.object().put("action", action).put("passage", passage).put("wording", wording).finish()
+}
+
+pub fn revise_draft(meeting: Str, body: Str) -> Reply {
+  clerk().post("/meetings/{meeting}/minutes/revisions", body)
+}
+
+pub fn minutes_of(meeting: Str) -> Reply { clerk().get("/meetings/{meeting}/minutes") }
+pub fn wording_of(meeting: Str) -> List<Text> { texts_at(minutes_of(meeting), "current") }
+
+// Adds a meeting whose draft has the passages 1, 2 and 3, and returns its id.
+pub fn drafted_meeting(date: Str) -> Text {
+  meeting = add_meeting(date)
+  expect draft(meeting, ["Opened.", "Paid $50.", "Closed."]).status() == 201
+  meeting
+}

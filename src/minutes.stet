@@ -1,9 +1,12 @@
 // One meeting's minutes, and the steps by which they may change.
 import server/store
-import ./wording { numbered, Passage, PassageText }
+import ./wording { Change, ChangeRequest, numbered, Passage, PassageText }
 
 pub table Refusal | message: Literal {
   bad_length      | "minutes have 1 to 5,000 passages, and at most 1,000,000 bytes of text"
+  no_such_passage | "these minutes have never had a passage with that id"
+  outdated        | "that passage has changed since this was written"
+  no_change       | "that's the wording that the passage already has"
 }
 
 // What made a version: a clerk, by name.
@@ -21,4 +24,36 @@ pub fn Minutes.draft(texts: [PassageText], clerk: Str, now: Moment) -> Minutes {
     current: Version { number: 1, passages, origin: :clerk(clerk), saved_at: now },
     last_passage_id: texts.size,
   }
+}
+
+// Looks up the request's target in the current wording.
+pub fn Minutes.change_for(self, request: ChangeRequest) -> Change {
+  claim if succeeds {
+    @current.passages.has(result.target)
+      and result.target.id == request.passage
+      and result.action == request.action
+      and result.wording == request.wording
+  }
+
+  if not (1 <= request.passage <= @last_passage_id) { fail Refusal.no_such_passage }
+  target = @current.passages.first_where(passage => passage.id == request.passage)
+    else fail Refusal.outdated
+  if request.action is :replace and request.wording == [target.text] { fail Refusal.no_change }
+  Change { action: request.action, target, wording: request.wording }
+}
+
+pub fn Minutes.revise(edit self, change: Change, clerk: Str, now: Moment) {
+  @apply(change, :clerk(clerk), now)
+}
+
+fn Minutes.wording_after(self, change: Change) -> List<Passage> {
+  passages = change.applied_to(@current.passages, @last_passage_id) else fail Refusal.outdated
+  if not wording.fits(passages) { fail Refusal.bad_length }
+  passages
+}
+
+fn Minutes.apply(edit self, change: Change, origin: Origin, now: Moment) {
+  passages = @wording_after(change)
+  @current = Version { number: @current.number + 1, passages, origin, saved_at: now }
+  @last_passage_id += change.wording.size
 }

@@ -7,7 +7,7 @@ import ./minutes { Minutes, Version }
 import ./paging { Listing, listing, Paging }
 import ./refusals
 import ./state { database, State }
-import ./wording { Passage, PassageText }
+import ./wording { ChangeRequest, Passage, PassageText }
 
 // This has room for the longest minutes, even if every byte is sent as a JSON escape.
 const max_draft_body = 8_000_000
@@ -17,6 +17,7 @@ pub fn add_routes(edit router: http.Router<Text>) {
     group.write("POST /meetings/:meeting/minutes", add_draft)
   })
 
+  router.write("POST /meetings/:meeting/minutes/revisions", revise)
   router.read("GET /meetings/:meeting/minutes", show)
   router.read("GET /meetings/:meeting/minutes/versions", list_versions)
   router.read("GET /meetings/:meeting/minutes/versions/:number", show_version)
@@ -58,6 +59,15 @@ fn add_draft(clerk: Staff<Text>, request: Request, meeting: Str, input: DraftInp
     }
 
     minutes = Minutes.draft(input.passages, tx.user_id, tx.now) catch e { fail refusals.of(e) }
+    state.save_version(meeting, minutes)
+    Created(find(state, meeting)).respond()
+  })
+}
+
+fn revise(clerk: Staff<Text>, request: Request, meeting: Str, input: ChangeRequest) -> Response {
+  database.write(request, clerk, (state, tx) => {
+    var minutes = error.found(state.minutes.get(meeting))
+    minutes.revise(minutes.change_for(input), tx.user_id, tx.now) catch e { fail refusals.of(e) }
     state.save_version(meeting, minutes)
     Created(find(state, meeting)).respond()
   })

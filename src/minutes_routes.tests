@@ -1,5 +1,8 @@
 import server/scenarios
-import ./council { add_meeting, add_member, draft, texts_at, with_server }
+import ./council {
+  add_meeting, add_member, change, clerk, draft, drafted_meeting, revise_draft, texts_at,
+  with_server, wording_of,
+}
 
 with scenarios
 
@@ -20,5 +23,42 @@ test "a clerk drafts a meeting's minutes once, and members read them" {
     expect ann.get("{path}/versions").text_at("items.0.clerk") == "carol"
     expect ann.get("{path}/versions/1").int_at("passages.1.id") == 2
     expect ann.get("{path}/versions/2").status() == 404
+  })
+}
+
+test "each revision makes a version, and the earlier ones stay as they were" {
+  with_server(() => {
+    meeting = drafted_meeting("2027-01-04")
+    first = clerk().get("/meetings/{meeting}/minutes/versions/1").body
+    revisions = [
+      change("replace", 2, ["Paid $60.", "Took a break."]),
+      change("insert_before", 1, ["Minutes"]),
+      change("insert_after", 3, ["Signed."]),
+      change("strike", 5),
+    ]
+
+    for revision in revisions { expect revise_draft(meeting, revision).status() == 201 }
+    expect wording_of(meeting) == ["Minutes", "Opened.", "Paid $60.", "Closed.", "Signed."]
+    expect clerk().get("/meetings/{meeting}/minutes/versions").int_at("items.size") == 5
+    expect clerk().get("/meetings/{meeting}/minutes/versions/1").body == first
+  })
+}
+
+test "a revision is refused if its passage has changed, or if it makes no sense" {
+  with_server(() => {
+    meeting = drafted_meeting("2027-01-04")
+    for passage in [2, 3] { _ = revise_draft(meeting, change("strike", passage)) }
+    refused = [
+      (change("replace", 2, ["Paid $70."]), "outdated"),
+      (change("insert_after", 2, ["More."]), "outdated"),
+      (change("strike", 4), "no_such_passage"),
+      (change("replace", 1, ["Opened."]), "no_change"),
+      (change("strike", 1), "bad_length"),
+    ]
+
+    for (body, code) in refused { expect revise_draft(meeting, body).text_at("error") == code }
+    expect revise_draft(meeting, change("replace", 1)).status() == 400
+    expect revise_draft(meeting, change("strike", 1, ["Why?"])).status() == 400
+    expect wording_of(meeting) == ["Opened."]
   })
 }

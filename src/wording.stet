@@ -1,4 +1,4 @@
-// The wording of a set of minutes, as a list of passages.
+// The wording of a set of minutes, as a list of passages, and changes to it.
 import json { Json }
 
 const max_passages = 5_000
@@ -7,7 +7,9 @@ const max_bytes = 1_000_000
 pub type PassageText = Text
   where not it.is_blank() and it.size <= 20_000, "must have 1 to 20,000 bytes, and not be blank"
 
-// An id stands for one wording of a passage. It isn't a position.
+// An id isn't a position. It stands for one wording of a passage, and a passage that's reworded
+// gets a new one. So a change can't find its target once that has changed, even if it's changed
+// back.
 pub data Passage is Json { id: Int, text: PassageText }
 
 // Makes a passage of each text, with the ids that follow `last_id`.
@@ -23,4 +25,48 @@ pub fn numbered(texts: [PassageText], last_id: Int) -> List<Passage> {
 // Minutes can't be empty, since an amendment needs a passage to refer to.
 pub fn fits(passages: [Passage]) -> Bool {
   1 <= passages.size <= max_passages and passages.sum(passage => passage.text.size) <= max_bytes
+}
+
+pub type Action = replace | strike | insert_before | insert_after
+
+// A change as a clerk or a member sends it. `passage` is the id of its target.
+pub data ChangeRequest is Json { action: Action, passage: Int, wording: List<PassageText> = [] }
+  where (action is :strike) == wording.is_empty(),
+    "needs wording, unless it's a strike, which has none"
+
+// `target` is the passage as the author of the change saw it.
+pub data Change is Json { action: Action, target: Passage, wording: List<PassageText> }
+
+// Returns none if the change's target isn't among the passages. Its wording gets the ids that
+// follow `last_id`.
+pub fn Change.applied_to(self, passages: [Passage], last_id: Int) -> List<Passage>? {
+  claim (result is not none) == passages.has(@target)
+  claim if result is some(after) { @turns(passages, after) }
+
+  // Nothing is lost, apart from the passage that the author saw and meant to remove.
+  claim if result is some(after) {
+    every passage in passages {
+      after.has(passage) or (passage == @target and @action is :replace | :strike)
+    }
+  }
+
+  at = try passages.find(@target)
+  start = if @action is :insert_after { at + 1 } else { at }
+  end = if @action is :insert_before { at } else { at + 1 }
+  passages[..start] + numbered(@wording, last_id) + passages[end..]
+}
+
+// Whether `after` is `before` with this change made, and no other.
+pub spec fn Change.turns(self, before: [Passage], after: [Passage]) -> Bool {
+  at = before.find(@target) else return false
+  (head, tail) = match @action {
+    :replace | :strike => (before[..at], before[at + 1..])
+    :insert_before => (before[..at], before[at..])
+    :insert_after => (before[..at + 1], before[at + 1..])
+  }
+
+  after.size == head.size + @wording.size + tail.size
+    and after[..head.size] == head
+    and after[head.size + @wording.size..] == tail
+    and every i in 0..@wording.size { after[head.size + i].text == @wording[i] }
 }
