@@ -1,5 +1,5 @@
 // A register of one council's or board's minutes. NOTES.md lists the rules that must always hold,
-// and state.stet holds every change to them.
+// and rules.stet holds every change to them.
 
 import cores
 import settings

@@ -1,4 +1,6 @@
-// The stored data, and the rules that every change to it has to follow.
+// The stored data. rules.stet has the rules that every change to it has to follow.
+part rules
+
 import error
 import time { Date }
 import server/saved_state { Tx }
@@ -80,22 +82,6 @@ pub fn State.has_votes_on(self, meeting_id: Str) -> Bool {
   @votes.count_by(it => it.taken_at, meeting_id) > 0
 }
 
-// Every vote that was ever recorded agrees with the seats as they're recorded now.
-spec fn State.accounts_for_every_vote(self) -> Bool {
-  every vote_id: Text, member_id: Text {
-    if @votes.row(vote_id) is some(vote) {
-      vote.roll.times_counted(member_id)
-        == if @members.row(member_id) is some(member) and member.is_seated_on(vote.date) {
-          1
-        } else {
-          0
-        }
-    }
-  }
-}
-
-pub proof fn new_state_accounts_for_every_vote() { claim State {}.accounts_for_every_vote() }
-
 // Saves minutes that have a new version, and adds that to their history.
 pub fn State.save_version(edit self, meeting_id: Str, take minutes: Minutes) {
   @versions.insert((meeting_id, minutes.current.number), minutes.current)
@@ -106,66 +92,4 @@ pub fn State.save_version(edit self, meeting_id: Str, take minutes: Minutes) {
 pub fn State.token_holder(self, hash: Str) -> Text? {
   (member_id, _) = try @token_hashes.find(it => it.hash, hash)
   member_id
-}
-
-pub State is saved_state.Stored {
-  // A token may be revoked while a request that used it is waiting for its turn.
-  fn check_caller(self, user: saved_state.AppUser, _now: Moment) {
-    hash = user.key_hash else return
-    if @token_holder(hash) is none { fail error.new(401, code: "token_revoked") }
-  }
-
-  // These run after every change, and are proved for every route, including any added later.
-  fn rules(before: State, after: State, edit tx: Tx) {
-    // A new table won't compile until it's listed here.
-    State { members, token_hashes, meetings, votes, minutes, versions } = after
-
-    is_record_unchanged = members.all_changes(before.members, (_, _, _) => false)
-      and token_hashes.all_changes(before.token_hashes, (_, _, _) => false)
-      and meetings.all_changes(before.meetings, (_, _, _) => false)
-      and votes.all_changes(before.votes, (_, _, _) => false)
-      and minutes.all_changes(before.minutes, (_, _, _) => false)
-      and versions.all_changes(before.versions, (_, _, _) => false)
-    kept_only_clerks =
-      tx.keeps_rule("only a clerk keeps the record", tx.role >= clerk_role or is_record_unchanged)
-    proved require kept_only_clerks
-
-    only_adds = votes.all_old_rows(before.votes, _ => false)
-      and versions.all_old_rows(before.versions, _ => false)
-    kept_history = tx.keeps_rule("what was recorded is never changed", only_adds)
-    proved require kept_history
-
-    is_in_history = minutes.all_changes(before.minutes, (id, was, new) => {
-      now = new else return false
-      was?.current == now.current or versions.get((id, now.current.number)) == now.current
-    })
-
-    kept_versions = tx.keeps_rule("every version is stored", is_in_history)
-    proved require kept_versions
-
-    votes_add_up = votes.all_changes(before.votes, (_, _, new_vote) => {
-      vote = new_vote else return true
-      meetings.get(vote.meeting_id)?.date == vote.date
-        and vote.roll.miscount(seated_on(members, vote.date)) is none
-    })
-
-    kept_count = tx.keeps_rule("a vote counts each seated member once", votes_add_up)
-    proved require kept_count
-
-    is_footing_fixed = members.all_changes(
-      before.members,
-      (_, was, now) => keeps_votes_whole(before.votes, was, now),
-    )
-      and meetings.all_changes(before.meetings, (id, was, _) => {
-        was is none or not before.has_votes_on(id)
-      })
-
-    kept_footing =
-      tx.keeps_rule("the seats and the meeting behind a vote stay fixed", is_footing_fixed)
-    proved require kept_footing
-
-    if not tx.skips_proof {
-      proved require if before.accounts_for_every_vote() { after.accounts_for_every_vote() }
-    }
-  }
 }

@@ -1,0 +1,94 @@
+// The rules that every change to the stored data has to follow. They're tested as each change ends,
+// and are proved for every route, including any that's added later.
+part of state
+
+pub State is saved_state.Stored {
+  // A token may be revoked while a request that used it is waiting for its turn.
+  fn check_caller(self, user: saved_state.AppUser, _now: Moment) {
+    hash = user.key_hash else return
+    if @token_holder(hash) is none { fail error.new(401, code: "token_revoked") }
+  }
+
+  fn rules(before: State, after: State, edit tx: Tx) {
+    // A new table won't compile until it's listed here. Give it a rule.
+    State { members: _, token_hashes: _, meetings: _, votes: _, minutes: _, versions: _ } = after
+
+    may_keep_record = tx.role >= clerk_role or leaves_record_alone(before, after)
+    kept_only_clerks = tx.keeps_rule("only a clerk keeps the record", may_keep_record)
+    proved require kept_only_clerks
+
+    kept_history = tx.keeps_rule("what was recorded is never changed", only_adds(before, after))
+    proved require kept_history
+
+    kept_versions = tx.keeps_rule("every version is stored", stores_versions(before, after))
+    proved require kept_versions
+
+    kept_count = tx.keeps_rule("a vote counts each seated member once", votes_add_up(before, after))
+    proved require kept_count
+
+    kept_footing = tx.keeps_rule(
+      "the seats and the meeting behind a vote stay fixed",
+      keeps_footing_of_votes(before, after),
+    )
+    proved require kept_footing
+
+    if not tx.skips_proof {
+      proved require if before.accounts_for_every_vote() { after.accounts_for_every_vote() }
+    }
+  }
+}
+
+fn leaves_record_alone(before: State, after: State) -> Bool {
+  after.members.all_changes(before.members, (_, _, _) => false)
+    and after.token_hashes.all_changes(before.token_hashes, (_, _, _) => false)
+    and after.meetings.all_changes(before.meetings, (_, _, _) => false)
+    and after.votes.all_changes(before.votes, (_, _, _) => false)
+    and after.minutes.all_changes(before.minutes, (_, _, _) => false)
+    and after.versions.all_changes(before.versions, (_, _, _) => false)
+}
+
+fn only_adds(before: State, after: State) -> Bool {
+  after.votes.all_old_rows(before.votes, _ => false)
+    and after.versions.all_old_rows(before.versions, _ => false)
+}
+
+fn stores_versions(before: State, after: State) -> Bool {
+  after.minutes.all_changes(before.minutes, (id, was, new) => {
+    now = new else return false
+    was?.current == now.current or after.versions.get((id, now.current.number)) == now.current
+  })
+}
+
+fn votes_add_up(before: State, after: State) -> Bool {
+  after.votes.all_changes(before.votes, (_, _, new) => {
+    vote = new else return true
+    after.meetings.get(vote.meeting_id)?.date == vote.date
+      and vote.roll.miscount(seated_on(after.members, vote.date)) is none
+  })
+}
+
+fn keeps_footing_of_votes(before: State, after: State) -> Bool {
+  after.members.all_changes(
+    before.members,
+    (_, was, now) => keeps_votes_whole(before.votes, was, now),
+  )
+    and after.meetings.all_changes(before.meetings, (id, was, _) => {
+      was is none or not before.has_votes_on(id)
+    })
+}
+
+// Every vote that was ever recorded agrees with the seats as they're recorded now.
+spec fn State.accounts_for_every_vote(self) -> Bool {
+  every vote_id: Text, member_id: Text {
+    if @votes.row(vote_id) is some(vote) {
+      vote.roll.times_counted(member_id)
+        == if @members.row(member_id) is some(member) and member.is_seated_on(vote.date) {
+          1
+        } else {
+          0
+        }
+    }
+  }
+}
+
+pub proof fn new_state_accounts_for_every_vote() { claim State {}.accounts_for_every_vote() }
