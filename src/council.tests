@@ -90,3 +90,12 @@ pub fn drafted_meeting(date: Str) -> Text {
   expect draft(meeting, ["Opened.", "Paid $50.", "Closed."]).status() == 201
   meeting
 }
+
+pub fn amend(member: Councillor, meeting: Str, body: Str) -> Reply {
+  member.client.post("/meetings/{meeting}/minutes/amendments", body)
+}
+
+// Returns the present status of the proposal that's in this reply.
+pub fn status_of(meeting: Str, proposed: Reply) -> Text {
+  clerk().get("/meetings/{meeting}/minutes/proposals/{proposed.text_at("id")}").text_at("status")
+}

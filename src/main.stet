@@ -11,6 +11,7 @@ import ./access
 import ./meeting_routes
 import ./member_routes
 import ./minutes_routes
+import ./proposal_routes
 import ./refusals
 import ./state { clerk_role, database }
 import ./vote_routes
@@ -19,6 +20,7 @@ fn add_routes(edit router: http.Router<Text>) {
   member_routes.add_routes(edit router)
   meeting_routes.add_routes(edit router)
   minutes_routes.add_routes(edit router)
+  proposal_routes.add_routes(edit router)
   vote_routes.add_routes(edit router)
   router.health("/healthz", () => true)
 }

@@ -1,5 +1,6 @@
 // One meeting's minutes, and the steps by which they may change.
 import server/store
+import ./proposal { Kind, Proposal }
 import ./wording { Change, ChangeRequest, numbered, Passage, PassageText }
 
 pub table Refusal | message: Literal {
@@ -45,6 +46,20 @@ pub fn Minutes.change_for(self, request: ChangeRequest) -> Change {
 pub fn Minutes.revise(edit self, change: Change, clerk: Str, now: Moment) {
   @apply(change, :clerk(clerk), now)
 }
+
+pub fn Minutes.propose(
+  self,
+  kind: Kind,
+  request: ChangeRequest,
+  member_id: Str,
+  now: Moment,
+) -> Proposal {
+  change = @change_for(request)
+  _ = @wording_after(change)  // Refuse it now if it couldn't be adopted.
+  Proposal { kind, change, version: @current.number, member_id, proposed_at: now }
+}
+
+pub fn Minutes.has_target_of(self, change: Change) -> Bool { @current.passages.has(change.target) }
 
 fn Minutes.wording_after(self, change: Change) -> List<Passage> {
   passages = change.applied_to(@current.passages, @last_passage_id) else fail Refusal.outdated

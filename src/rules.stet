@@ -11,11 +11,23 @@ pub State is saved_state.Stored {
 
   fn rules(before: State, after: State, edit tx: Tx) {
     // A new table won't compile until it's listed here. Give it a rule.
-    State { members: _, token_hashes: _, meetings: _, votes: _, minutes: _, versions: _ } = after
+    State {
+      members: _,
+      token_hashes: _,
+      meetings: _,
+      votes: _,
+      minutes: _,
+      versions: _,
+      proposals: _,
+    } = after
 
     may_keep_record = tx.role >= clerk_role or leaves_record_alone(before, after)
     kept_only_clerks = tx.keeps_rule("only a clerk keeps the record", may_keep_record)
     proved require kept_only_clerks
+
+    kept_only_members =
+      tx.keeps_rule("only a seated member proposes", is_proposed_by_member(before, after, tx))
+    proved require kept_only_members
 
     kept_history = tx.keeps_rule("what was recorded is never changed", only_adds(before, after))
     proved require kept_history
@@ -47,9 +59,19 @@ fn leaves_record_alone(before: State, after: State) -> Bool {
     and after.versions.all_changes(before.versions, (_, _, _) => false)
 }
 
+fn is_proposed_by_member(before: State, after: State, tx: Tx) -> Bool {
+  after.proposals.all_changes(before.proposals, (_, _, new) => {
+    proposal = new else return true
+    tx.role < clerk_role
+      and proposal.member_id == tx.user_id
+      and has_seat(before.members.get(tx.user_id), time.date(tx.now))
+  })
+}
+
 fn only_adds(before: State, after: State) -> Bool {
   after.votes.all_old_rows(before.votes, _ => false)
     and after.versions.all_old_rows(before.versions, _ => false)
+    and after.proposals.all_old_rows(before.proposals, _ => false)
 }
 
 fn stores_versions(before: State, after: State) -> Bool {

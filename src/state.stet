@@ -6,6 +6,7 @@ import time { Date }
 import server/saved_state { Tx }
 import server/store
 import ./minutes { Minutes, Version }
+import ./proposal { Proposal }
 import ./seats { Member, Name }
 import ./vote { Vote }
 
@@ -13,6 +14,9 @@ pub const member_role = 0
 pub const clerk_role = 1
 
 pub data Meeting { date: Date, title: Name }
+
+// The id of the meeting whose minutes it would change, and its own.
+pub type ProposalKey = (Text, Text)
 
 pub type Votes = store.Table<Text, Vote, store.InMemory, VoteIndexes>
 
@@ -24,6 +28,8 @@ pub type State {
   pub votes: Votes = store.Table(),
   pub minutes: store.Table<Text, Minutes> = store.Table(),          // by meeting
   pub versions: store.Table<(Text, Int), Version> = store.Table(),  // by meeting and number
+  pub proposals: store.Table<ProposalKey, Proposal, store.InMemory, ProposalIndexes> =
+    store.Table(),
 }
 
 pub State is store.Tables
@@ -46,6 +52,14 @@ pub data VoteIndexes { taken_at: store.Index<Text> }
 
 VoteIndexes is store.Indexes<Text, Vote> {
   fn add_keys(edit self, _id: Text, vote: Vote) { @taken_at.add(vote.meeting_id) }
+}
+
+pub data ProposalIndexes { author: store.Index<(Text, Text)> }
+
+ProposalIndexes is store.Indexes<ProposalKey, Proposal> {
+  fn add_keys(edit self, key: ProposalKey, proposal: Proposal) {
+    @author.add((key.0, proposal.member_id))
+  }
 }
 
 pub fn seated_on(members: store.Table<Text, Member>, date: Date) -> Set<Text> {

@@ -3,6 +3,7 @@
 import ./roll { Roll }
 import ./seats { Term }
 import ./vote { Motion, Subject }
+import ./wording { Change }
 
 const january = Date { year: 2027, month: 1, day: 4 }
 const february = Date { year: 2027, month: 2, day: 1 }
@@ -32,8 +33,23 @@ fn first_draft() -> Minutes {
   Minutes.draft(["Opened.", "Closed."], "carol", Moment.epoch()) catch _ { panic("that fits") }
 }
 
-// Ann is the only member, and has voted in January, whose minutes are in draft. A meeting's id is
-// its date.
+// Strikes the first draft's passage at this position.
+fn strike(at: Size) -> Change {
+  Change { action: :strike, target: first_draft().current.passages[at], wording: [] }
+}
+
+fn proposal_by(member_id: Str) -> Proposal {
+  Proposal {
+    kind: :amendment,
+    change: strike(0),
+    version: 1,
+    member_id,
+    proposed_at: Moment.epoch(),
+  }
+}
+
+// Ann is the only member, and has voted in January, whose minutes are in draft. She has proposed
+// to strike their first passage. A meeting's id is its date.
 fn small_council() -> State {
   var state = State {}
   state.members.insert("ann", seated_from(january))
@@ -43,6 +59,7 @@ fn small_council() -> State {
 
   state.votes.insert("first", motion_on(january, ayes()))
   state.save_version("{january}", first_draft())
+  state.proposals.insert(("{january}", "strike"), proposal_by("ann"))
   state
 }
 
@@ -90,6 +107,7 @@ test "what was recorded is never changed" {
   reversed = motion_on(january, Roll { against: ["ann"] })
   expect broken_by_clerk(state => state.votes.put("first", reversed)) == rule
   expect broken_by_clerk(state => state.versions.remove(("{january}", 1))) == rule
+  expect broken_by_clerk(state => state.proposals.remove(("{january}", "strike"))) == rule
 }
 
 test "the seats and the meeting behind a vote stay fixed" {
@@ -109,4 +127,17 @@ test "every version is stored" {
   expect broken_by_clerk(state => state.save_version("{february}", first_draft())) == ""
   expect broken_by_clerk(state => state.minutes.insert("{february}", first_draft())) == rule
   expect broken_by_clerk(state => state.minutes.remove("{january}")) == rule
+}
+
+fn broken_by_proposal(user: Str, author: Str) -> Text {
+  broken_by(small_council(), user, state => {
+    state.proposals.insert(("{january}", "new"), proposal_by(author))
+  })
+}
+
+test "only a seated member proposes" {
+  expect broken_by_proposal("ann", "ann") == ""
+  for (user, author) in [("bo", "bo"), ("ann", "bo"), ("carol", "ann")] {
+    expect broken_by_proposal(user, author) == "only a seated member proposes"
+  }
 }

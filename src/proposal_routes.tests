@@ -1,0 +1,55 @@
+import server/scenarios
+import ./council {
+  add_member, amend, change, clerk, drafted_meeting, revise_draft, status_of, with_server,
+  wording_of,
+}
+
+with scenarios
+
+test "an amendment quotes its passage, and is outdated once that changes, even if it's changed back" {
+  with_server(() => {
+    ann = add_member("Ann")
+    meeting = drafted_meeting("2027-01-04")
+    proposed = amend(ann, meeting, change("replace", 2, ["Paid $60."]))
+    expect proposed.status() == 201 and proposed.text_at("change.target.text") == "Paid $50."
+    expect proposed.text_at("member") == ann.id and proposed.int_at("written_against") == 1
+    expect wording_of(meeting) == ["Opened.", "Paid $50.", "Closed."]
+
+    _ = revise_draft(meeting, change("strike", 1))
+    expect status_of(meeting, proposed) == "open"
+    _ = revise_draft(meeting, change("replace", 2, ["Paid $55."]))
+    expect status_of(meeting, proposed) == "outdated"
+    _ = revise_draft(meeting, change("replace", 4, ["Paid $50."]))
+    expect status_of(meeting, proposed) == "outdated"
+
+    expect amend(ann, meeting, change("replace", 2, ["Paid $60."])).text_at("error") == "outdated"
+    expect ann.client.get("/meetings/{meeting}/minutes/proposals").int_at("items.size") == 1
+  })
+}
+
+test "only a member who is seated today may propose" {
+  with_server(() => {
+    meeting = drafted_meeting("2027-01-04")
+    strike = change("strike", 1)
+    former = add_member("Ann", `[{"from":"2020-01-01","through":"2027-02-28"}]`)
+    elected = add_member("Bo", `[{"from":"2027-03-02"}]`)
+    for member in [former, elected] { expect amend(member, meeting, strike).status() == 403 }
+    expect clerk().post("/meetings/{meeting}/minutes/amendments", strike).status() == 403
+
+    sitting = add_member("Cy", `[{"from":"2027-03-01","through":"2027-03-01"}]`)
+    expect amend(sitting, meeting, strike).status() == 201
+    expect amend(sitting, "nothing", strike).status() == 404
+  })
+}
+
+test "a member may make 200 proposals on one meeting's minutes" {
+  with_server(() => {
+    (ann, bo) = (add_member("Ann"), add_member("Bo"))
+    meeting = drafted_meeting("2027-01-04")
+    strike = change("strike", 1)
+    for _ in 0..200 { expect amend(ann, meeting, strike).status() == 201 }
+    expect amend(ann, meeting, strike).text_at("error") == "too_many_proposals"
+    expect amend(bo, meeting, strike).status() == 201
+    expect amend(ann, drafted_meeting("2027-02-01"), strike).status() == 201
+  })
+}
