@@ -99,3 +99,9 @@ pub fn amend(member: Councillor, meeting: Str, body: Str) -> Reply {
 pub fn status_of(meeting: Str, proposed: Reply) -> Text {
   clerk().get("/meetings/{meeting}/minutes/proposals/{proposed.text_at("id")}").text_at("status")
 }
+
+// The subject of a vote on the proposal that's in this reply.
+pub fn on_proposal(meeting: Str, proposed: Reply) -> Text {
+  id = proposed.text_at("id")
+  json.object().put("type", "proposal").put("minutes_of", meeting).put("id", id).finish()
+}

@@ -1,4 +1,5 @@
 // One meeting's minutes, and the steps by which they may change.
+import time { Date }
 import server/store
 import ./proposal { Kind, Proposal }
 import ./wording { Change, ChangeRequest, numbered, Passage, PassageText }
@@ -8,14 +9,19 @@ pub table Refusal | message: Literal {
   no_such_passage | "these minutes have never had a passage with that id"
   outdated        | "that passage has changed since this was written"
   no_change       | "that's the wording that the passage already has"
+  already_amended | "an amendment has been adopted, so only votes can change these minutes"
+  out_of_order    | "the current wording was adopted at a later meeting than that"
 }
 
-// What made a version: a clerk, by name.
-pub type Origin = clerk(Text)
+// A vote that carried, and the date of the meeting that took it.
+pub data Decision { vote_id: Text, date: Date }
+
+// What made a version: a clerk, by name, or the vote that adopted a proposal.
+pub type Origin = clerk(Text) | adopted(Decision)
 
 pub data Version { number: Int, passages: List<Passage>, origin: Origin, saved_at: Moment }
 
-pub type Minutes { pub readonly current: Version, last_passage_id: Int }
+pub type Minutes { pub readonly current: Version, pub readonly last_passage_id: Int }
 pub Minutes is store.Row, Equal
 
 pub fn Minutes.draft(texts: [PassageText], clerk: Str, now: Moment) -> Minutes {
@@ -44,6 +50,7 @@ pub fn Minutes.change_for(self, request: ChangeRequest) -> Change {
 }
 
 pub fn Minutes.revise(edit self, change: Change, clerk: Str, now: Moment) {
+  if @current.origin is :adopted(_) { fail Refusal.already_amended }
   @apply(change, :clerk(clerk), now)
 }
 
@@ -57,6 +64,22 @@ pub fn Minutes.propose(
   change = @change_for(request)
   _ = @wording_after(change)  // Refuse it now if it couldn't be adopted.
   Proposal { kind, change, version: @current.number, member_id, proposed_at: now }
+}
+
+pub fn Minutes.adopt(edit self, proposal: Proposal, decision: Decision, now: Moment) {
+  claim if succeeds {
+    proposal.change.turns(old @current.passages, @current.passages)
+  }
+
+  claim if fails { identical(self, old self) }
+
+  @check_order(decision.date)
+  @apply(proposal.change, :adopted(decision), now)
+}
+
+// A meeting can't have acted on wording that was adopted after it.
+fn Minutes.check_order(self, date: Date) {
+  if @current.origin is :adopted(last) and date < last.date { fail Refusal.out_of_order }
 }
 
 pub fn Minutes.has_target_of(self, change: Change) -> Bool { @current.passages.has(change.target) }

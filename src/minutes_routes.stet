@@ -28,6 +28,7 @@ data VersionView is Json {
   version: Int,
   saved_at: Moment,
   clerk: Text? = none,
+  vote: Text? = none,
   passages: List<Passage>? = none,
 }
 
@@ -37,6 +38,7 @@ fn summary(version: Version) -> VersionView {
   view = VersionView { version: version.number, saved_at: version.saved_at }
   match version.origin {
     :clerk(name) => VersionView { ..view, clerk: name }
+    :adopted(decision) => VersionView { ..view, vote: decision.vote_id }
   }
 }
 

@@ -8,7 +8,7 @@ import ./minutes { Minutes }
 import ./paging { Listing, listing, Paging }
 import ./proposal { Kind, Proposal }
 import ./refusals
-import ./state { database, member_role, State }
+import ./state { database, member_role, ProposalKey, State }
 import ./wording { Change, ChangeRequest }
 
 // This is for each member and each meeting's minutes, so that nobody can fill the store.
@@ -20,23 +20,31 @@ pub fn add_routes(edit router: http.Router<Text>) {
   router.read("GET /meetings/:meeting/minutes/proposals/:id", show)
 }
 
-type Status = open | outdated
+type Status = open | outdated | adopted | rejected
 
 data ProposalView is Json {
   id: Text,
   kind: Kind,
   status: Status,
+  vote: Text?,
   change: Change,
   written_against: Int,
   member: Text,
   proposed_at: Moment,
 }
 
-fn view(minutes: Minutes, id: Str, proposal: Proposal) -> ProposalView {
+fn view(state: State, minutes: Minutes, key: ProposalKey, proposal: Proposal) -> ProposalView {
+  decided = state.vote_on(key)
+  status: Status = match decided {
+    some((_, vote)) => if vote.roll.carries() { :adopted } else { :rejected }
+    none => if minutes.has_target_of(proposal.change) { :open } else { :outdated }
+  }
+
   ProposalView {
-    id,
+    id: key.1,
     kind: proposal.kind,
-    status: if minutes.has_target_of(proposal.change) { :open } else { :outdated },
+    status,
+    vote: decided.map(((vote_id, _)) => vote_id),
     change: proposal.change,
     written_against: proposal.version,
     member: proposal.member_id,
@@ -45,7 +53,8 @@ fn view(minutes: Minutes, id: Str, proposal: Proposal) -> ProposalView {
 }
 
 fn find(state: State, meeting: Str, id: Str) -> ProposalView {
-  view(error.found(state.minutes.get(meeting)), id, error.found(state.proposals.get((meeting, id))))
+  proposal = error.found(state.proposals.get((meeting, id)))
+  view(state, error.found(state.minutes.get(meeting)), (meeting, id), proposal)
 }
 
 fn propose_amendment(
@@ -95,8 +104,8 @@ fn list(
   database.read(request, state => {
     minutes = error.found(state.minutes.get(meeting))
     proposals = state.proposals.all().under(meeting)
-    listing(proposals.page(wanted.from, wanted.limit, ((_, id), proposal) => {
-      some(view(minutes, id, proposal))
+    listing(proposals.page(wanted.from, wanted.limit, (key, proposal) => {
+      some(view(state, minutes, key, proposal))
     }))
   })
 }

@@ -44,6 +44,16 @@ pub State is saved_state.Stored {
     )
     proved require kept_footing
 
+    kept_wording = tx.keeps_rule(
+      "amended wording changes only as a vote decided",
+      words_follow_votes(before, after),
+    )
+    proved require kept_wording
+
+    kept_effect =
+      tx.keeps_rule("a vote that carries takes effect", votes_take_effect(before, after))
+    proved require kept_effect
+
     if not tx.skips_proof {
       proved require if before.accounts_for_every_vote() { after.accounts_for_every_vote() }
     }
@@ -97,6 +107,49 @@ fn keeps_footing_of_votes(before: State, after: State) -> Bool {
     and after.meetings.all_changes(before.meetings, (id, was, _) => {
       was is none or not before.has_votes_on(id)
     })
+}
+
+fn words_follow_votes(before: State, after: State) -> Bool {
+  after.minutes.all_changes(before.minutes, (id, old_minutes, new_minutes) => {
+    now = new_minutes else return false
+    was = old_minutes else return now.current.origin is :clerk(_)
+    if now.current == was.current { return true }
+    :adopted(decision) = now.current.origin else return was.current.origin is :clerk(_)
+    proposal = proposal_adopted_by(before, after, id, decision) else return false
+    proposal.change.applied_to(was.current.passages, was.last_passage_id) == now.current.passages
+  })
+}
+
+// Returns the subject of the decision's vote, if that's entered in this change and carries.
+fn subject_carried_by(before: State, after: State, decision: Decision) -> Subject? {
+  vote = try after.votes.get(decision.vote_id)
+  is_new = not before.votes.has(decision.vote_id)
+  if is_new and vote.date == decision.date and vote.roll.carries() { vote.subject } else { none }
+}
+
+fn proposal_adopted_by(
+  before: State,
+  after: State,
+  meeting_id: Str,
+  decision: Decision,
+) -> Proposal? {
+  :proposal(adopted) = try subject_carried_by(before, after, decision) else return none
+  if adopted.minutes_of == meeting_id {
+    before.proposals.get((meeting_id, adopted.id))
+  } else {
+    none
+  }
+}
+
+fn votes_take_effect(before: State, after: State) -> Bool {
+  after.votes.all_changes(before.votes, (vote_id, _, new) => {
+    vote = new else return true
+    decision = Decision { vote_id, date: vote.date }
+    not vote.roll.carries() or match vote.subject {
+      :motion(_) => true
+      :proposal(it) => after.minutes.get(it.minutes_of)?.current.origin == Origin.adopted(decision)
+    }
+  })
 }
 
 // Every vote that was ever recorded agrees with the seats as they're recorded now.

@@ -5,10 +5,10 @@ import error
 import time { Date }
 import server/saved_state { Tx }
 import server/store
-import ./minutes { Minutes, Version }
+import ./minutes { Decision, Minutes, Origin, Version }
 import ./proposal { Proposal }
 import ./seats { Member, Name }
-import ./vote { Vote }
+import ./vote { Subject, Vote }
 
 pub const member_role = 0
 pub const clerk_role = 1
@@ -48,10 +48,20 @@ MeetingIndexes is store.Indexes<Text, Meeting> {
   fn add_keys(edit self, _id: Text, meeting: Meeting) { @date.add(meeting.date) }
 }
 
-pub data VoteIndexes { taken_at: store.Index<Text> }
+pub data VoteIndexes {
+  taken_at: store.Index<Text>,
+  minutes_of: store.Index<Text>,
+  proposal: store.Index<ProposalKey>,
+}
 
 VoteIndexes is store.Indexes<Text, Vote> {
-  fn add_keys(edit self, _id: Text, vote: Vote) { @taken_at.add(vote.meeting_id) }
+  fn add_keys(edit self, _id: Text, vote: Vote) {
+    @taken_at.add(vote.meeting_id)
+    if vote.subject.minutes_of() is some(meeting_id) { @minutes_of.add(meeting_id) }
+
+    // A proposal is decided only once.
+    if vote.subject is :proposal(it) { @proposal.add_unique((it.minutes_of, it.id)) }
+  }
 }
 
 pub data ProposalIndexes { author: store.Index<(Text, Text)> }
@@ -91,9 +101,15 @@ pub fn keeps_votes_whole(votes: Votes, was: Member?, now: Member?) -> Bool {
 
 fn has_seat(member: Member?, date: Date) -> Bool { member is some(it) and it.is_seated_on(date) }
 
-// Whether a vote was taken at this meeting.
+// Whether a vote was taken at this meeting, or about its minutes.
 pub fn State.has_votes_on(self, meeting_id: Str) -> Bool {
   @votes.count_by(it => it.taken_at, meeting_id) > 0
+    or @votes.count_by(it => it.minutes_of, meeting_id) > 0
+}
+
+// Returns the vote that decided this proposal, after its id.
+pub fn State.vote_on(self, key: ProposalKey) -> (Text, Vote)? {
+  @votes.find(it => it.proposal, key)
 }
 
 // Saves minutes that have a new version, and adds that to their history.

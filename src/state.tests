@@ -2,7 +2,7 @@
 // would notice if a rule were weakened or removed.
 import ./roll { Roll }
 import ./seats { Term }
-import ./vote { Motion, Subject }
+import ./vote { Motion, ProposalRef }
 import ./wording { Change }
 
 const january = Date { year: 2027, month: 1, day: 4 }
@@ -140,4 +140,44 @@ test "only a seated member proposes" {
   for (user, author) in [("bo", "bo"), ("ann", "bo"), ("carol", "ann")] {
     expect broken_by_proposal(user, author) == "only a seated member proposes"
   }
+}
+
+fn minutes_in(state: State) -> Minutes {
+  state.minutes.get("{january}") else panic("they're drafted")
+}
+
+fn vote_on_strike(edit state: State, date: Date, roll: Roll) {
+  subject = Subject.proposal(ProposalRef { minutes_of: "{january}", id: "strike" })
+  state.votes.insert("strike", vote_on(date, subject, roll))
+}
+
+// Changes January's minutes, and says that the vote "strike" did it.
+fn adopt(edit state: State, date: Date, change: Change) {
+  var minutes = minutes_in(state)
+  proposal = Proposal { ..proposal_by("ann"), change }
+  minutes.adopt(proposal, Decision { vote_id: "strike", date }, Moment.epoch()) catch _ {
+    panic("it applies")
+  }
+
+  state.save_version("{january}", minutes)
+}
+
+fn broken_by_adoption(roll: Roll?, change: Change?) -> Text {
+  broken_by_clerk(state => {
+    if roll is some(taken) { vote_on_strike(edit state, february, taken) }
+    if change is some(made) { adopt(edit state, february, made) }
+  })
+}
+
+test "amended wording changes only as a vote decided" {
+  rule = "amended wording changes only as a vote decided"
+  expect broken_by_adoption(ayes(), strike(0)) == ""
+  expect broken_by_adoption(ayes(), strike(1)) == rule
+  expect broken_by_adoption(none, strike(0)) == rule
+  expect broken_by_adoption(Roll { against: ["ann"] }, strike(0)) == rule
+}
+
+test "a vote that carries takes effect" {
+  expect broken_by_adoption(ayes(), none) == "a vote that carries takes effect"
+  expect broken_by_adoption(Roll { against: ["ann"] }, none) == ""
 }

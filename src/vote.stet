@@ -9,7 +9,10 @@ pub type MotionText = Text
 // Any other business of the meeting. A vote on it changes no minutes.
 pub data Motion { text: MotionText }
 
-pub type Subject = motion(Motion)
+// `minutes_of` is the id of the meeting whose minutes the proposal would change.
+pub data ProposalRef { minutes_of: Text, id: Text }
+
+pub type Subject = motion(Motion) | proposal(ProposalRef)
 pub Subject is Json { tag = :member("type") }
 
 // `meeting_id` and `date` are those of the meeting at which the vote was taken.
@@ -20,4 +23,12 @@ pub data Vote {
   roll: Roll,
   entered_by: Text,
   entered_at: Moment,
+}
+
+// Returns the id of the meeting whose minutes this is about.
+pub fn Subject.minutes_of(self) -> Text? {
+  match self {
+    :motion(_) => none
+    :proposal(proposal) => proposal.minutes_of
+  }
 }

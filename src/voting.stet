@@ -1,11 +1,12 @@
-// Entering a vote.
+// Entering a vote, and carrying out what it decides.
 import error
-import time
+import time { Date }
 import server/saved_state { Tx }
+import ./minutes { Decision, Refusal }
 import ./refusals
 import ./roll { Roll }
 import ./state { seated_on, State }
-import ./vote { Subject, Vote }
+import ./vote { ProposalRef, Subject, Vote }
 
 // The register doesn't know the council's time zone, and none is further ahead of UTC than this.
 const earliest_zone_offset = 14h
@@ -18,7 +19,7 @@ pub fn enter(
   subject: Subject,
   roll: Roll,
 ) -> Text {
-  date = error.found(state.meetings.get(meeting_id)).date
+  date = date_of(state, meeting_id)
   if date > time.date(tx.now + earliest_zone_offset) {
     fail error.conflict("that meeting hasn't been held yet", code: "meeting_not_held")
   }
@@ -30,8 +31,50 @@ pub fn enter(
 
   if roll.miscount(seated) is some(miscount) { fail refusals.of_miscount(miscount) }
 
+  if subject.minutes_of() is some(earlier_id) and date < date_of(state, earlier_id) {
+    fail error.conflict("those minutes are of a later meeting", code: "out_of_order")
+  }
+
   id = tx.new_id()
+  decision = Decision { vote_id: id, date }
+  match subject {
+    :motion(_) => {}
+    :proposal(proposal) => decide_proposal(
+      edit state,
+      proposal,
+      decision,
+      roll.carries(),
+      tx.now,
+    ) catch Refusal(refusal) {
+      fail refusals.of(refusal)
+    }
+  }
+
   vote = Vote { meeting_id, date, subject, roll, entered_by: tx.user_id, entered_at: tx.now }
   state.votes.insert(id, vote)
   id
+}
+
+fn date_of(state: State, meeting_id: Str) -> Date {
+  error.found(state.meetings.get(meeting_id)).date
+}
+
+// An outdated proposal can still be voted down, but a vote that would adopt it is refused.
+fn decide_proposal(
+  edit state: State,
+  wanted: ProposalRef,
+  decision: Decision,
+  is_carried: Bool,
+  now: Moment,
+) {
+  key = (wanted.minutes_of, wanted.id)
+  proposal = error.found(state.proposals.get(key))
+  if state.vote_on(key) is not none {
+    fail error.conflict("that proposal has already been voted on", code: "already_decided")
+  }
+
+  if not is_carried { return }
+  var minutes = error.found(state.minutes.get(wanted.minutes_of))
+  minutes.adopt(proposal, decision, now)
+  state.save_version(wanted.minutes_of, minutes)
 }

@@ -1,0 +1,63 @@
+import server/scenarios
+import ./council {
+  add_meeting, amend, change, clerk, drafted_meeting, minutes_of, on_proposal, revise_draft,
+  seat_council, status_of, vote, with_server, wording_of,
+}
+
+with scenarios
+
+test "a vote adopts or rejects an amendment, once" {
+  with_server(() => {
+    council = seat_council()
+    (january, february) = (drafted_meeting("2027-01-04"), add_meeting("2027-02-01"))
+    lost = amend(council.ann, january, change("strike", 1))
+    won = amend(council.bo, january, change("replace", 2, ["Paid $60."]))
+    expect vote(february, on_proposal(january, lost), council.tie()).status() == 201
+    adoption = vote(february, on_proposal(january, won), council.ayes())
+
+    expect status_of(january, lost) == "rejected" and status_of(january, won) == "adopted"
+    expect minutes_of(january).text_at("current.vote") == adoption.text_at("id")
+    for decided in [lost, won] {
+      again = vote(february, on_proposal(january, decided), council.ayes())
+      expect again.text_at("error") == "already_decided"
+    }
+
+    undo = revise_draft(january, change("replace", 4, ["Paid $50."]))
+    expect undo.text_at("error") == "already_amended"
+    expect wording_of(january) == ["Opened.", "Paid $60.", "Closed."]
+  })
+}
+
+test "an amendment can't overwrite newer wording, but follows a passage that has only moved" {
+  with_server(() => {
+    council = seat_council()
+    (january, february) = (drafted_meeting("2027-01-04"), add_meeting("2027-02-01"))
+    first = amend(council.ann, january, change("replace", 2, ["Paid $60.", "Took a break."]))
+    rival = amend(council.bo, january, change("replace", 2, ["Paid $70."]))
+    other = amend(council.cy, january, change("replace", 3, ["Closed at nine."]))
+    expect vote(february, on_proposal(january, first), council.ayes()).status() == 201
+
+    refused = vote(february, on_proposal(january, rival), council.ayes())
+    expect refused.status() == 409 and refused.text_at("error") == "outdated"
+    expect clerk().get("/meetings/{february}/votes").int_at("items.size") == 1
+    expect vote(february, on_proposal(january, rival), council.tie()).status() == 201
+
+    expect vote(february, on_proposal(january, other), council.ayes()).status() == 201
+    expect wording_of(january) == ["Opened.", "Paid $60.", "Took a break.", "Closed at nine."]
+  })
+}
+
+test "a meeting can't amend minutes or wording that came after it" {
+  with_server(() => {
+    council = seat_council()
+    (december, january) = (add_meeting("2026-12-07"), drafted_meeting("2027-01-04"))
+    first = on_proposal(january, amend(council.ann, january, change("strike", 1)))
+    second = on_proposal(january, amend(council.ann, january, change("strike", 2)))
+    expect vote(december, first, council.ayes()).text_at("error") == "out_of_order"
+    expect vote(add_meeting("2027-02-01"), first, council.ayes()).status() == 201
+    expect vote(january, second, council.ayes()).text_at("error") == "out_of_order"
+
+    moved = clerk().put("/meetings/{january}", `{"date":"2027-02-15","title":"Moved"}`)
+    expect moved.text_at("error") == "contradicts_vote"
+  })
+}
