@@ -105,3 +105,7 @@ pub fn on_proposal(meeting: Str, proposed: Reply) -> Text {
   id = proposed.text_at("id")
   json.object().put("type", "proposal").put("minutes_of", meeting).put("id", id).finish()
 }
+
+pub fn on_approval(meeting: Str, version: Int) -> Text {
+  json.object().put("type", "approval").put("minutes_of", meeting).put("version", version).finish()
+}

@@ -4,13 +4,16 @@ import server/store
 import ./proposal { Kind, Proposal }
 import ./wording { Change, ChangeRequest, numbered, Passage, PassageText }
 
-pub table Refusal | message: Literal {
-  bad_length      | "minutes have 1 to 5,000 passages, and at most 1,000,000 bytes of text"
-  no_such_passage | "these minutes have never had a passage with that id"
-  outdated        | "that passage has changed since this was written"
-  no_change       | "that's the wording that the passage already has"
-  already_amended | "an amendment has been adopted, so only votes can change these minutes"
-  out_of_order    | "the current wording was adopted at a later meeting than that"
+pub table Refusal  | message: Literal {
+  bad_length       | "minutes have 1 to 5,000 passages, and at most 1,000,000 bytes of text"
+  no_such_passage  | "these minutes have never had a passage with that id"
+  outdated         | "that passage has changed since this was written"
+  no_change        | "that's the wording that the passage already has"
+  already_amended  | "an amendment has been adopted, so only votes can change these minutes"
+  out_of_order     | "the current wording was adopted at a later meeting than that"
+  already_approved | "these minutes are approved, so only a correction can change them"
+  version_changed  | "that version of the minutes is no longer the current one"
+  amendments_open  | "an amendment to these minutes is still waiting for its vote"
 }
 
 // A vote that carried, and the date of the meeting that took it.
@@ -21,7 +24,14 @@ pub type Origin = clerk(Text) | adopted(Decision)
 
 pub data Version { number: Int, passages: List<Passage>, origin: Origin, saved_at: Moment }
 
-pub type Minutes { pub readonly current: Version, pub readonly last_passage_id: Int }
+pub data Approval { version: Int, decision: Decision }
+
+pub type Minutes {
+  pub readonly current: Version,
+  pub readonly last_passage_id: Int,
+  pub readonly approval: Approval? = none,
+}
+
 pub Minutes is store.Row, Equal
 
 pub fn Minutes.draft(texts: [PassageText], clerk: Str, now: Moment) -> Minutes {
@@ -50,6 +60,7 @@ pub fn Minutes.change_for(self, request: ChangeRequest) -> Change {
 }
 
 pub fn Minutes.revise(edit self, change: Change, clerk: Str, now: Moment) {
+  @check_is_draft()
   if @current.origin is :adopted(_) { fail Refusal.already_amended }
   @apply(change, :clerk(clerk), now)
 }
@@ -61,6 +72,7 @@ pub fn Minutes.propose(
   member_id: Str,
   now: Moment,
 ) -> Proposal {
+  @check_is_draft()
   change = @change_for(request)
   _ = @wording_after(change)  // Refuse it now if it couldn't be adopted.
   Proposal { kind, change, version: @current.number, member_id, proposed_at: now }
@@ -73,8 +85,20 @@ pub fn Minutes.adopt(edit self, proposal: Proposal, decision: Decision, now: Mom
 
   claim if fails { identical(self, old self) }
 
+  @check_is_draft()
   @check_order(decision.date)
   @apply(proposal.change, :adopted(decision), now)
+}
+
+pub fn Minutes.approve(edit self, version: Int, decision: Decision) {
+  @check_is_draft()
+  if version != @current.number { fail Refusal.version_changed }
+  @check_order(decision.date)
+  @approval = Approval { version, decision }
+}
+
+pub fn Minutes.check_is_draft(self) {
+  if @approval is not none { fail Refusal.already_approved }
 }
 
 // A meeting can't have acted on wording that was adopted after it.

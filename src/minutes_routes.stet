@@ -1,9 +1,10 @@
 // The routes for drafting a meeting's minutes, and for reading their versions.
 import error
 import json { Json }
+import time { Date }
 import server/http { Created, Reply, Request, Response, SignedIn, Staff }
 import server/verbs { Verbs }
-import ./minutes { Minutes, Version }
+import ./minutes { Approval, Minutes, Version }
 import ./paging { Listing, listing, Paging }
 import ./refusals
 import ./state { database, State }
@@ -32,7 +33,15 @@ data VersionView is Json {
   passages: List<Passage>? = none,
 }
 
-data MinutesView is Json { meeting: Text, current: VersionView }
+type Status = draft | approved
+data ApprovalView is Json { version: Int, vote: Text, date: Date }
+
+data MinutesView is Json {
+  meeting: Text,
+  status: Status,
+  approval: ApprovalView? = none,
+  current: VersionView,
+}
 
 fn summary(version: Version) -> VersionView {
   view = VersionView { version: version.number, saved_at: version.saved_at }
@@ -48,7 +57,13 @@ fn in_full(version: Version) -> VersionView {
 
 fn find(state: State, meeting: Str) -> MinutesView {
   minutes = error.found(state.minutes.get(meeting))
-  MinutesView { meeting, current: in_full(minutes.current) }
+  view = MinutesView { meeting, status: :draft, current: in_full(minutes.current) }
+  Approval { version, decision } = minutes.approval else return view
+  MinutesView {
+    ..view,
+    status: :approved,
+    approval: ApprovalView { version, vote: decision.vote_id, date: decision.date },
+  }
 }
 
 data DraftInput is Json { passages: List<PassageText> }

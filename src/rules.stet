@@ -50,6 +50,18 @@ pub State is saved_state.Stored {
     )
     proved require kept_wording
 
+    kept_approval = tx.keeps_rule(
+      "only a vote that carries approves minutes",
+      approvals_follow_votes(before, after),
+    )
+    proved require kept_approval
+
+    kept_approved = tx.keeps_rule(
+      "approved minutes stay as they were approved",
+      keeps_approved_minutes(before, after),
+    )
+    proved require kept_approved
+
     kept_effect =
       tx.keeps_rule("a vote that carries takes effect", votes_take_effect(before, after))
     proved require kept_effect
@@ -120,6 +132,21 @@ fn words_follow_votes(before: State, after: State) -> Bool {
   })
 }
 
+fn approvals_follow_votes(before: State, after: State) -> Bool {
+  after.minutes.all_changes(before.minutes, (id, was, now) => {
+    if was?.approval == now?.approval { return true }
+    approval = now?.approval else return false
+    voted_on = Subject.approval(VersionRef { minutes_of: id, version: approval.version })
+    subject_carried_by(before, after, approval.decision) == voted_on
+      and was?.current == now?.current
+      and now?.current.number == approval.version
+  })
+}
+
+fn keeps_approved_minutes(before: State, after: State) -> Bool {
+  after.minutes.all_old_rows(before.minutes, was => was.approval is none)
+}
+
 // Returns the subject of the decision's vote, if that's entered in this change and carries.
 fn subject_carried_by(before: State, after: State, decision: Decision) -> Subject? {
   vote = try after.votes.get(decision.vote_id)
@@ -148,6 +175,7 @@ fn votes_take_effect(before: State, after: State) -> Bool {
     not vote.roll.carries() or match vote.subject {
       :motion(_) => true
       :proposal(it) => after.minutes.get(it.minutes_of)?.current.origin == Origin.adopted(decision)
+      :approval(it) => after.minutes.get(it.minutes_of)?.approval?.decision == decision
     }
   })
 }

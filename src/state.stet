@@ -8,7 +8,7 @@ import server/store
 import ./minutes { Decision, Minutes, Origin, Version }
 import ./proposal { Proposal }
 import ./seats { Member, Name }
-import ./vote { Subject, Vote }
+import ./vote { Subject, VersionRef, Vote }
 
 pub const member_role = 0
 pub const clerk_role = 1

@@ -181,3 +181,21 @@ test "a vote that carries takes effect" {
   expect broken_by_adoption(ayes(), none) == "a vote that carries takes effect"
   expect broken_by_adoption(Roll { against: ["ann"] }, none) == ""
 }
+
+// Approves January's minutes at that meeting, and enters a vote with this roll, if there is one.
+fn approve(edit state: State, roll: Roll?) {
+  var minutes = minutes_in(state)
+  minutes.approve(1, Decision { vote_id: "final", date: january }) catch _ { panic("it's a draft") }
+  state.minutes.put("{january}", minutes)
+  subject = Subject.approval(VersionRef { minutes_of: "{january}", version: 1 })
+  if roll is some(taken) {
+    state.votes.insert("final", vote_on(january, subject, taken))
+  }
+}
+
+test "only a vote that carries approves minutes" {
+  rule = "only a vote that carries approves minutes"
+  expect broken_by_clerk(state => approve(edit state, ayes())) == ""
+  expect broken_by_clerk(state => approve(edit state, none)) == rule
+  expect broken_by_clerk(state => approve(edit state, Roll { absent: ["ann"] })) == rule
+}

@@ -12,7 +12,10 @@ pub data Motion { text: MotionText }
 // `minutes_of` is the id of the meeting whose minutes the proposal would change.
 pub data ProposalRef { minutes_of: Text, id: Text }
 
-pub type Subject = motion(Motion) | proposal(ProposalRef)
+// A vote to approve names the version that the members saw.
+pub data VersionRef { minutes_of: Text, version: Int }
+
+pub type Subject = motion(Motion) | proposal(ProposalRef) | approval(VersionRef)
 pub Subject is Json { tag = :member("type") }
 
 // `meeting_id` and `date` are those of the meeting at which the vote was taken.
@@ -30,5 +33,6 @@ pub fn Subject.minutes_of(self) -> Text? {
   match self {
     :motion(_) => none
     :proposal(proposal) => proposal.minutes_of
+    :approval(approval) => approval.minutes_of
   }
 }

@@ -2,11 +2,11 @@
 import error
 import time { Date }
 import server/saved_state { Tx }
-import ./minutes { Decision, Refusal }
+import ./minutes { Decision, Minutes, Refusal }
 import ./refusals
 import ./roll { Roll }
 import ./state { seated_on, State }
-import ./vote { ProposalRef, Subject, Vote }
+import ./vote { ProposalRef, Subject, VersionRef, Vote }
 
 // The register doesn't know the council's time zone, and none is further ahead of UTC than this.
 const earliest_zone_offset = 14h
@@ -39,15 +39,10 @@ pub fn enter(
   decision = Decision { vote_id: id, date }
   match subject {
     :motion(_) => {}
-    :proposal(proposal) => decide_proposal(
-      edit state,
-      proposal,
-      decision,
-      roll.carries(),
-      tx.now,
-    ) catch Refusal(refusal) {
-      fail refusals.of(refusal)
-    }
+    :proposal(wanted) => decide_proposal(edit state, wanted, decision, roll.carries(), tx.now)
+    :approval(wanted) => decide_approval(edit state, wanted, decision, roll.carries())
+  } catch Refusal(refusal) {
+    fail refusals.of(refusal)
   }
 
   vote = Vote { meeting_id, date, subject, roll, entered_by: tx.user_id, entered_at: tx.now }
@@ -77,4 +72,25 @@ fn decide_proposal(
   var minutes = error.found(state.minutes.get(wanted.minutes_of))
   minutes.adopt(proposal, decision, now)
   state.save_version(wanted.minutes_of, minutes)
+}
+
+fn decide_approval(edit state: State, wanted: VersionRef, decision: Decision, is_carried: Bool) {
+  if not state.versions.has((wanted.minutes_of, wanted.version)) { fail error.not_found() }
+  var minutes = error.found(state.minutes.get(wanted.minutes_of))
+  minutes.check_is_draft()
+  if not is_carried { return }
+
+  minutes.approve(wanted.version, decision)
+  if has_open_proposal(state, wanted.minutes_of, minutes) { fail Refusal.amendments_open }
+  state.minutes.put(wanted.minutes_of, minutes)
+}
+
+fn has_open_proposal(state: State, meeting_id: Str, minutes: Minutes) -> Bool {
+  for row in state.proposals.all().under(meeting_id) {
+    if state.vote_on(row.key()) is none and minutes.has_target_of(row.value().change) {
+      return true
+    }
+  }
+
+  false
 }

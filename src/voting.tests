@@ -1,7 +1,7 @@
 import server/scenarios
 import ./council {
-  add_meeting, amend, change, clerk, drafted_meeting, minutes_of, on_proposal, revise_draft,
-  seat_council, status_of, vote, with_server, wording_of,
+  add_meeting, amend, change, clerk, drafted_meeting, minutes_of, on_approval, on_proposal,
+  revise_draft, seat_council, status_of, vote, with_server, wording_of,
 }
 
 with scenarios
@@ -59,5 +59,47 @@ test "a meeting can't amend minutes or wording that came after it" {
 
     moved = clerk().put("/meetings/{january}", `{"date":"2027-02-15","title":"Moved"}`)
     expect moved.text_at("error") == "contradicts_vote"
+  })
+}
+
+test "a final vote approves the current version, once no amendment is open" {
+  with_server(() => {
+    council = seat_council()
+    (january, february) = (drafted_meeting("2027-01-04"), add_meeting("2027-02-01"))
+    amendment = amend(council.ann, january, change("strike", 1))
+    rival = amend(council.bo, january, change("replace", 1, ["Began."]))
+    expect vote(february, on_approval(january, 1), council.ayes()).text_at("error")
+      == "amendments_open"
+
+    _ = vote(february, on_proposal(january, amendment), council.ayes())
+    expect vote(february, on_approval(january, 1), council.ayes()).text_at("error")
+      == "version_changed"
+    expect vote(february, on_approval(january, 3), council.ayes()).status() == 404
+    expect vote(january, on_approval(january, 2), council.ayes()).text_at("error") == "out_of_order"
+    expect vote(february, on_approval(january, 2), council.tie()).status() == 201
+    expect minutes_of(january).text_at("status") == "draft"
+
+    final = vote(february, on_approval(january, 2), council.ayes())
+    approved = minutes_of(january)
+    expect approved.text_at("status") == "approved" and approved.int_at("approval.version") == 2
+    expect approved.text_at("approval.vote") == final.text_at("id")
+    expect status_of(january, rival) == "outdated"
+  })
+}
+
+test "approved minutes can't be revised, amended or approved again" {
+  with_server(() => {
+    council = seat_council()
+    (january, february) = (drafted_meeting("2027-01-04"), add_meeting("2027-02-01"))
+    expect vote(february, on_approval(january, 1), council.ayes()).status() == 201
+    refused = [
+      revise_draft(january, change("strike", 1)),
+      amend(council.ann, january, change("strike", 1)),
+      vote(february, on_approval(january, 1), council.ayes()),
+      vote(february, on_approval(january, 1), council.tie()),
+    ]
+
+    expect refused.all(reply => reply.text_at("error") == "already_approved")
+    expect wording_of(january) == ["Opened.", "Paid $50.", "Closed."]
   })
 }
