@@ -109,3 +109,7 @@ pub fn on_proposal(meeting: Str, proposed: Reply) -> Text {
 pub fn on_approval(meeting: Str, version: Int) -> Text {
   json.object().put("type", "approval").put("minutes_of", meeting).put("version", version).finish()
 }
+
+pub fn correct(member: Councillor, meeting: Str, body: Str) -> Reply {
+  member.client.post("/meetings/{meeting}/minutes/corrections", body)
+}

@@ -4,16 +4,18 @@ import server/store
 import ./proposal { Kind, Proposal }
 import ./wording { Change, ChangeRequest, numbered, Passage, PassageText }
 
-pub table Refusal  | message: Literal {
-  bad_length       | "minutes have 1 to 5,000 passages, and at most 1,000,000 bytes of text"
-  no_such_passage  | "these minutes have never had a passage with that id"
-  outdated         | "that passage has changed since this was written"
-  no_change        | "that's the wording that the passage already has"
-  already_amended  | "an amendment has been adopted, so only votes can change these minutes"
-  out_of_order     | "the current wording was adopted at a later meeting than that"
-  already_approved | "these minutes are approved, so only a correction can change them"
-  version_changed  | "that version of the minutes is no longer the current one"
-  amendments_open  | "an amendment to these minutes is still waiting for its vote"
+pub table Refusal     | message: Literal {
+  bad_length          | "minutes have 1 to 5,000 passages, and at most 1,000,000 bytes of text"
+  no_such_passage     | "these minutes have never had a passage with that id"
+  outdated            | "that passage has changed since this was written"
+  no_change           | "that's the wording that the passage already has"
+  already_amended     | "an amendment has been adopted, so only votes can change these minutes"
+  out_of_order        | "the current wording was adopted at a later meeting than that"
+  already_approved    | "these minutes are approved, so only a correction can change them"
+  version_changed     | "that version of the minutes is no longer the current one"
+  amendments_open     | "an amendment to these minutes is still waiting for its vote"
+  not_approved        | "these minutes are still a draft, so propose an amendment"
+  not_a_later_meeting | "a correction needs a later meeting than the one that approved the minutes"
 }
 
 // A vote that carried, and the date of the meeting that took it.
@@ -72,7 +74,7 @@ pub fn Minutes.propose(
   member_id: Str,
   now: Moment,
 ) -> Proposal {
-  @check_is_draft()
+  @check_stage(kind)
   change = @change_for(request)
   _ = @wording_after(change)  // Refuse it now if it couldn't be adopted.
   Proposal { kind, change, version: @current.number, member_id, proposed_at: now }
@@ -85,7 +87,7 @@ pub fn Minutes.adopt(edit self, proposal: Proposal, decision: Decision, now: Mom
 
   claim if fails { identical(self, old self) }
 
-  @check_is_draft()
+  @check_may_vote(proposal.kind, decision.date)
   @check_order(decision.date)
   @apply(proposal.change, :adopted(decision), now)
 }
@@ -99,6 +101,21 @@ pub fn Minutes.approve(edit self, version: Int, decision: Decision) {
 
 pub fn Minutes.check_is_draft(self) {
   if @approval is not none { fail Refusal.already_approved }
+}
+
+fn Minutes.check_stage(self, kind: Kind) {
+  match kind {
+    :amendment => @check_is_draft()
+    :correction => if @approval is none { fail Refusal.not_approved }
+  }
+}
+
+// Fails unless a meeting on this date may vote on this kind of proposal, whatever the result.
+pub fn Minutes.check_may_vote(self, kind: Kind, date: Date) {
+  @check_stage(kind)
+  if @approval is some(approval) and date <= approval.decision.date {
+    fail Refusal.not_a_later_meeting
+  }
 }
 
 // A meeting can't have acted on wording that was adopted after it.

@@ -33,7 +33,7 @@ data VersionView is Json {
   passages: List<Passage>? = none,
 }
 
-type Status = draft | approved
+type Status = draft | approved | corrected
 data ApprovalView is Json { version: Int, vote: Text, date: Date }
 
 data MinutesView is Json {
@@ -41,6 +41,7 @@ data MinutesView is Json {
   status: Status,
   approval: ApprovalView? = none,
   current: VersionView,
+  original: VersionView? = none,  // as approved, once they've been corrected
 }
 
 fn summary(version: Version) -> VersionView {
@@ -57,13 +58,16 @@ fn in_full(version: Version) -> VersionView {
 
 fn find(state: State, meeting: Str) -> MinutesView {
   minutes = error.found(state.minutes.get(meeting))
-  view = MinutesView { meeting, status: :draft, current: in_full(minutes.current) }
+  var view = MinutesView { meeting, status: :draft, current: in_full(minutes.current) }
   Approval { version, decision } = minutes.approval else return view
-  MinutesView {
-    ..view,
-    status: :approved,
-    approval: ApprovalView { version, vote: decision.vote_id, date: decision.date },
-  }
+  view.status = :approved
+  view.approval = ApprovalView { version, vote: decision.vote_id, date: decision.date }
+  if version == minutes.current.number { return view }
+
+  view.status = :corrected
+  view.original =
+    in_full(state.versions.get((meeting, version)) else panic("every version is stored"))
+  view
 }
 
 data DraftInput is Json { passages: List<PassageText> }

@@ -2,7 +2,8 @@
 import json { Json }
 import ./wording { Change }
 
-pub type Kind = amendment
+// An amendment is to a draft, and a correction is to approved minutes.
+pub type Kind = amendment | correction
 pub Kind is Json
 
 // `version` is the one that was current when it was proposed.

@@ -16,6 +16,7 @@ const max_proposals = 200
 
 pub fn add_routes(edit router: http.Router<Text>) {
   router.write("POST /meetings/:meeting/minutes/amendments", propose_amendment)
+  router.write("POST /meetings/:meeting/minutes/corrections", propose_correction)
   router.read("GET /meetings/:meeting/minutes/proposals", list)
   router.read("GET /meetings/:meeting/minutes/proposals/:id", show)
 }
@@ -64,6 +65,15 @@ fn propose_amendment(
   input: ChangeRequest,
 ) -> Response {
   propose(caller, request, meeting, :amendment, input)
+}
+
+fn propose_correction(
+  caller: SignedIn<Text>,
+  request: Request,
+  meeting: Str,
+  input: ChangeRequest,
+) -> Response {
+  propose(caller, request, meeting, :correction, input)
 }
 
 fn propose(

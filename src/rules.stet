@@ -57,7 +57,7 @@ pub State is saved_state.Stored {
     proved require kept_approval
 
     kept_approved = tx.keeps_rule(
-      "approved minutes stay as they were approved",
+      "only a later correction changes approved minutes",
       keeps_approved_minutes(before, after),
     )
     proved require kept_approved
@@ -144,7 +144,14 @@ fn approvals_follow_votes(before: State, after: State) -> Bool {
 }
 
 fn keeps_approved_minutes(before: State, after: State) -> Bool {
-  after.minutes.all_old_rows(before.minutes, was => was.approval is none)
+  after.minutes.all_changes(before.minutes, (id, was, new) => {
+    approval = was?.approval else return true
+    now = new else return false
+    :adopted(decision) = now.current.origin else return false
+    now.approval == approval
+      and decision.date > approval.decision.date
+      and proposal_adopted_by(before, after, id, decision)?.kind == :correction
+  })
 }
 
 // Returns the subject of the decision's vote, if that's entered in this change and carries.

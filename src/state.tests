@@ -1,5 +1,7 @@
 // These tests break each rule in `State.rules` on purpose. The routes never do, so nothing else
 // would notice if a rule were weakened or removed.
+import ./minutes { with_approval }
+import ./proposal { Kind }
 import ./roll { Roll }
 import ./seats { Term }
 import ./vote { Motion, ProposalRef }
@@ -198,4 +200,31 @@ test "only a vote that carries approves minutes" {
   expect broken_by_clerk(state => approve(edit state, ayes())) == ""
   expect broken_by_clerk(state => approve(edit state, none)) == rule
   expect broken_by_clerk(state => approve(edit state, Roll { absent: ["ann"] })) == rule
+}
+
+// January's minutes are approved, and the proposal "strike" is of this kind.
+fn approved_council(kind: Kind) -> State {
+  var state = small_council()
+  approve(edit state, ayes())
+  state.proposals.put(("{january}", "strike"), Proposal { ..proposal_by("ann"), kind })
+  state
+}
+
+// `Minutes.adopt` would refuse a bad correction, so this amends a draft, and then puts the approval
+// back.
+fn broken_by_correction(kind: Kind, date: Date) -> Text {
+  broken_by(approved_council(kind), "carol", state => {
+    approval = minutes_in(state).approval
+    state.minutes.put("{january}", first_draft())
+    vote_on_strike(edit state, date, ayes())
+    adopt(edit state, date, strike(0))
+    state.minutes.put("{january}", with_approval(minutes_in(state), approval))
+  })
+}
+
+test "only a later correction changes approved minutes" {
+  rule = "only a later correction changes approved minutes"
+  expect broken_by_correction(:correction, february) == ""
+  expect broken_by_correction(:correction, january) == rule
+  expect broken_by_correction(:amendment, february) == rule
 }

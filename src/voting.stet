@@ -68,8 +68,10 @@ fn decide_proposal(
     fail error.conflict("that proposal has already been voted on", code: "already_decided")
   }
 
-  if not is_carried { return }
   var minutes = error.found(state.minutes.get(wanted.minutes_of))
+  minutes.check_may_vote(proposal.kind, decision.date)
+  if not is_carried { return }
+
   minutes.adopt(proposal, decision, now)
   state.save_version(wanted.minutes_of, minutes)
 }

@@ -1,7 +1,7 @@
 import server/scenarios
 import ./council {
-  add_meeting, amend, change, clerk, drafted_meeting, minutes_of, on_approval, on_proposal,
-  revise_draft, seat_council, status_of, vote, with_server, wording_of,
+  add_meeting, amend, change, clerk, correct, texts_at, drafted_meeting, minutes_of, on_approval,
+  on_proposal, revise_draft, seat_council, status_of, vote, with_server, wording_of,
 }
 
 with scenarios
@@ -101,5 +101,35 @@ test "approved minutes can't be revised, amended or approved again" {
 
     expect refused.all(reply => reply.text_at("error") == "already_approved")
     expect wording_of(january) == ["Opened.", "Paid $50.", "Closed."]
+  })
+}
+
+test "a later meeting corrects approved minutes, and the original stays beside them" {
+  with_server(() => {
+    council = seat_council()
+    (january, february) = (drafted_meeting("2027-01-04"), add_meeting("2027-02-01"))
+    sixty = change("replace", 2, ["Paid $60."])
+    expect correct(council.ann, january, sixty).text_at("error") == "not_approved"
+    _ = vote(february, on_approval(january, 1), council.ayes())
+
+    correction = on_proposal(january, correct(council.ann, january, sixty))
+    rival = on_proposal(january, correct(council.bo, january, change("strike", 2)))
+    for meeting in [january, february, add_meeting("2027-02-01")] {
+      for roll in [council.ayes(), council.tie()] {
+        expect vote(meeting, correction, roll).text_at("error") == "not_a_later_meeting"
+      }
+    }
+
+    expect minutes_of(january).text_at("status") == "approved"
+    march = add_meeting("2027-03-01")
+    expect vote(march, correction, council.ayes()).status() == 201
+    expect vote(march, rival, council.ayes()).text_at("error") == "outdated"
+    second = on_proposal(january, correct(council.cy, january, change("strike", 3)))
+    expect vote(march, second, council.ayes()).status() == 201
+
+    corrected = minutes_of(january)
+    expect corrected.text_at("status") == "corrected"
+    expect texts_at(corrected, "current") == ["Opened.", "Paid $60."]
+    expect texts_at(corrected, "original") == ["Opened.", "Paid $50.", "Closed."]
   })
 }
