@@ -57,9 +57,12 @@ pub fn Council.tie(self) -> Roll {
 
 pub const motion = `{"type":"motion","text":"That the hall be painted"}`
 
+pub fn vote_json(subject: Str, roll: Roll) -> Text {
+  "\{\"subject\":{subject},\"roll\":{json.encode(roll)}}"
+}
+
 pub fn vote(meeting: Str, subject: Str, roll: Roll) -> Reply {
-  body = "\{\"subject\":{subject},\"roll\":{json.encode(roll)}}"
-  clerk().post("/meetings/{meeting}/votes", body)
+  clerk().post("/meetings/{meeting}/votes", vote_json(subject, roll))
 }
 
 pub fn draft(meeting: Str, passages: [Str]) -> Reply {

@@ -1,0 +1,120 @@
+// The whole server, under races, failures and callers who shouldn't be let in.
+import tasks
+import server/access_test { Customer }
+import server/request_search
+import server/scenarios { Reply }
+import ./council {
+  add_meeting, add_member, amend, change, clerk, correct, drafted_meeting, minutes_of, motion,
+  on_approval, on_proposal, revise_draft, seat_council, set_terms, vote, vote_json, with_server,
+  wording_of,
+}
+import ./roll { Roll }
+
+with scenarios
+
+// Sends two requests at once, in every order of the server's tasks, and returns which one worked.
+fn only_winner(send: concurrent fn(Int) -> Reply) -> Int {
+  replies = simulate(only: [], () => tasks.map_index(2, i => send(i)))
+  expect replies.count(reply => reply.status() < 300) == 1
+  replies.find_where(reply => reply.status() < 300) else panic("one of them worked")
+}
+
+test "when rival amendments are adopted at once, only one takes effect" {
+  with_server(() => {
+    council = seat_council()
+    meeting = drafted_meeting("2027-01-04")
+    rivals = ["Paid $60.", "Paid $70."]
+    subjects = rivals.map(text => {
+      on_proposal(meeting, amend(council.ann, meeting, change("replace", 2, [text])))
+    })
+
+    winner = only_winner(i => vote(meeting, subjects[i], council.ayes()))
+    expect wording_of(meeting) == ["Opened.", rivals[winner], "Closed."]
+    expect clerk().get("/meetings/{meeting}/votes").int_at("items.size") == 1
+  })
+}
+
+test "a revision or an amendment that races the final vote doesn't slip past it" {
+  with_server(() => {
+    council = seat_council()
+    meeting = drafted_meeting("2027-01-04")
+    is_by_clerk = each(true, false)
+    winner = only_winner(i => {
+      if i == 0 {
+        return vote(meeting, on_approval(meeting, 1), council.ayes())
+      }
+
+      strike = change("strike", 1)
+      if is_by_clerk { revise_draft(meeting, strike) } else { amend(council.ann, meeting, strike) }
+    })
+
+    expect minutes_of(meeting).text_at("status") == if winner == 0 { "approved" } else { "draft" }
+  })
+}
+
+test "a vote and the end of a seat that it counts aren't both saved" {
+  with_server(() => {
+    council = seat_council()
+    meeting = add_meeting("2027-01-04")
+    _ = only_winner(i => {
+      if i == 0 { vote(meeting, motion, council.ayes()) } else { set_terms(council.ann, "[]") }
+    })
+  })
+}
+
+test "whatever fails, a vote and its amendment are saved together, and only once" {
+  with_server(() => {
+    council = seat_council()
+    meeting = drafted_meeting("2027-01-04")
+    amendment = amend(council.ann, meeting, change("insert_after", 3, ["Signed."]))
+    body = vote_json(on_proposal(meeting, amendment), council.ayes())
+    (sender, path) = (clerk().with_header("idempotency-key", "k"), "/meetings/{meeting}/votes")
+
+    reply = simulate(() => sender.post(path, body))
+    saved = clerk().get(path).int_at("items.size")
+    expect wording_of(meeting).size == 3 + saved
+    if reply.end is :status(201) { expect saved == 1 }
+
+    expect sender.post(path, body).status() == 201
+    expect clerk().get(path).int_at("items.size") == 1
+    expect wording_of(meeting) == ["Opened.", "Paid $50.", "Closed.", "Signed."]
+  })
+}
+
+// Takes one set of minutes through every stage, and leaves another in draft. Everyone reads the
+// same record, so a "customer" is just another member.
+fn set_up_member(name: Str) -> Customer {
+  // Each sits in a year of their own, so that their seat doesn't contradict another's votes.
+  year = 2000 + clerk().get("/members").int_at("items.size")
+  terms = "[\{\"from\":\"{year}-01-01\",\"through\":\"{year}-12-31\"},\{\"from\":\"2027-01-01\"}]"
+  member = add_member(name, terms)
+  ayes = Roll { in_favor: [member.id] }
+  (first, second) = (drafted_meeting("{year}-01-04"), drafted_meeting("{year}-02-01"))
+  _ = revise_draft(second, change("insert_after", 3, ["Signed."]))
+  _ = revise_draft(second, change("strike", 2))
+  _ = amend(member, second, change("strike", 1))
+  _ = vote(first, on_proposal(first, amend(member, first, change("strike", 1))), ayes)
+  _ = vote(first, on_approval(first, 2), ayes)
+  correction = correct(member, first, change("strike", 2))
+  expect vote(second, on_proposal(first, correction), ayes).status() == 201
+
+  Customer {
+    people: [member.client],
+    staff: [clerk()],
+    refused: [
+      (
+        member.client,
+        "POST PUT DELETE /* except /meetings/:meeting/minutes/amendments /meetings/:meeting/minutes/corrections",
+      ),
+    ],
+  }
+}
+
+test "only clerks write, apart from proposals, and strangers see nothing" {
+  set_time_limit(5m)
+  access_test.run(with_server, set_up_member, [:shared("/*")])
+}
+
+test "no sequence of requests breaks a rule or gets a 500" (seed: request_search.Seed) {
+  request_search.run(with_server, seed, set_up_member)
+}
