@@ -1,0 +1,229 @@
+// Runs generated steps on the server and on a plain model of one meeting's minutes, and compares
+// them after each. The model knows nothing of passages' ids. Every text that's sent is different,
+// so it just looks for the text that a proposal was written against.
+import json
+import server/scenarios { Reply, kill, start }
+import ./council {
+  add_meeting, amend, change, clerk, correct, Council, drafted_meeting, minutes_of, on_approval,
+  on_proposal, revise_draft, seat_council, status_of, texts_at, vote, with_server,
+}
+import ./roll { Roll }
+
+type Pick = Int where 0 <= it <= 5
+type Month = Int where 0 <= it <= 3  // The minutes are of month 1.
+type Edit = replace | strike | insert_before | insert_after
+type Tally = majority | with_abstention | unanimous | tied | no_quorum | miscounted
+
+type Step =
+  | revise(Edit, Pick)
+  | propose(Edit, Pick, Bool)  // with whether it's a correction
+  | decide(Pick, Month, Tally)
+  | propose_and_decide(Edit, Pick, Month)
+  | approve(Pick, Month, Tally)  // of the current version, or for a high pick the one before
+  | crash
+
+type Steps = List<Step> where it.size <= 24
+
+data Proposed {
+  how: Edit,
+  old_text: Text,
+  new_text: Text,
+  is_correction: Bool,
+  reply: Reply,
+  result: Text? = none,
+}
+
+data Model {
+  history: List<List<Text>> = [["Opened.", "Paid $50.", "Closed."]],
+  proposals: List<Proposed> = [],
+  last_adopted_in: Int? = none,
+  approved_in: Int? = none,
+  approved_version: Int = 0,
+  vote_count: Int = 0,
+  text_count: Int = 0,
+}
+
+data World { council: Council, meetings: List<Text> }
+
+fn Model.now(self) -> List<Text> { @history[@history.size - 1] }
+
+fn Model.new_text(edit self) -> Text {
+  @text_count += 1
+  "Text {@text_count}"
+}
+
+// Returns none if the old text is gone, or nothing would be left.
+fn Model.edited(self, how: Edit, old_text: Text, new_text: Text) -> List<Text>? {
+  in_its_place: List<Text> = match how {
+    :replace => [new_text]
+    :strike => []
+    :insert_before => [new_text, old_text]
+    :insert_after => [old_text, new_text]
+  }
+
+  var texts = List<Text>()
+  for text in @now() {
+    if text == old_text { texts.extend(in_its_place) } else { texts.push(text) }
+  }
+
+  if @now().has(old_text) and not texts.is_empty() { texts } else { none }
+}
+
+fn Model.status(self, proposed: Proposed) -> Text {
+  proposed.result else (if @now().has(proposed.old_text) { "open" } else { "outdated" })
+}
+
+fn Tally.wins(self) -> Bool { self is :majority | :with_abstention | :unanimous }
+
+fn World.vote(self, month: Month, subject: Str, tally: Tally) -> Reply {
+  (ann, bo, cy) = (@council.ann.id, @council.bo.id, @council.cy.id)
+  roll = match tally {
+    :majority => Roll { in_favor: [ann, bo], against: [cy] }
+    :with_abstention => Roll { in_favor: [ann], abstaining: [bo], absent: [cy] }
+    :unanimous => Roll { in_favor: [ann, bo, cy] }
+    :tied => Roll { in_favor: [ann], against: [bo], absent: [cy] }
+    :no_quorum => Roll { in_favor: [ann], absent: [bo, cy] }
+    :miscounted => Roll { in_favor: [ann, bo], absent: [bo] }
+  }
+
+  vote(@meetings[month], subject, roll)
+}
+
+fn World.change_at(self, at: Int, how: Edit, new_text: Str) -> Text {
+  id = minutes_of(@meetings[1]).int_at("current.passages.{at}.id")
+  if how is :strike { change("strike", id) } else { change(how.name, id, [new_text]) }
+}
+
+// Expects the request to have worked or to have been refused, and returns which.
+fn agrees(reply: Reply, is_allowed: Bool) -> Bool {
+  expect if is_allowed { reply.status() == 201 } else { reply.status() is 409 | 422 }
+  is_allowed
+}
+
+fn Model.revise(edit self, world: World, how: Edit, pick: Pick) {
+  (at, new_text) = (pick % @now().size, @new_text())
+  reply = revise_draft(world.meetings[1], world.change_at(at, how, new_text))
+  texts = @edited(how, @now()[at], new_text)
+  is_clerks = @approved_in is none and @last_adopted_in is none
+  if agrees(reply, is_clerks and texts is not none) and texts is some(it) { @history.push(it) }
+}
+
+fn Model.propose(edit self, world: World, how: Edit, pick: Pick, is_correction: Bool) {
+  (at, new_text) = (pick % @now().size, @new_text())
+  (member, meeting, body) =
+    (world.council.bo, world.meetings[1], world.change_at(at, how, new_text))
+  reply = if is_correction { correct(member, meeting, body) } else { amend(member, meeting, body) }
+  old_text = @now()[at]
+  is_in_season = is_correction == (@approved_in is not none)
+  if agrees(reply, is_in_season and @edited(how, old_text, new_text) is not none) {
+    @proposals.push(Proposed { how, old_text, new_text, is_correction, reply })
+  }
+}
+
+// `pick` counts back from the latest proposal.
+fn Model.decide(edit self, world: World, pick: Pick, month: Month, tally: Tally) {
+  if @proposals.is_empty() { return }
+  at = @proposals.size - 1 - pick % @proposals.size
+  proposed = @proposals[at]
+  reply = world.vote(month, on_proposal(world.meetings[1], proposed.reply), tally)
+
+  texts = @edited(proposed.how, proposed.old_text, proposed.new_text)
+  is_in_season = if @approved_in is some(then) {
+    proposed.is_correction and month > then
+  } else {
+    month >= 1
+  }
+
+  can_apply = texts is not none and month >= (@last_adopted_in else 0)
+  may_vote = tally is not :miscounted and proposed.result is none and is_in_season
+  if not agrees(reply, may_vote and (can_apply or not tally.wins())) { return }
+
+  @vote_count += 1
+  @proposals[at].result = if tally.wins() { "adopted" } else { "rejected" }
+  if tally.wins() and texts is some(it) {
+    @history.push(it)
+    @last_adopted_in = month
+  }
+}
+
+fn Model.approve(edit self, world: World, pick: Pick, month: Month, tally: Tally) {
+  version = @history.size - pick / 4 % @history.size
+  reply = world.vote(month, on_approval(world.meetings[1], version), tally)
+  is_ready = version == @history.size
+    and month >= (@last_adopted_in else 0)
+    and @proposals.all(proposed => @status(proposed) != "open")
+  may_vote = tally is not :miscounted and @approved_in is none and month >= 1
+  if not agrees(reply, may_vote and (is_ready or not tally.wins())) { return }
+
+  @vote_count += 1
+  if tally.wins() {
+    @approved_in = month
+    @approved_version = @history.size
+  }
+}
+
+data ShownPassage is json.Json { text: Text }
+data ShownVersion is json.Json { passages: List<ShownPassage> }
+
+fn Model.compare(self, world: World) {
+  meeting = world.meetings[1]
+  shown = minutes_of(meeting)
+  expect texts_at(shown, "current") == @now() and shown.int_at("current.version") == @history.size
+  status = if @approved_in is none {
+    "draft"
+  } else if @approved_version == @history.size {
+    "approved"
+  } else {
+    "corrected"
+  }
+
+  expect shown.text_at("status") == status
+  if status == "corrected" {
+    expect texts_at(shown, "original") == @history[@approved_version - 1]
+  }
+
+  for at, texts in @history {
+    body = clerk().get("/meetings/{meeting}/minutes/versions/{at + 1}").body
+    expect json.decode<ShownVersion>(body).passages.map(passage => passage.text) == texts
+  }
+
+  for proposed in @proposals {
+    expect status_of(meeting, proposed.reply) == @status(proposed)
+  }
+
+  recorded = world.meetings.sum(id => clerk().get("/meetings/{id}/votes").int_at("items.size"))
+  expect recorded == @vote_count
+}
+
+test "the server agrees with a plain model of the minutes" (steps: Steps) with scenarios {
+  set_time_limit(120s)
+  with_server(() => {
+    meetings: List<Text> = [
+      add_meeting("2026-12-07"),
+      drafted_meeting("2027-01-04"),
+      add_meeting("2027-02-01"),
+      add_meeting("2027-03-01"),
+    ]
+
+    world = World { council: seat_council(), meetings }
+    var model = Model {}
+    for step in steps {
+      match step {
+        :revise(how, pick) => model.revise(world, how, pick)
+        :propose(how, pick, is_correction) => model.propose(world, how, pick, is_correction)
+        :decide(pick, month, tally) => model.decide(world, pick, month, tally)
+        :propose_and_decide(how, pick, month) => {
+          model.propose(world, how, pick, model.approved_in is not none)
+          model.decide(world, 0, month, :majority)
+        }
+        :approve(pick, month, tally) => model.approve(world, pick, month, tally)
+        :crash => {
+          kill()
+          start([])
+        }
+      }
+
+      model.compare(world)
+    }
+  })
+}
