@@ -1,0 +1,98 @@
+// Takes the longest minutes that are allowed through every stage on the built server, with a
+// council of 1,000, and then reads them back after a kill.
+import exec
+import json { Json }
+import settings
+import web
+
+data Made is Json { id: Text }
+data Issued is Json { token: Text }
+data Passage is Json { text: Text }
+data Version is Json { version: Int, passages: List<Passage> }
+data Minutes is Json { status: Text, current: Version, original: Version? }
+data Listing is Json { items: List<Made> }
+
+const clerk_token = "a-long-token-for-the-clerk"
+const council_size = 1_000
+
+// Starts the server, and waits until it says that it's ready.
+fn start() -> exec.Child {
+  program = settings.program("PROGRAM") else panic("PROGRAM isn't set")
+  options = exec.Start {
+    output: :pipe,
+    error: :inherit,
+    env: [exec.Variable { name: "CLERK_TOKENS", value: "carol:{clerk_token}" }],
+    overrides: exec.any_environment(),
+  }
+
+  :started(server) = exec.start(program, options) else panic("the server didn't start")
+  if Exec.stream(server, :output)?.next() is none { panic("the server didn't start") }
+  server
+}
+
+fn signed_in(token: Str) -> web.Client {
+  url = settings.url("URL") else panic("URL isn't set")
+  web.Client { site: web.site(url), auth: web.bearer_from_secret(copy token, url) }
+}
+
+fn replacement(passage: Int, text: Str) -> Text {
+  json.object().put("action", "replace").put("passage", passage).put("wording", [text]).finish()
+}
+
+fn add_meeting(clerk: web.Client, date: Str) -> Text {
+  clerk.post_json<Made>("/meetings", json.object().put("date", date).put("title", "M").finish()).id
+}
+
+fn carry(clerk: web.Client, meeting: Str, take subject: json.Writer, members: [Text]) {
+  body = json.object().object("subject", subject).object("roll", json.object().put("for", members))
+  _ = clerk.post_json<Made>("/meetings/{meeting}/votes", body.finish())
+}
+
+fn about(kind: Str, meeting: Str) -> json.Writer {
+  json.object().put("type", kind).put("minutes_of", meeting)
+}
+
+fn main() {
+  var server = start()
+  clerk = signed_in(clerk_token)
+  var members = List<Text>()
+  for _ in 0..council_size {
+    members.push(
+      clerk.post_json<Made>("/members", `{"name":"M","terms":[{"from":"2020-01-01"}]}`).id
+    )
+  }
+
+  member = signed_in(clerk.post_json<Issued>("/members/{members[0]}/token", "\{}").token)
+  (first, second) = (add_meeting(clerk, "2025-01-06"), add_meeting(clerk, "2025-02-03"))
+
+  // That's 5,000 passages, and 1,000,000 bytes that each take six in JSON.
+  var passages: List<Text> = List.filled(4_900, "\u{1}".repeat(200))
+  passages.extend(List.filled(99, "\u{1}".repeat(1)))
+  passages.push("\u{1}".repeat(19_901))
+  draft = json.object().put("passages", passages).finish()
+  _ = clerk.post_json<Minutes>("/meetings/{first}/minutes", draft)
+  revision = replacement(1, "\u{2}".repeat(200))
+  _ = clerk.post_json<Minutes>("/meetings/{first}/minutes/revisions", revision)
+
+  amended = "\u{3}".repeat(19_901)
+  amendment =
+    member.post_json<Made>("/meetings/{first}/minutes/amendments", replacement(5_000, amended))
+  carry(clerk, first, about("proposal", first).put("id", amendment.id), members)
+  carry(clerk, first, about("approval", first).put("version", 3), members)
+
+  corrected = "\u{4}".repeat(19_901)
+  correction =
+    member.post_json<Made>("/meetings/{first}/minutes/corrections", replacement(5_002, corrected))
+  carry(clerk, second, about("proposal", first).put("id", correction.id), members)
+
+  _ = exec.stop(server, :kill, 0s)
+  server = start()
+  minutes = member.get_json<Minutes>("/meetings/{first}/minutes")
+  if minutes.current.passages[4_999].text != corrected { panic("the correction is lost") }
+  if minutes.original?.passages[4_999].text != amended { panic("the original is lost") }
+  draft_read = member.get_json<Version>("/meetings/{first}/minutes/versions/1")
+  if draft_read.passages.map(passage => passage.text) != passages { panic("the draft is lost") }
+  if member.get_json<Listing>("/meetings/{first}/votes").items.size != 2 { panic("a vote is lost") }
+
+  if exec.stop(server, :term, 10s) is not :exited(0) { panic("the server didn't stop cleanly") }
+}
