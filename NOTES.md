@@ -14,3 +14,15 @@
 4. Every version and every vote stays readable, just as it was recorded. That includes the minutes as first approved.
 5. An amendment takes effect, and minutes are approved, only by a recorded vote that carried.
 6. Only clerks keep seats, draft minutes and enter votes, and only seated members propose changes.
+
+## Other rules that a user would notice
+- A term includes its first and last days. A member whose terms overlap still has one vote.
+- "Today", for who may propose, is the date in UTC. A vote can be entered once its meeting's date has begun anywhere on Earth, and at any time after.
+- A vote without a quorum is recorded as lost. One on a date when nobody was seated is refused.
+- A proposal gets one vote. An outdated one can still be voted down, unless it's an amendment and the minutes have been approved. A lost vote to approve leaves the minutes in draft.
+- Minutes may be amended and approved at their own meeting or a later one. A vote that carries can't be dated before the one that adopted the current wording.
+- A meeting's date and title are fixed once a vote is taken at it, or on its minutes.
+- Members and meetings are never deleted. A former member can read until a clerk revokes their token.
+- A clerk sees each token that they issue, so clerks are trusted not to propose in a member's name.
+- A change is refused if it would leave no passages, or replaces a passage with the same words.
+- Minutes have up to 5,000 passages and 1,000,000 bytes, and a passage up to 20,000 bytes. A name or a title has up to 400 bytes, and a motion 4,000. A member has up to 100 terms, and may make 200 proposals on one meeting's minutes. A request's body is up to 256 KiB, or 8 MB for a first draft.

@@ -1,3 +1,68 @@
 # Minutes Amendment Register
 
-An HTTP service that keeps the minutes of one council or board. SPEC.md says what it's for.
+An HTTP service that keeps the minutes of one council or board. Clerks keep the seats, draft the minutes and enter the votes. Members propose amendments, a final vote approves the minutes, and after that only a correction adopted at a later meeting changes them. Every version and every vote is kept.
+
+## Running it
+
+    stet build
+    CLERK_TOKENS=carol:change-this-long-token tmp/main
+
+It listens on `HOST` and `PORT` (127.0.0.1:8080), and saves in the folder `DATA` (data/). `CLERK_TOKENS` has `name:token` pairs, separated by commas. Members get their tokens from a clerk.
+
+In another shell:
+
+    clerk=change-this-long-token
+    post() { curl -s "127.0.0.1:8080$2" -H "Authorization: Bearer $1" --json "$3"; }
+    field() { python3 -c "import json, sys; print(json.load(sys.stdin)['$1'])"; }
+
+    ann=$(post $clerk /members '{"name": "Ann", "terms": [{"from": "2024-01-01"}]}' | field id)
+    token=$(post $clerk /members/$ann/token '{}' | field token)
+    jan=$(post $clerk /meetings '{"date": "2025-01-06", "title": "January"}' | field id)
+    feb=$(post $clerk /meetings '{"date": "2025-02-03", "title": "February"}' | field id)
+    post $clerk /meetings/$jan/minutes '{"passages": ["Opened at 7.", "Paid $50 for tea."]}'
+
+    fix=$(post $token /meetings/$jan/minutes/amendments \
+      '{"action": "replace", "passage": 2, "wording": ["Paid $60 for tea."]}' | field id)
+    post $clerk /meetings/$feb/votes '{"roll": {"for": ["'$ann'"]},
+      "subject": {"type": "proposal", "minutes_of": "'$jan'", "id": "'$fix'"}}'
+    post $clerk /meetings/$feb/votes '{"roll": {"for": ["'$ann'"]},
+      "subject": {"type": "approval", "minutes_of": "'$jan'", "version": 2}}'
+    curl -s 127.0.0.1:8080/meetings/$jan/minutes -H "Authorization: Bearer $token"
+
+## Routes
+
+Anyone who is signed in may read everything. Amendments and corrections come from members who are seated today, and all other writes from clerks.
+
+| Route | Body, or what it shows |
+|-|-|
+| `POST /members`, `PUT /members/:id` | `name`, and `terms`, each with a `from` date and, if it ends, a `through` date |
+| `GET /members`, `/members/:id`, `/seats/:date` | All members, one, or those seated on a date |
+| `POST`, `DELETE /members/:id/token` | Issues a token in place of any earlier one, or revokes it |
+| `POST /meetings`, `PUT /meetings/:id` | `date`, `title` |
+| `GET /meetings`, `/meetings/:id` | The latest comes first |
+| `POST /meetings/:id/minutes` | `passages`, a list of texts |
+| `POST …/minutes/revisions` | A clerk's change to a draft, which applies at once |
+| `POST …/minutes/amendments`, `…/minutes/corrections` | A member's proposed change to a draft, or to approved minutes |
+| `GET …/minutes` | `status` (`draft`, `approved` or `corrected`), `approval`, `current` and, once corrected, `original` |
+| `GET …/minutes/versions`, `…/versions/:number` | Each version, with the clerk or the vote that made it |
+| `GET …/minutes/proposals`, `…/proposals/:id` | Amendments and corrections, each `open`, `outdated`, `adopted` or `rejected` |
+| `POST /meetings/:id/votes` | `subject` and `roll`, of a vote taken at this meeting |
+| `GET /meetings/:id/votes`, `/votes/:id` | Each vote's roll, and whether it `carried` |
+
+A list has `items` and `next`, and takes `?limit=` (up to 200) and `?from=` with the last page's `next`. A refusal has an `error` code and a `message`. A write that repeats an `Idempotency-Key` header isn't done twice.
+
+**A change** has an `action` (`replace`, `strike`, `insert_before` or `insert_after`), the id of a `passage`, and unless it's a strike, `wording`, a list of new passages. A passage keeps its id when it moves, and gets a new one when it's reworded. So a change whose passage has been reworded or struck is refused with 409 `outdated`, both when it's sent and when a vote would adopt it. Its author can propose it again against the new wording.
+
+**A vote's** `subject` is a `proposal` or an `approval`, as above, or any other business, as in `{"type": "motion", "text": "…"}`. Its `roll` lists members' ids under `for`, `against`, `abstaining` and `absent`. Unless it has just the members seated on the meeting's date, once each, it gets 422, which names a `member` at fault. It carries if more are for than against, and over half of the seated members are present. A tie is lost.
+
+## How sure it is
+
+These are proved for every route, trusting the library's store:
+- Each recorded vote counts every member seated on its date once, and nobody else, and no later change to the seats makes that false.
+- A vote carries just as described above. Minutes are approved only by a vote that carried on their current version, and a vote that carries on a proposal or an approval takes effect.
+- Approved minutes change only by a correction that carried at a meeting dated after the one that approved them.
+- An adopted proposal makes just its own change, and only if the passage that it quotes is still there, with the same id and words. After that, only votes change those minutes.
+- Each version is stored, and no version, proposal or vote is ever edited or removed.
+- Only clerks change members, tokens, meetings, minutes and votes, and a proposal is saved only for the seated member who sent it.
+
+These are only tested: that valid requests are accepted and saved as sent, what replies show (such as `original`), who may read, telling clerks and members by their tokens, that a passage's id isn't used again, that approval waits for open amendments, the other checks on votes' dates, and the size limits. The tests include a plain model, races, crashes and disk faults, and the longest minutes on the built server. That a proposal gets only one vote is checked on every write.
