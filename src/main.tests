@@ -116,5 +116,6 @@ test "only clerks write, apart from proposals, and strangers see nothing" {
 }
 
 test "no sequence of requests breaks a rule or gets a 500" (seed: request_search.Seed) {
+  set_time_limit(120s)
   request_search.run(with_server, seed, set_up_member)
 }

@@ -1,6 +1,6 @@
 // These tests break each rule in `State.rules` on purpose. The routes never do, so nothing else
 // would notice if a rule were weakened or removed.
-import ./minutes { with_approval }
+import ./minutes { Approval, with_approval, with_wording }
 import ./proposal { Kind }
 import ./roll { Roll }
 import ./seats { Term }
@@ -30,6 +30,7 @@ fn motion_on(date: Date, roll: Roll) -> Vote {
 }
 
 fn ayes() -> Roll { Roll { in_favor: ["ann"] } }
+fn noes() -> Roll { Roll { against: ["ann"] } }
 
 fn first_draft() -> Minutes {
   Minutes.draft(["Opened.", "Closed."], "carol", Moment.epoch()) catch _ { panic("that fits") }
@@ -106,7 +107,7 @@ test "a vote counts each seated member once" {
 test "what was recorded is never changed" {
   rule = "what was recorded is never changed"
   expect broken_by_clerk(state => state.votes.remove("first")) == rule
-  reversed = motion_on(january, Roll { against: ["ann"] })
+  reversed = motion_on(january, noes())
   expect broken_by_clerk(state => state.votes.put("first", reversed)) == rule
   expect broken_by_clerk(state => state.versions.remove(("{january}", 1))) == rule
   expect broken_by_clerk(state => state.proposals.remove(("{january}", "strike"))) == rule
@@ -122,6 +123,22 @@ test "the seats and the meeting behind a vote stay fixed" {
 
   expect broken == "the seats and the meeting behind a vote stay fixed"
   expect broken_by_clerk(state => state.members.insert("bo", seated_from(february))) == ""
+}
+
+test "a meeting stays fixed when the only votes are on its minutes" {
+  moved = Meeting { date: february, title: "Moved" }
+  var state = small_council()
+  state.votes.remove("first")
+  expect broken_by(state, "carol", after => after.meetings.put("{january}", moved)) == ""
+
+  match each(0..2) {
+    0 => vote_on_strike(edit state, february, noes())
+    else => vote_to_approve(edit state, february, 1, noes())
+  }
+
+  rule = "the seats and the meeting behind a vote stay fixed"
+  expect broken_by(state, "carol", after => after.meetings.put("{january}", moved)) == rule
+  expect broken_by(state, "carol", after => after.meetings.remove("{january}")) == rule
 }
 
 test "every version is stored" {
@@ -164,6 +181,21 @@ fn adopt(edit state: State, date: Date, change: Change) {
   state.save_version("{january}", minutes)
 }
 
+// Makes a clerk's change to January's minutes, as if they were a draft that nobody had amended.
+fn revise(edit state: State, change: Change) {
+  minutes = minutes_in(state)
+  passages =
+    change.applied_to(minutes.current.passages, minutes.last_passage_id) else panic("it applies")
+  number = minutes.current.number + 1
+  version = Version { ..minutes.current, number, passages, origin: :clerk("carol") }
+  last_id = minutes.last_passage_id + change.wording.size
+  state.save_version("{january}", with_wording(minutes, version, last_id))
+}
+
+fn sign_off() -> Change {
+  Change { ..strike(1), action: :insert_after, wording: ["Signed."] }
+}
+
 fn broken_by_adoption(roll: Roll?, change: Change?) -> Text {
   broken_by_clerk(state => {
     if roll is some(taken) { vote_on_strike(edit state, february, taken) }
@@ -176,36 +208,73 @@ test "amended wording changes only as a vote decided" {
   expect broken_by_adoption(ayes(), strike(0)) == ""
   expect broken_by_adoption(ayes(), strike(1)) == rule
   expect broken_by_adoption(none, strike(0)) == rule
-  expect broken_by_adoption(Roll { against: ["ann"] }, strike(0)) == rule
+  expect broken_by_adoption(noes(), strike(0)) == rule
+}
+
+test "a clerk can't revise minutes once an amendment is adopted" {
+  var state = small_council()
+  expect broken_by(state, "carol", after => revise(edit after, sign_off())) == ""
+  vote_on_strike(edit state, february, ayes())
+  adopt(edit state, february, strike(0))
+  expect broken_by(state, "carol", after => revise(edit after, sign_off()))
+    == "amended wording changes only as a vote decided"
 }
 
 test "a vote that carries takes effect" {
   expect broken_by_adoption(ayes(), none) == "a vote that carries takes effect"
-  expect broken_by_adoption(Roll { against: ["ann"] }, none) == ""
+  expect broken_by_adoption(noes(), none) == ""
+  expect broken_by_clerk(state => vote_to_approve(edit state, january, 1, ayes()))
+    == "a vote that carries takes effect"
+  expect broken_by_clerk(state => vote_to_approve(edit state, january, 1, noes())) == ""
 }
 
-// Approves January's minutes at that meeting, and enters a vote with this roll, if there is one.
-fn approve(edit state: State, roll: Roll?) {
-  var minutes = minutes_in(state)
-  minutes.approve(1, Decision { vote_id: "final", date: january }) catch _ { panic("it's a draft") }
-  state.minutes.put("{january}", minutes)
-  subject = Subject.approval(VersionRef { minutes_of: "{january}", version: 1 })
-  if roll is some(taken) {
-    state.votes.insert("final", vote_on(january, subject, taken))
-  }
+fn vote_to_approve(edit state: State, date: Date, version: Int, roll: Roll) {
+  subject = Subject.approval(VersionRef { minutes_of: "{january}", version })
+  state.votes.insert("final {date}", vote_on(date, subject, roll))
+}
+
+// Says that the final vote of this date approved this version of January's minutes.
+fn mark_approved(edit state: State, date: Date, version: Int) {
+  approval = Approval { version, decision: Decision { vote_id: "final {date}", date } }
+  state.minutes.put("{january}", with_approval(minutes_in(state), approval))
+}
+
+fn approve(edit state: State, date: Date, version: Int, roll: Roll = ayes()) {
+  vote_to_approve(edit state, date, version, roll)
+  mark_approved(edit state, date, version)
 }
 
 test "only a vote that carries approves minutes" {
   rule = "only a vote that carries approves minutes"
-  expect broken_by_clerk(state => approve(edit state, ayes())) == ""
-  expect broken_by_clerk(state => approve(edit state, none)) == rule
-  expect broken_by_clerk(state => approve(edit state, Roll { absent: ["ann"] })) == rule
+  expect broken_by_clerk(state => approve(edit state, january, 1)) == ""
+  expect broken_by_clerk(state => mark_approved(edit state, january, 1)) == rule
+  expect broken_by_clerk(state => approve(edit state, january, 1, Roll { absent: ["ann"] })) == rule
+}
+
+test "only the current version is approved, and only by a vote that names it" {
+  var state = small_council()
+  revise(edit state, strike(0))
+  expect broken_by(state, "carol", after => approve(edit after, january, 2)) == ""
+
+  broken = broken_by(state, "carol", after => match each(0..3) {
+    0 => approve(edit after, january, 1)
+    1 => {
+      vote_to_approve(edit after, january, 1, ayes())
+      mark_approved(edit after, january, 2)
+    }
+    else => {
+      revise(edit after, sign_off())
+      approve(edit after, january, 3)
+    }
+  })
+
+  expect broken == "only a vote that carries approves minutes"
 }
 
 // January's minutes are approved, and the proposal "strike" is of this kind.
 fn approved_council(kind: Kind) -> State {
   var state = small_council()
-  approve(edit state, ayes())
+  approve(edit state, january, 1)
   state.proposals.put(("{january}", "strike"), Proposal { ..proposal_by("ann"), kind })
   state
 }
@@ -227,4 +296,15 @@ test "only a later correction changes approved minutes" {
   expect broken_by_correction(:correction, february) == ""
   expect broken_by_correction(:correction, january) == rule
   expect broken_by_correction(:amendment, february) == rule
+}
+
+test "an approval is never removed or replaced, and a clerk can't revise past it" {
+  state = approved_council(:correction)
+  reopened = with_approval(minutes_in(state), none)
+  expect broken_by(state, "carol", after => after.minutes.put("{january}", reopened))
+    == "only a vote that carries approves minutes"
+
+  rule = "only a later correction changes approved minutes"
+  expect broken_by(state, "carol", after => approve(edit after, february, 1)) == rule
+  expect broken_by(state, "carol", after => revise(edit after, sign_off())) == rule
 }
