@@ -35,6 +35,10 @@ pub State is saved_state.Stored {
     kept_versions = tx.keeps_rule("every version is stored", stores_versions(before, after))
     proved require kept_versions
 
+    kept_sequence =
+      tx.keeps_rule("each version follows the one before", versions_follow_on(before, after))
+    proved require kept_sequence
+
     kept_count = tx.keeps_rule("a vote counts each seated member once", votes_add_up(before, after))
     proved require kept_count
 
@@ -66,8 +70,10 @@ pub State is saved_state.Stored {
       tx.keeps_rule("a vote that carries takes effect", votes_take_effect(before, after))
     proved require kept_effect
 
+    // These are in invariants.stet.
     if not tx.skips_proof {
       proved require if before.accounts_for_every_vote() { after.accounts_for_every_vote() }
+      proved require if before.has_whole_histories() { after.has_whole_histories() }
     }
   }
 }
@@ -101,6 +107,18 @@ fn stores_versions(before: State, after: State) -> Bool {
     now = new else return false
     was?.current == now.current or after.versions.get((id, now.current.number)) == now.current
   })
+}
+
+// The current version only moves on by one, and no other version is ever stored.
+fn versions_follow_on(before: State, after: State) -> Bool {
+  after.minutes.all_changes(before.minutes, (_, was, new) => {
+    now = new else return false
+    was?.current == now.current or now.current.number == (was?.current.number else 0) + 1
+  })
+    and after.versions.all_changes(before.versions, (key, _, new) => {
+      version = new else return false
+      version.number == key.1 and after.minutes.get(key.0)?.current == version
+    })
 }
 
 fn votes_add_up(before: State, after: State) -> Bool {
@@ -186,19 +204,3 @@ fn votes_take_effect(before: State, after: State) -> Bool {
     }
   })
 }
-
-// Every vote that was ever recorded agrees with the seats as they're recorded now.
-spec fn State.accounts_for_every_vote(self) -> Bool {
-  every vote_id: Text, member_id: Text {
-    if @votes.row(vote_id) is some(vote) {
-      vote.roll.times_counted(member_id)
-        == if @members.row(member_id) is some(member) and member.is_seated_on(vote.date) {
-          1
-        } else {
-          0
-        }
-    }
-  }
-}
-
-pub proof fn new_state_accounts_for_every_vote() { claim State {}.accounts_for_every_vote() }

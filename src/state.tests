@@ -196,6 +196,30 @@ fn sign_off() -> Change {
   Change { ..strike(1), action: :insert_after, wording: ["Signed."] }
 }
 
+test "each version follows the one before" {
+  var state = small_council()
+  revise(edit state, sign_off())
+  minutes = minutes_in(state)
+  (first, second) = (first_draft().current, minutes.current)
+  third = Version { ..second, number: 3 }
+  broken = broken_by(state, "carol", after => match each(0..7) {
+    0 => after.save_version("{january}", with_wording(minutes, Version { ..second, number: 4 }, 3))
+    1 => after.minutes.put("{january}", with_wording(minutes, first, 3))
+    2 => after.save_version("{february}", minutes)  // A first draft that's numbered 2.
+
+    // These store a version that's never current.
+    3 => after.versions.insert(("{january}", 3), third)
+    4 => after.versions.insert(("{january}", 3), second)
+    5 => after.versions.insert(("{february}", 1), first)
+    else => {
+      revise(edit after, strike(0))
+      after.versions.insert(("{january}", 4), Version { ..second, number: 4 })
+    }
+  })
+
+  expect broken == "each version follows the one before"
+}
+
 fn broken_by_adoption(roll: Roll?, change: Change?) -> Text {
   broken_by_clerk(state => {
     if roll is some(taken) { vote_on_strike(edit state, february, taken) }

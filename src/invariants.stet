@@ -1,0 +1,42 @@
+// What's always true of the whole register. The rules look only at the rows that a change touches,
+// and these say what they add up to. Each is proved of a new register, and `State.rules` has every
+// change prove that it keeps them. They're never run.
+part of state
+
+pub proof fn new_state_is_sound() {
+  claim State {}.accounts_for_every_vote()
+  claim State {}.has_whole_histories()
+}
+
+// Every vote that was ever recorded agrees with the seats as they're recorded now.
+spec fn State.accounts_for_every_vote(self) -> Bool {
+  every vote_id: Text, member_id: Text {
+    if @votes.row(vote_id) is some(vote) {
+      vote.roll.times_counted(member_id)
+        == if @members.row(member_id) is some(member) and member.is_seated_on(vote.date) {
+          1
+        } else {
+          0
+        }
+    }
+  }
+}
+
+// Minutes have just the versions from 1 to their current one, each stored under its own number.
+spec fn State.has_whole_histories(self) -> Bool {
+  every id: Text, number: Int {
+    match @versions.row((id, number)) {
+      some(version) => version.number == number and 1 <= number <= @version_count(id)
+      none => not (1 <= number <= @version_count(id))
+    }
+  }
+    and every id: Text {
+      if @minutes.row(id) is some(minutes) {
+        @versions.row((id, minutes.current.number)) == minutes.current
+      }
+    }
+}
+
+spec fn State.version_count(self, meeting_id: Text) -> Int {
+  @minutes.row(meeting_id)?.current.number else 0
+}
