@@ -6,6 +6,7 @@ part of state
 pub proof fn new_state_is_sound() {
   claim State {}.accounts_for_every_vote()
   claim State {}.has_whole_histories()
+  claim State {}.tells_passages_apart()
 }
 
 // Every vote that was ever recorded agrees with the seats as they're recorded now.
@@ -39,4 +40,13 @@ spec fn State.has_whole_histories(self) -> Bool {
 
 spec fn State.version_count(self, meeting_id: Text) -> Int {
   @minutes.row(meeting_id)?.current.number else 0
+}
+
+// No two of the current passages share an id, and none has an id that's still to be given out.
+spec fn State.tells_passages_apart(self) -> Bool {
+  every id: Text {
+    if @minutes.row(id) is some(minutes) {
+      wording.has_ids_up_to(minutes.current.passages, minutes.last_passage_id)
+    }
+  }
 }

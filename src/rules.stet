@@ -70,10 +70,24 @@ pub State is saved_state.Stored {
       tx.keeps_rule("a vote that carries takes effect", votes_take_effect(before, after))
     proved require kept_effect
 
+    kept_ids = tx.keeps_rule("a passage's id is never used again", gives_new_ids(before, after))
+    proved require kept_ids
+
+    // This holds only if the earlier passages had different ids too, so it's proved below.
+    has_distinct_ids = after.minutes.all_changes(before.minutes, (_, _, new) => {
+      now = new else return true
+      wording.has_distinct_ids(now.current.passages)
+    })
+
+    tx.guard_rule("no two passages share an id", has_distinct_ids)
+
     // These are in invariants.stet.
     if not tx.skips_proof {
       proved require if before.accounts_for_every_vote() { after.accounts_for_every_vote() }
       proved require if before.has_whole_histories() { after.has_whole_histories() }
+      proved require if before.tells_passages_apart() {
+        after.tells_passages_apart() and has_distinct_ids
+      }
     }
   }
 }
@@ -203,4 +217,25 @@ fn votes_take_effect(before: State, after: State) -> Bool {
       :approval(it) => after.minutes.get(it.minutes_of)?.approval?.decision == decision
     }
   })
+}
+
+fn gives_new_ids(before: State, after: State) -> Bool {
+  after.minutes.all_changes(before.minutes, (_, old_minutes, new_minutes) => {
+    now = new_minutes else return false
+    was = old_minutes else return are_kept_or_new([], 0, now.current.passages, now.last_passage_id)
+    are_kept_or_new(
+      was.current.passages, was.last_passage_id, now.current.passages, now.last_passage_id,
+    )
+  })
+}
+
+// Whether each passage is just as it was, or else has an id that has been given out since.
+fn are_kept_or_new(was: [Passage], old_last_id: Int, now: [Passage], last_id: Int) -> Bool {
+  claim result
+    == (old_last_id <= last_id
+      and every passage in now { was.has(passage) or old_last_id < passage.id <= last_id })
+
+  kept = Set.of(was)
+  old_last_id <= last_id
+    and now.all(passage => kept.has(passage) or old_last_id < passage.id <= last_id)
 }

@@ -9,6 +9,7 @@ import ./minutes { Decision, Minutes, Origin, Version }
 import ./proposal { Proposal }
 import ./seats { Member, Name }
 import ./vote { Subject, VersionRef, Vote }
+import ./wording { Passage }
 
 pub const member_role = 0
 pub const clerk_role = 1

@@ -5,7 +5,7 @@ import ./proposal { Kind }
 import ./roll { Roll }
 import ./seats { Term }
 import ./vote { Motion, ProposalRef }
-import ./wording { Change }
+import ./wording { Change, PassageText }
 
 const january = Date { year: 2027, month: 1, day: 4 }
 const february = Date { year: 2027, month: 2, day: 1 }
@@ -331,4 +331,37 @@ test "an approval is never removed or replaced, and a clerk can't revise past it
   rule = "only a later correction changes approved minutes"
   expect broken_by(state, "carol", after => approve(edit after, february, 1)) == rule
   expect broken_by(state, "carol", after => revise(edit after, sign_off())) == rule
+}
+
+// January's draft has had its passage 2 struck. A clerk then saves these passages.
+fn broken_by_passages(passages: [(Int, PassageText)], last_id: Int) -> Text {
+  var state = small_council()
+  revise(edit state, strike(1))
+  minutes = minutes_in(state)
+  version = Version {
+    ..minutes.current,
+    number: 3,
+    passages: passages.map(((id, text)) => Passage { id, text }),
+  }
+
+  broken_by(state, "carol", after => {
+    after.save_version("{january}", with_wording(minutes, version, last_id))
+  })
+}
+
+test broken_by_passages {
+  [(1, "Opened."), (3, "Closed.")], 3 => ""
+  [(1, "Opened."), (2, "Closed.")], 2 => "a passage's id is never used again"
+  [(1, "Reworded.")], 2               => "a passage's id is never used again"
+  [(1, "Opened."), (3, "Closed.")], 2 => "a passage's id is never used again"
+  [(1, "Opened.")], 1                 => "a passage's id is never used again"
+  [(3, "Opened."), (3, "Closed.")], 3 => "no two passages share an id"
+  [(1, "Opened."), (1, "Opened.")], 2 => "no two passages share an id"
+}
+
+test "the last id can't go back by itself, or start behind a first draft" {
+  rule = "a passage's id is never used again"
+  behind = with_wording(first_draft(), first_draft().current, 1)
+  expect broken_by_clerk(state => state.minutes.put("{january}", behind)) == rule
+  expect broken_by_clerk(state => state.save_version("{february}", behind)) == rule
 }

@@ -22,6 +22,18 @@ pub fn numbered(texts: [PassageText], last_id: Int) -> List<Passage> {
   List.filled_by(texts.size, at => Passage { id: last_id + 1 + at, text: texts[at] })
 }
 
+pub fn has_distinct_ids(passages: [Passage]) -> Bool {
+  claim result == passages.all_distinct(passage => passage.id)
+
+  Set.of(passages.map(passage => passage.id)).size == passages.size
+}
+
+// Whether the passages have different ids, of which none is past `last_id`.
+pub spec fn has_ids_up_to(passages: [Passage], last_id: Int) -> Bool {
+  passages.all_distinct(passage => passage.id)
+    and every passage in passages { passage.id <= last_id }
+}
+
 // Minutes can't be empty, since an amendment needs a passage to refer to.
 pub fn fits(passages: [Passage]) -> Bool {
   1 <= passages.size <= max_passages and passages.sum(passage => passage.text.size) <= max_bytes
@@ -48,6 +60,17 @@ pub fn Change.applied_to(self, passages: [Passage], last_id: Int) -> List<Passag
     every passage in passages {
       after.has(passage) or (passage == @target and @action is :replace | :strike)
     }
+  }
+
+  // Only the new wording has new ids, and they don't clash.
+  claim if result is some(after) {
+    every passage in after {
+      passages.has(passage) or last_id < passage.id <= last_id + @wording.size
+    }
+  }
+
+  claim if result is some(after) and has_ids_up_to(passages, last_id) {
+    has_ids_up_to(after, last_id + @wording.size)
   }
 
   at = try passages.find(@target)
