@@ -7,6 +7,7 @@ pub proof fn new_state_is_sound() {
   claim State {}.accounts_for_every_vote()
   claim State {}.has_whole_histories()
   claim State {}.tells_passages_apart()
+  claim State {}.has_true_quotes()
 }
 
 // Every vote that was ever recorded agrees with the seats as they're recorded now.
@@ -49,4 +50,19 @@ spec fn State.tells_passages_apart(self) -> Bool {
       wording.has_ids_up_to(minutes.current.passages, minutes.last_passage_id)
     }
   }
+}
+
+// Each proposal quotes a passage of the version that it names, and corrections are only of
+// approved minutes.
+spec fn State.has_true_quotes(self) -> Bool {
+  every id: Text, proposal_id: Text {
+    if @proposals.row((id, proposal_id)) is some(proposal) {
+      @shows(id, proposal.version, proposal.change.target)
+        and (proposal.kind is :amendment or @minutes.row(id)?.approval is not none)
+    }
+  }
+}
+
+spec fn State.shows(self, meeting_id: Text, number: Int, passage: Passage) -> Bool {
+  @versions.row((meeting_id, number)) is some(version) and version.passages.has(passage)
 }

@@ -73,6 +73,16 @@ pub State is saved_state.Stored {
     kept_ids = tx.keeps_rule("a passage's id is never used again", gives_new_ids(before, after))
     proved require kept_ids
 
+    kept_quote =
+      tx.keeps_rule("a proposal quotes the current version", quotes_current_version(before, after))
+    proved require kept_quote
+
+    kept_stage = tx.keeps_rule(
+      "drafts are amended and approved, and approved minutes are corrected",
+      suits_stage_of_minutes(before, after),
+    )
+    proved require kept_stage
+
     // This holds only if the earlier passages had different ids too, so it's proved below.
     has_distinct_ids = after.minutes.all_changes(before.minutes, (_, _, new) => {
       now = new else return true
@@ -85,6 +95,10 @@ pub State is saved_state.Stored {
     if not tx.skips_proof {
       proved require if before.accounts_for_every_vote() { after.accounts_for_every_vote() }
       proved require if before.has_whole_histories() { after.has_whole_histories() }
+      proved require if before.has_whole_histories() and before.has_true_quotes() {
+        after.has_true_quotes()
+      }
+
       proved require if before.tells_passages_apart() {
         after.tells_passages_apart() and has_distinct_ids
       }
@@ -238,4 +252,37 @@ fn are_kept_or_new(was: [Passage], old_last_id: Int, now: [Passage], last_id: In
   kept = Set.of(was)
   old_last_id <= last_id
     and now.all(passage => kept.has(passage) or old_last_id < passage.id <= last_id)
+}
+
+fn quotes_current_version(before: State, after: State) -> Bool {
+  after.proposals.all_changes(before.proposals, (key, _, new) => {
+    proposal = new else return true
+    minutes = after.minutes.get(key.0) else return false
+    proposal.version == minutes.current.number
+      and minutes.current.passages.has(proposal.change.target)
+  })
+}
+
+// This covers the votes that are lost too, and so each of those has a subject that exists.
+fn suits_stage_of_minutes(before: State, after: State) -> Bool {
+  after.proposals.all_changes(before.proposals, (key, _, new) => {
+    proposal = new else return true
+    kind_in_order(after, key.0) == proposal.kind
+  })
+    and after.votes.all_changes(before.votes, (_, _, new) => {
+      vote = new else return true
+      match vote.subject {
+        :motion(_) => true
+        :proposal(it) => before.proposals.get((it.minutes_of, it.id)) is some(proposal)
+          and kind_in_order(before, it.minutes_of) == proposal.kind
+        :approval(it) => before.versions.has((it.minutes_of, it.version))
+          and kind_in_order(before, it.minutes_of) == Kind.amendment
+      }
+    })
+}
+
+// Returns the kind of proposal that may change these minutes, or none if there are no minutes.
+fn kind_in_order(state: State, meeting_id: Str) -> Kind? {
+  minutes = try state.minutes.get(meeting_id)
+  if minutes.approval is none { Kind.amendment } else { Kind.correction }
 }

@@ -6,7 +6,7 @@ import time { Date }
 import server/saved_state { Tx }
 import server/store
 import ./minutes { Decision, Minutes, Origin, Version }
-import ./proposal { Proposal }
+import ./proposal { Kind, Proposal }
 import ./seats { Member, Name }
 import ./vote { Subject, VersionRef, Vote }
 import ./wording { Passage }

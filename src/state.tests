@@ -1,7 +1,6 @@
 // These tests break each rule in `State.rules` on purpose. The routes never do, so nothing else
 // would notice if a rule were weakened or removed.
 import ./minutes { Approval, with_approval, with_wording }
-import ./proposal { Kind }
 import ./roll { Roll }
 import ./seats { Term }
 import ./vote { Motion, ProposalRef }
@@ -364,4 +363,66 @@ test "the last id can't go back by itself, or start behind a first draft" {
   behind = with_wording(first_draft(), first_draft().current, 1)
   expect broken_by_clerk(state => state.minutes.put("{january}", behind)) == rule
   expect broken_by_clerk(state => state.save_version("{february}", behind)) == rule
+}
+
+fn broken_by_proposing(before: State, date: Date, proposal: Proposal) -> Text {
+  broken_by(before, "ann", after => after.proposals.insert(("{date}", "new"), proposal))
+}
+
+test "a proposal quotes the current version" {
+  var state = small_council()
+  revise(edit state, strike(0))
+  fair = Proposal { ..proposal_by("ann"), change: strike(1), version: 2 }
+  expect broken_by_proposing(state, january, fair) == ""
+
+  misquoted = each(
+    Proposal { ..fair, version: 1 },
+    Proposal { ..fair, version: 3 },
+    Proposal { ..fair, change: strike(0) },
+    Proposal { ..fair, change: Change { ..strike(1), target: Passage { id: 2, text: "Shut." } } },
+    Proposal { ..fair, change: Change { ..strike(1), target: Passage { id: 1, text: "Closed." } } },
+  )
+
+  rule = "a proposal quotes the current version"
+  expect broken_by_proposing(state, january, misquoted) == rule
+  expect broken_by_proposing(state, february, fair) == rule
+}
+
+const stage_rule = "drafts are amended and approved, and approved minutes are corrected"
+
+test "a correction is proposed only on approved minutes, and an amendment only on a draft" {
+  (draft, approved) = (small_council(), approved_council(:correction))
+  correction = Proposal { ..proposal_by("ann"), kind: :correction }
+  expect broken_by_proposing(approved, january, correction) == ""
+  expect broken_by_proposing(draft, january, correction) == stage_rule
+  expect broken_by_proposing(approved, january, proposal_by("ann")) == stage_rule
+}
+
+test "a correction isn't adopted on a draft" {
+  var state = small_council()
+  state.proposals.put(("{january}", "strike"), Proposal { ..proposal_by("ann"), kind: :correction })
+  broken = broken_by(state, "carol", after => {
+    vote_on_strike(edit after, february, ayes())
+    adopt(edit after, february, strike(0))
+  })
+
+  expect broken == stage_rule
+}
+
+test "even a lost vote has a subject that exists, and that suits the minutes" {
+  approved = approved_council(:amendment)
+  var unproposed = small_council()
+  unproposed.proposals.remove(("{january}", "strike"))
+  for state in [copy approved, copy unproposed] {
+    expect broken_by(state, "carol", after => vote_on_strike(edit after, february, noes()))
+      == stage_rule
+  }
+
+  for (state, version) in [(approved, 1), (unproposed, 2)] {
+    expect broken_by(
+      state,
+      "carol",
+      after => vote_to_approve(edit after, february, version, noes()),
+    ) == stage_rule
+  }
 }
