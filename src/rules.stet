@@ -83,6 +83,10 @@ pub State is saved_state.Stored {
     )
     proved require kept_stage
 
+    kept_wait =
+      tx.keeps_rule("approval waits for open amendments", waits_for_amendments(before, after))
+    proved require kept_wait
+
     // This holds only if the earlier passages had different ids too, so it's proved below.
     has_distinct_ids = after.minutes.all_changes(before.minutes, (_, _, new) => {
       now = new else return true
@@ -285,4 +289,11 @@ fn suits_stage_of_minutes(before: State, after: State) -> Bool {
 fn kind_in_order(state: State, meeting_id: Str) -> Kind? {
   minutes = try state.minutes.get(meeting_id)
   if minutes.approval is none { Kind.amendment } else { Kind.correction }
+}
+
+fn waits_for_amendments(before: State, after: State) -> Bool {
+  after.minutes.all_changes(before.minutes, (id, was, new) => {
+    now = new else return true
+    was?.approval == now.approval or not before.has_open_proposal(id, now)
+  })
 }

@@ -110,7 +110,33 @@ pub fn State.has_votes_on(self, meeting_id: Str) -> Bool {
 
 // Returns the vote that decided this proposal, after its id.
 pub fn State.vote_on(self, key: ProposalKey) -> (Text, Vote)? {
+  claim (result is not none) == @is_decided(key)
+  claim if result is some((vote_id, vote)) { @votes.row(vote_id) == vote and is_on(vote, key) }
+
   @votes.find(it => it.proposal, key)
+}
+
+spec fn State.is_decided(self, key: ProposalKey) -> Bool {
+  any vote_id: Text { @votes.row(vote_id) is some(vote) and is_on(vote, key) }
+}
+
+spec fn is_on(vote: Vote, key: ProposalKey) -> Bool {
+  vote.subject is :proposal(it) and it.minutes_of == key.0 and it.id == key.1
+}
+
+// Whether a proposal on these minutes has had no vote, and still has its passage.
+pub fn State.has_open_proposal(self, meeting_id: Str, minutes: Minutes) -> Bool {
+  claim result == any id: Text {
+    @proposals.row((meeting_id, id)) is some(proposal)
+      and not @is_decided((meeting_id, id))
+      and minutes.current.passages.has(proposal.change.target)
+  }
+
+  for row in @proposals.all().under(meeting_id) {
+    if @vote_on(row.key()) is none and minutes.has_target_of(row.value().change) { return true }
+  }
+
+  false
 }
 
 // Saves minutes that have a new version, and adds that to their history.

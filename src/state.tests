@@ -269,7 +269,9 @@ fn approve(edit state: State, date: Date, version: Int, roll: Roll = ayes()) {
 
 test "only a vote that carries approves minutes" {
   rule = "only a vote that carries approves minutes"
-  expect broken_by_clerk(state => approve(edit state, january, 1)) == ""
+  var ready = small_council()
+  vote_on_strike(edit ready, january, noes())
+  expect broken_by(ready, "carol", after => approve(edit after, january, 1)) == ""
   expect broken_by_clerk(state => mark_approved(edit state, january, 1)) == rule
   expect broken_by_clerk(state => approve(edit state, january, 1, Roll { absent: ["ann"] })) == rule
 }
@@ -425,4 +427,19 @@ test "even a lost vote has a subject that exists, and that suits the minutes" {
       after => vote_to_approve(edit after, february, version, noes()),
     ) == stage_rule
   }
+}
+
+test "approval waits for open amendments, but not for outdated ones or those on other minutes" {
+  expect broken_by_clerk(state => approve(edit state, january, 1))
+    == "approval waits for open amendments"
+
+  var state = small_council()
+  revise(edit state, strike(0))
+  state.save_version("{february}", first_draft())
+  state.proposals.insert(("{february}", "other"), Proposal {
+    ..proposal_by("ann"),
+    change: strike(1),
+  })
+
+  expect broken_by(state, "carol", after => approve(edit after, january, 2)) == ""
 }

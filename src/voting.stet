@@ -83,16 +83,6 @@ fn decide_approval(edit state: State, wanted: VersionRef, decision: Decision, is
   if not is_carried { return }
 
   minutes.approve(wanted.version, decision)
-  if has_open_proposal(state, wanted.minutes_of, minutes) { fail Refusal.amendments_open }
+  if state.has_open_proposal(wanted.minutes_of, minutes) { fail Refusal.amendments_open }
   state.minutes.put(wanted.minutes_of, minutes)
-}
-
-fn has_open_proposal(state: State, meeting_id: Str, minutes: Minutes) -> Bool {
-  for row in state.proposals.all().under(meeting_id) {
-    if state.vote_on(row.key()) is none and minutes.has_target_of(row.value().change) {
-      return true
-    }
-  }
-
-  false
 }
