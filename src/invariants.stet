@@ -5,6 +5,7 @@ part of state
 
 pub proof fn new_state_is_sound() {
   claim State {}.accounts_for_every_vote()
+  claim State {}.keeps_votes_at_meetings()
   claim State {}.has_whole_histories()
   claim State {}.tells_passages_apart()
   claim State {}.has_true_quotes()
@@ -19,6 +20,18 @@ spec fn State.accounts_for_every_vote(self) -> Bool {
           1
         } else {
           0
+        }
+    }
+  }
+}
+
+// Every vote still has the date of its meeting, and none is on the minutes of a later one.
+spec fn State.keeps_votes_at_meetings(self) -> Bool {
+  every vote_id: Text {
+    if @votes.row(vote_id) is some(vote) {
+      @meetings.row(vote.meeting_id)?.date == vote.date
+        and if vote.subject.minutes_of() is some(id) {
+          @meetings.row(id) is some(meeting) and meeting.date <= vote.date
         }
     }
   }

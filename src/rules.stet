@@ -87,6 +87,14 @@ pub State is saved_state.Stored {
       tx.keeps_rule("approval waits for open amendments", waits_for_amendments(before, after))
     proved require kept_wait
 
+    kept_order =
+      tx.keeps_rule("a vote is dated after what it acts on", dates_votes_in_order(before, after))
+    proved require kept_order
+
+    kept_held =
+      tx.keeps_rule("a vote isn't entered before its day", dates_no_vote_ahead(before, after, tx))
+    proved require kept_held
+
     // This holds only if the earlier passages had different ids too, so it's proved below.
     has_distinct_ids = after.minutes.all_changes(before.minutes, (_, _, new) => {
       now = new else return true
@@ -98,6 +106,7 @@ pub State is saved_state.Stored {
     // These are in invariants.stet.
     if not tx.skips_proof {
       proved require if before.accounts_for_every_vote() { after.accounts_for_every_vote() }
+      proved require if before.keeps_votes_at_meetings() { after.keeps_votes_at_meetings() }
       proved require if before.has_whole_histories() { after.has_whole_histories() }
       proved require if before.has_whole_histories() and before.has_true_quotes() {
         after.has_true_quotes()
@@ -295,5 +304,26 @@ fn waits_for_amendments(before: State, after: State) -> Bool {
   after.minutes.all_changes(before.minutes, (id, was, new) => {
     now = new else return true
     was?.approval == now.approval or not before.has_open_proposal(id, now)
+  })
+}
+
+fn dates_votes_in_order(before: State, after: State) -> Bool {
+  after.votes.all_changes(before.votes, (_, _, new) => {
+    vote = new else return true
+    id = vote.subject.minutes_of() else return true
+    meeting = after.meetings.get(id) else return false
+    minutes = before.minutes.get(id) else return false
+    if vote.date < meeting.date { return false }
+    if minutes.approval is some(approval) and vote.date <= approval.decision.date { return false }
+    :adopted(last) = minutes.current.origin else return true
+    last.date <= vote.date or not vote.roll.carries()
+  })
+}
+
+// A day begins first where the clocks are 14 hours ahead of UTC.
+fn dates_no_vote_ahead(before: State, after: State, tx: Tx) -> Bool {
+  after.votes.all_changes(before.votes, (_, _, new) => {
+    vote = new else return true
+    vote.date <= time.date(tx.now + 14h)
   })
 }

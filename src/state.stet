@@ -104,6 +104,11 @@ fn has_seat(member: Member?, date: Date) -> Bool { member is some(it) and it.is_
 
 // Whether a vote was taken at this meeting, or about its minutes.
 pub fn State.has_votes_on(self, meeting_id: Str) -> Bool {
+  claim result == any vote_id: Text {
+    @votes.row(vote_id) is some(vote)
+      and (vote.meeting_id == meeting_id or vote.subject.minutes_of() == meeting_id)
+  }
+
   @votes.count_by(it => it.taken_at, meeting_id) > 0
     or @votes.count_by(it => it.minutes_of, meeting_id) > 0
 }

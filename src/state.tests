@@ -443,3 +443,42 @@ test "approval waits for open amendments, but not for outdated ones or those on 
 
   expect broken_by(state, "carol", after => approve(edit after, january, 2)) == ""
 }
+
+const order_rule = "a vote is dated after what it acts on"
+
+test "no meeting votes on the minutes of a later one" {
+  var state = small_council()
+  state.save_version("{february}", first_draft())
+  subject = Subject.approval(VersionRef { minutes_of: "{february}", version: 1 })
+  for (date, rule) in [(january, order_rule), (february, "")] {
+    expect broken_by(state, "carol", after => {
+      after.votes.insert("second", vote_on(date, subject, noes()))
+    }) == rule
+  }
+}
+
+test "a vote that carries isn't dated before the wording that it acts on" {
+  var state = small_council()
+  vote_on_strike(edit state, february, ayes())
+  adopt(edit state, february, strike(0))
+  expect broken_by(state, "carol", after => approve(edit after, february, 2)) == ""
+  expect broken_by(state, "carol", after => approve(edit after, january, 2)) == order_rule
+  expect broken_by(state, "carol", after => vote_to_approve(edit after, january, 2, noes())) == ""
+}
+
+test "a correction isn't even voted down until a later meeting" {
+  state = approved_council(:correction)
+  for (date, rule) in [(january, order_rule), (february, "")] {
+    expect broken_by(state, "carol", after => vote_on_strike(edit after, date, noes())) == rule
+  }
+}
+
+test "a vote isn't entered before its day" {
+  tomorrow = Date { ..february, day: 2 }
+  broken = broken_by_clerk(state => {
+    state.meetings.insert("{tomorrow}", Meeting { date: tomorrow, title: "M" })
+    state.votes.insert("second", motion_on(tomorrow, ayes()))
+  })
+
+  expect broken == "a vote isn't entered before its day"
+}

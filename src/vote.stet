@@ -30,6 +30,9 @@ pub data Vote {
 
 // Returns the id of the meeting whose minutes this is about.
 pub fn Subject.minutes_of(self) -> Text? {
+  claim if self is :proposal(it) { result == it.minutes_of }
+  claim if self is :approval(it) { result == it.minutes_of }
+
   match self {
     :motion(_) => none
     :proposal(proposal) => proposal.minutes_of
