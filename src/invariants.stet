@@ -9,6 +9,8 @@ pub proof fn new_state_is_sound() {
   claim State {}.has_whole_histories()
   claim State {}.tells_passages_apart()
   claim State {}.has_true_quotes()
+  claim State {}.never_revives_passages()
+  claim State {}.overwrites_nothing_newer()
 }
 
 // Every vote that was ever recorded agrees with the seats as they're recorded now.
@@ -78,4 +80,42 @@ spec fn State.has_true_quotes(self) -> Bool {
 
 spec fn State.shows(self, meeting_id: Text, number: Int, passage: Passage) -> Bool {
   @versions.row((meeting_id, number)) is some(version) and version.passages.has(passage)
+}
+
+// If any version had the id of a current passage, then every version since has had that passage,
+// word for word. So a passage that's reworded or struck never comes back.
+spec fn State.never_revives_passages(self) -> Bool {
+  every id: Text, number: Int, passage: Passage {
+    if @shows(id, number, passage) and @minutes.row(id) is some(minutes) {
+      passage.id <= minutes.last_passage_id
+        and if minutes.current.passages.any(it => it.id == passage.id) {
+          every since in number..=minutes.current.number { @shows(id, since, passage) }
+        }
+    }
+  }
+}
+
+// Each adopted version is the one before it with just one proposal's change, whose passage had
+// stood untouched ever since the version that its author saw.
+spec fn State.overwrites_nothing_newer(self) -> Bool {
+  every id: Text, number: Int {
+    if @versions.row((id, number)) is some(version) and version.origin is :adopted(decision) {
+      @proposal_behind(id, decision) is some(proposal)
+        and proposal.version < number
+        and every since in proposal.version..number { @shows(id, since, proposal.change.target) }
+        and @versions.row((id, number - 1)) is some(previous)
+        and proposal.change.turns(previous.passages, version.passages)
+    }
+  }
+}
+
+// Returns the subject of the decision's vote, if that's recorded, has its date and carried.
+spec fn State.subject_behind(self, decision: Decision) -> Subject? {
+  vote = try @votes.row(decision.vote_id)
+  if vote.date == decision.date and vote.roll.carries() { vote.subject } else { none }
+}
+
+spec fn State.proposal_behind(self, meeting_id: Text, decision: Decision) -> Proposal? {
+  :proposal(adopted) = try @subject_behind(decision) else return none
+  if adopted.minutes_of == meeting_id { @proposals.row((meeting_id, adopted.id)) } else { none }
 }

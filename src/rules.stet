@@ -108,12 +108,23 @@ pub State is saved_state.Stored {
       proved require if before.accounts_for_every_vote() { after.accounts_for_every_vote() }
       proved require if before.keeps_votes_at_meetings() { after.keeps_votes_at_meetings() }
       proved require if before.has_whole_histories() { after.has_whole_histories() }
+      proved require if before.tells_passages_apart() { after.tells_passages_apart() }
+      proved require if before.tells_passages_apart() { has_distinct_ids }
       proved require if before.has_whole_histories() and before.has_true_quotes() {
         after.has_true_quotes()
       }
 
-      proved require if before.tells_passages_apart() {
-        after.tells_passages_apart() and has_distinct_ids
+      proved require if before.has_whole_histories()
+          and before.tells_passages_apart()
+          and before.never_revives_passages() {
+        after.never_revives_passages()
+      }
+
+      proved require if before.has_whole_histories()
+          and before.has_true_quotes()
+          and before.never_revives_passages()
+          and before.overwrites_nothing_newer() {
+        after.overwrites_nothing_newer()
       }
     }
   }
