@@ -11,6 +11,8 @@ pub proof fn new_state_is_sound() {
   claim State {}.has_true_quotes()
   claim State {}.never_revives_passages()
   claim State {}.overwrites_nothing_newer()
+  claim State {}.only_corrects_after_approval()
+  claim State {}.leaves_no_amendment_open()
 }
 
 // Every vote that was ever recorded agrees with the seats as they're recorded now.
@@ -105,6 +107,38 @@ spec fn State.overwrites_nothing_newer(self) -> Bool {
         and every since in proposal.version..number { @shows(id, since, proposal.change.target) }
         and @versions.row((id, number - 1)) is some(previous)
         and proposal.change.turns(previous.passages, version.passages)
+    }
+  }
+}
+
+// The version that a vote approved is still stored, and each one since is a correction that
+// carried at a later meeting.
+spec fn State.only_corrects_after_approval(self) -> Bool {
+  every id: Text {
+    if @minutes.row(id)?.approval is some(approval) {
+      @subject_behind(approval.decision) is some(:approval(voted_on))
+        and voted_on.minutes_of == id
+        and voted_on.version == approval.version
+        and @versions.row((id, approval.version)) is not none
+        and every number: Int {
+          if number > approval.version and @versions.row((id, number)) is some(version) {
+            version.origin is :adopted(decision)
+              and decision.date > approval.decision.date
+              and @proposal_behind(id, decision)?.kind == Kind.correction
+          }
+        }
+    }
+  }
+}
+
+// No amendment is ever left waiting on approved minutes, where it could get no vote.
+spec fn State.leaves_no_amendment_open(self) -> Bool {
+  every id: Text, proposal_id: Text {
+    if @proposals.row((id, proposal_id)) is some(proposal)
+        and proposal.kind is :amendment
+        and @minutes.row(id) is some(minutes)
+        and minutes.approval is not none {
+      @is_decided((id, proposal_id)) or not minutes.current.passages.has(proposal.change.target)
     }
   }
 }

@@ -126,6 +126,17 @@ pub State is saved_state.Stored {
           and before.overwrites_nothing_newer() {
         after.overwrites_nothing_newer()
       }
+
+      proved require if before.has_whole_histories() and before.only_corrects_after_approval() {
+        after.only_corrects_after_approval()
+      }
+
+      proved require if before.has_whole_histories()
+          and before.has_true_quotes()
+          and before.never_revives_passages()
+          and before.leaves_no_amendment_open() {
+        after.leaves_no_amendment_open()
+      }
     }
   }
 }
