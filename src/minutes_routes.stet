@@ -56,7 +56,24 @@ fn in_full(version: Version) -> VersionView {
   VersionView { ..summary(version), passages: version.passages }
 }
 
+spec fn shows_in_full(view: VersionView, version: Version) -> Bool {
+  view.version == version.number and view.passages == version.passages
+}
+
 fn find(state: State, meeting: Str) -> MinutesView {
+  claim succeeds == (state.minutes.row(meeting) is not none)
+  claim if succeeds and state.minutes.row(meeting) is some(stored) {
+    shows_in_full(result.current, stored.current) and match stored.approval {
+      none => result.status is :draft and result.original is none
+      some(it) if it.version == stored.current.number =>
+        result.status is :approved and result.original is none
+      some(it) => result.status is :corrected
+        and result.original is some(original)
+        and state.versions.row((meeting, it.version)) is some(as_approved)
+        and shows_in_full(original, as_approved)
+    }
+  }
+
   minutes = error.found(state.minutes.get(meeting))
   var view = MinutesView { meeting, status: :draft, current: in_full(minutes.current) }
   Approval { version, decision } = minutes.approval else return view
