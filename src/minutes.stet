@@ -74,6 +74,13 @@ pub fn Minutes.propose(
   member_id: Str,
   now: Moment,
 ) -> Proposal {
+  claim if succeeds {
+    result.kind == kind
+      and result.change.target.id == request.passage
+      and result.change.action == request.action
+      and result.change.wording == request.wording
+  }
+
   @check_stage(kind)
   change = @change_for(request)
   _ = @wording_after(change)  // Refuse it now if it couldn't be adopted.

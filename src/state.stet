@@ -86,6 +86,10 @@ pub fn seated_on(members: store.Table<Text, Member>, date: Date) -> Set<Text> {
   seated
 }
 
+pub spec fn State.is_seated(self, member_id: Text, date: Date) -> Bool {
+  @members.row(member_id) is some(member) and member.is_seated_on(date)
+}
+
 // Whether every recorded vote still adds up if a member's row is replaced. None stands for no row.
 pub fn keeps_votes_whole(votes: Votes, was: Member?, now: Member?) -> Bool {
   claim result == every id: Text {
@@ -121,7 +125,7 @@ pub fn State.vote_on(self, key: ProposalKey) -> (Text, Vote)? {
   @votes.find(it => it.proposal, key)
 }
 
-spec fn State.is_decided(self, key: ProposalKey) -> Bool {
+pub spec fn State.is_decided(self, key: ProposalKey) -> Bool {
   any vote_id: Text { @votes.row(vote_id) is some(vote) and is_on(vote, key) }
 }
 

@@ -7,6 +7,7 @@ import ./refusals
 import ./roll { Roll }
 import ./state { seated_on, State }
 import ./vote { ProposalRef, Subject, VersionRef, Vote }
+import ./wording
 
 // The register doesn't know the council's time zone, and none is further ahead of UTC than this.
 const earliest_zone_offset = 14h
@@ -19,6 +20,15 @@ pub fn enter(
   subject: Subject,
   roll: Roll,
 ) -> Text {
+  claim if is_fair_vote(old state, meeting_id, subject, roll, time.date(tx.now)) { succeeds }
+  claim if succeeds {
+    state.votes.row(result) is some(saved)
+      and saved.meeting_id == meeting_id
+      and saved.subject == subject
+      and saved.roll == roll
+      and saved.entered_by == tx.user_id
+  }
+
   date = date_of(state, meeting_id)
   if date > time.date(tx.now + earliest_zone_offset) {
     fail error.conflict("that meeting hasn't been held yet", code: "meeting_not_held")
@@ -85,4 +95,45 @@ fn decide_approval(edit state: State, wanted: VersionRef, decision: Decision, is
   minutes.approve(wanted.version, decision)
   if state.has_open_proposal(wanted.minutes_of, minutes) { fail Refusal.amendments_open }
   state.minutes.put(wanted.minutes_of, minutes)
+}
+
+// A vote that the register has to accept. The store's rules only say what it has to refuse.
+spec fn is_fair_vote(
+  state: State,
+  meeting_id: Text,
+  subject: Subject,
+  roll: Roll,
+  today: Date,
+) -> Bool {
+  date = state.meetings.row(meeting_id)?.date else return false
+  date <= today
+    and any id: Text { state.is_seated(id, date) }
+    and every id: Text {
+      roll.times_counted(id) == if state.is_seated(id, date) { 1 } else { 0 }
+    }
+    and is_in_order(state, subject, date)
+}
+
+spec fn is_in_order(state: State, subject: Subject, date: Date) -> Bool {
+  id = subject.minutes_of() else return true
+  meeting = state.meetings.row(id) else return false
+  minutes = state.minutes.row(id) else return false
+  if date < meeting.date { return false }
+  if minutes.current.origin is :adopted(last) and date < last.date { return false }
+  match subject {
+    :motion(_) => true
+    :approval(it) => minutes.approval is none
+      and it.version == minutes.current.number
+      and state.versions.row((id, it.version)) is not none
+      and not state.has_open_proposal(id, minutes)
+    :proposal(it) => state.proposals.row((id, it.id)) is some(proposal)
+      and not state.is_decided((id, it.id))
+      and match proposal.kind {
+        :amendment => minutes.approval is none
+        :correction => minutes.approval is some(approval) and approval.decision.date < date
+      }
+      and proposal.change.applied_to(minutes.current.passages, minutes.last_passage_id)
+        is some(after)
+      and wording.fits(after)
+  }
 }
