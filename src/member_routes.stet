@@ -85,7 +85,7 @@ fn issue_token(clerk: Staff<Text>, request: Request, id: Str) -> Response {
   hash = codec.hex(token.hash)
   response = database.write(request, clerk, (state, _) => {
     member = error.found(state.members.get(id))
-    state.token_hashes.put(id, hash)
+    state.set_token(id, hash)
     Created(view(id, member)).respond()
   })
 
@@ -95,7 +95,7 @@ fn issue_token(clerk: Staff<Text>, request: Request, id: Str) -> Response {
 fn revoke_token(clerk: Staff<Text>, request: Request, id: Str) -> Response {
   database.write(request, clerk, (state, _) => {
     if not state.members.has(id) { fail error.not_found() }
-    state.token_hashes.remove(id)
+    state.revoke_token(id)
     http.empty(204)
   })
 }

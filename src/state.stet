@@ -23,8 +23,8 @@ pub type Votes = store.Table<Text, Vote, store.InMemory, VoteIndexes>
 
 pub type State {
   pub members: store.Table<Text, Member> = store.Table(),
-  // by member
-  pub token_hashes: store.Table<Text, Text, store.InMemory, TokenIndexes> = store.Table(),
+  // By member. It's private, so that no route can show a hash, or who has a token.
+  token_hashes: store.Table<Text, Text, store.InMemory, TokenIndexes> = store.Table(),
   pub meetings: store.Table<Text, Meeting, store.InMemory, MeetingIndexes> = store.Table(),
   pub votes: Votes = store.Table(),
   pub minutes: store.Table<Text, Minutes> = store.Table(),          // by meeting
@@ -156,6 +156,11 @@ pub fn State.save_version(edit self, meeting_id: Str, take minutes: Minutes) {
 
 // Returns the id of the member whose token has this hash.
 pub fn State.token_holder(self, hash: Str) -> Text? {
+  claim every id: Text { (result == id) == (@token_hashes.row(id) == hash) }
+
   (member_id, _) = try @token_hashes.find(it => it.hash, hash)
   member_id
 }
+
+pub fn State.set_token(edit self, member_id: Str, hash: Str) { @token_hashes.put(member_id, hash) }
+pub fn State.revoke_token(edit self, member_id: Str) { @token_hashes.remove(member_id) }
