@@ -95,6 +95,12 @@ pub State is saved_state.Stored {
       tx.keeps_rule("a vote isn't entered before its day", dates_no_vote_ahead(before, after, tx))
     proved require kept_held
 
+    kept_rows = tx.keeps_rule(
+      "members and meetings are never deleted",
+      deletes_no_member_or_meeting(before, after),
+    )
+    proved require kept_rows
+
     // This holds only if the earlier passages had different ids too, so it's proved below.
     has_distinct_ids = after.minutes.all_changes(before.minutes, (_, _, new) => {
       now = new else return true
@@ -348,4 +354,9 @@ fn dates_no_vote_ahead(before: State, after: State, tx: Tx) -> Bool {
     vote = new else return true
     vote.date <= time.date(tx.now + 14h)
   })
+}
+
+fn deletes_no_member_or_meeting(before: State, after: State) -> Bool {
+  after.members.all_changes(before.members, (_, _, new) => new is not none)
+    and after.meetings.all_changes(before.meetings, (_, _, new) => new is not none)
 }

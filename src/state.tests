@@ -110,6 +110,12 @@ test "what was recorded is never changed" {
   expect broken_by_clerk(state => state.votes.put("first", reversed)) == rule
   expect broken_by_clerk(state => state.versions.remove(("{january}", 1))) == rule
   expect broken_by_clerk(state => state.proposals.remove(("{january}", "strike"))) == rule
+  backdated = Version { ..first_draft().current, saved_at: january.start_of_day() }
+  expect broken_by_clerk(state => state.versions.put(("{january}", 1), backdated)) == rule
+  reworded = Proposal { ..proposal_by("ann"), change: strike(1) }
+  expect broken_by(small_council(), "ann", state => {
+    state.proposals.put(("{january}", "strike"), reworded)
+  }) == rule
 }
 
 test "the seats and the meeting behind a vote stay fixed" {
@@ -158,6 +164,16 @@ test "only a seated member proposes" {
   for (user, author) in [("bo", "bo"), ("ann", "bo"), ("carol", "ann")] {
     expect broken_by_proposal(user, author) == "only a seated member proposes"
   }
+}
+
+test "a member whose term has ended doesn't propose" {
+  var state = small_council()
+  state.members.put("ann", Member {
+    name: "Ann",
+    terms: [Term { from: january, through: january }],
+  })
+
+  expect broken_by_proposing(state, january, proposal_by("ann")) == "only a seated member proposes"
 }
 
 fn minutes_in(state: State) -> Minutes {
@@ -232,6 +248,23 @@ test "amended wording changes only as a vote decided" {
   expect broken_by_adoption(ayes(), strike(1)) == rule
   expect broken_by_adoption(none, strike(0)) == rule
   expect broken_by_adoption(noes(), strike(0)) == rule
+}
+
+test "an adoption can't cite an earlier vote, another date or a vote on other minutes" {
+  rule = "amended wording changes only as a vote decided"
+  var state = small_council()
+  state.save_version("{february}", first_draft())
+  state.proposals.insert(("{february}", "strike"), proposal_by("ann"))
+  broken = broken_by(state, "carol", after => {
+    (minutes_of, date) = each((january, january), (february, february))
+    subject = Subject.proposal(ProposalRef { minutes_of: "{minutes_of}", id: "strike" })
+    after.votes.insert("strike", vote_on(date, subject, ayes()))
+    adopt(edit after, february, strike(0))
+  })
+
+  expect broken == rule
+  vote_on_strike(edit state, february, ayes())
+  expect broken_by(state, "carol", after => adopt(edit after, february, strike(0))) == rule
 }
 
 test "a clerk can't revise minutes once an amendment is adopted" {
@@ -481,4 +514,12 @@ test "a vote isn't entered before its day" {
   })
 
   expect broken == "a vote isn't entered before its day"
+}
+
+test "members and meetings are never deleted, even those that no vote relies on" {
+  var state = small_council()
+  state.members.insert("bo", seated_from(february))
+  rule = "members and meetings are never deleted"
+  expect broken_by(state, "carol", after => after.members.remove("bo")) == rule
+  expect broken_by(state, "carol", after => after.meetings.remove("{february}")) == rule
 }
