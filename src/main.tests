@@ -1,12 +1,13 @@
 // The whole server, under races, failures and callers who shouldn't be let in.
+import json
 import tasks
 import server/access_test { Customer }
 import server/request_search
 import server/scenarios { Reply }
 import ./council {
-  add_meeting, add_member, amend, change, clerk, correct, drafted_meeting, minutes_of, motion,
-  on_approval, on_proposal, revise_draft, seat_council, set_terms, vote, vote_json, with_server,
-  wording_of,
+  add_meeting, add_member, amend, change, clerk, correct, drafted_meeting, member_json, minutes_of,
+  motion, on_approval, on_proposal, revise_draft, seat_council, set_terms, vote, vote_json,
+  with_server, wording_of,
 }
 import ./roll { Roll }
 
@@ -78,6 +79,30 @@ test "whatever fails, a vote and its amendment are saved together, and only once
     expect sender.post(path, body).status() == 201
     expect clerk().get(path).int_at("items.size") == 1
     expect wording_of(meeting) == ["Opened.", "Paid $50.", "Closed.", "Signed."]
+  })
+}
+
+test "a text or a list may reach its limit, and not pass it" {
+  with_server(() => {
+    ayes = seat_council().ayes()
+    meeting = drafted_meeting("2027-01-04")
+    (extra, status) = each((0, 201), (1, 400))
+    name = "n".repeat(400 + extra)
+    terms = List.filled(100 + extra, `{"from":"2030-01-01"}`).join(",")
+    long_motion =
+      json.object().put("type", "motion").put("text", "m".repeat(4_000 + extra)).finish()
+    titled = json.object().put("date", "2027-02-01").put("title", name).finish()
+
+    expect clerk().post("/members", member_json(name, "[]")).status() == status
+    expect clerk().post("/members", member_json("Di", "[{terms}]")).status() == status
+    expect clerk().post("/meetings", titled).status() == status
+    expect vote(meeting, long_motion, ayes).status() == status
+    expect revise_draft(meeting, change("replace", 1, ["p".repeat(20_000 + extra)])).status()
+      == status
+
+    strike = change("strike", 2)
+    padded = strike + " ".repeat(256 * 1024 + extra - strike.size)
+    expect revise_draft(meeting, padded).status() == if extra == 0 { 201 } else { 413 }
   })
 }
 

@@ -1,6 +1,7 @@
 import server/scenarios { anonymous }
 import ./council {
-  add_member, clerk, member_json, set_terms, since_2020, with_new_token, with_server,
+  add_member, clerk, drafted_meeting, member_json, set_terms, since_2020, with_new_token,
+  with_server,
 }
 
 with scenarios
@@ -57,5 +58,12 @@ test "a clerk ends a term, and the seats on each date follow" {
     expect set_terms(ann, `[{"from":"2021-02-29"}]`).status() == 400
     expect ann.client.put("/members/{ann.id}", member_json("Ann", since_2020)).status() == 403
     expect clerk().put("/members/nobody", member_json("Ann", since_2020)).status() == 404
+  })
+}
+
+test "a former member can still read" {
+  with_server(() => {
+    former = add_member("Ann", `[{"from":"2020-01-01","through":"2020-12-31"}]`)
+    expect former.client.get("/meetings/{drafted_meeting("2027-01-04")}/minutes").status() == 200
   })
 }

@@ -133,3 +133,47 @@ test "a later meeting corrects approved minutes, and the original stays beside t
     expect texts_at(corrected, "original") == ["Opened.", "Paid $50.", "Closed."]
   })
 }
+
+test "the record leads from each change to its proposal, its vote and its meeting" {
+  with_server(() => {
+    council = seat_council()
+    (january, february) = (drafted_meeting("2027-01-04"), drafted_meeting("2027-02-01"))
+    _ = amend(council.bo, february, change("strike", 1))  // January's lists leave this out.
+    _ = revise_draft(january, change("strike", 1))
+    _ = vote(february, on_approval(january, 2), council.ayes())
+    proposed = correct(council.ann, january, change("insert_after", 3, ["Signed."]))
+    march = add_meeting("2027-03-01")
+    adoption = vote(march, on_proposal(january, proposed), council.ayes())
+    expect adoption.text_at("meeting") == march and adoption.text_at("date") == "2027-03-01"
+    expect adoption.json_at("subject") == on_proposal(january, proposed)
+
+    shown = minutes_of(january)
+    expect shown.text_at("approval.date") == "2027-02-01" and shown.int_at("approval.version") == 2
+    expect shown.int_at("original.version") == 2 and shown.text_at("original.clerk") == "carol"
+
+    proposals = clerk().get("/meetings/{january}/minutes/proposals")
+    expect proposals.int_at("items.size") == 1 and proposals.text_at("items.0.kind") == "correction"
+    expect proposals.int_at("items.0.written_against") == 2
+    expect proposals.text_at("items.0.vote") == adoption.text_at("id")
+
+    path = "/meetings/{january}/minutes/versions?limit=2"
+    rest = clerk().get("{path}&from={clerk().get(path).text_at("next")}")
+    expect rest.int_at("items.size") == 1 and rest.int_at("items.0.version") == 3
+    expect rest.text_at("items.0.vote") == adoption.text_at("id") and rest.json_at("next") == "null"
+  })
+}
+
+test "a proposal can't be voted into minutes that it wasn't written for" {
+  with_server(() => {
+    council = seat_council()
+    (january, february) = (drafted_meeting("2027-01-04"), drafted_meeting("2027-02-01"))
+    proposed = amend(council.ann, january, change("strike", 1))
+    for minutes in [copy february, "nothing"] {
+      for roll in [council.ayes(), council.tie()] {
+        expect vote(february, on_proposal(minutes, proposed), roll).status() == 404
+      }
+    }
+
+    expect status_of(january, proposed) == "open" and wording_of(february).size == 3
+  })
+}
