@@ -141,8 +141,9 @@ pub fn State.has_open_proposal(self, meeting_id: Str, minutes: Minutes) -> Bool 
       and minutes.current.passages.has(proposal.change.target)
   }
 
+  passages = Set.of(minutes.current.passages)
   for row in @proposals.all().under(meeting_id) {
-    if @vote_on(row.key()) is none and minutes.has_target_of(row.value().change) { return true }
+    if passages.has(row.value().change.target) and @vote_on(row.key()) is none { return true }
   }
 
   false
