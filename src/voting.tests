@@ -177,3 +177,18 @@ test "a proposal can't be voted into minutes that it wasn't written for" {
     expect status_of(january, proposed) == "open" and wording_of(february).size == 3
   })
 }
+
+test "an amendment that would empty the minutes holds up approval until any meeting votes it down" {
+  with_server(() => {
+    council = seat_council()
+    (january, february) = (drafted_meeting("2027-01-04"), add_meeting("2027-02-01"))
+    last = on_proposal(january, amend(council.ann, january, change("strike", 3)))
+    for passage in [1, 2] { _ = revise_draft(january, change("strike", passage)) }
+    expect vote(february, last, council.ayes()).text_at("error") == "bad_length"
+    expect vote(february, on_approval(january, 3), council.ayes()).text_at("error")
+      == "amendments_open"
+
+    expect vote(add_meeting("2027-03-01"), last, council.tie()).status() == 201
+    expect vote(february, on_approval(january, 3), council.ayes()).status() == 201
+  })
+}
