@@ -4,16 +4,17 @@
 - **May a seat's dates be changed after a vote that they affect?** Here they may not, since the vote would stop adding up. So a resignation that the clerk hears of late can be dated no earlier than the last vote that counted the member.
 - **May a vote that was entered wrongly be mended?** The spec gives no way, so a vote is final.
 - **"A later meeting" than which?** Here it's one on a later date than the meeting that approved the minutes, which is the stricter reading.
-- **Does every amendment need a vote before the final one?** Here approval waits for each one that could still be adopted, even one proposed after the approving meeting, and nobody can withdraw one. An amendment whose passage has since changed is shown as outdated, and doesn't hold up approval.
+- **Does every amendment need a vote before the final one?** Here approval waits for each one whose passage is unchanged, and nobody can withdraw one. That includes one that was proposed after the approving meeting, or that would now leave the minutes empty or too long. The vote that rejects it may be dated after the approval. An amendment whose passage has since changed is shown as outdated, and doesn't hold up approval.
 - **May the clerk still revise a draft once an amendment is adopted?** Here they may not, so that they can't undo it.
 
 ## Rules that must always hold
 1. A vote counts each member who was seated on its date exactly once, and nobody else.
 2. Approved wording changes only by a correction that carried at a later meeting.
-3. An amendment never overwrites wording that it wasn't written against.
-4. Every version and every vote stays readable, just as it was recorded. That includes the minutes as first approved.
+3. An amendment never overwrites wording that it wasn't written against. So it quotes a passage of the version that was current, and a passage's id is never shared or used again.
+4. Every version and every vote stays readable, just as it was recorded. That includes the minutes as first approved. Versions are numbered without gaps, and the last is the current one.
 5. An amendment takes effect, and minutes are approved, only by a recorded vote that carried.
 6. Only clerks keep seats, draft minutes and enter votes, and only seated members propose changes.
+7. Minutes aren't approved while an amendment is open. Amendments are only to drafts, and corrections only to approved minutes.
 
 ## Other rules that a user would notice
 - A term includes its first and last days. A member whose terms overlap still has one vote.

@@ -57,12 +57,26 @@ A list has `items` and `next`, and takes `?limit=` (up to 200) and `?from=` with
 
 ## How sure it is
 
-These are proved for every route, trusting the library's store:
-- Each recorded vote counts every member seated on its date once, and nobody else, and no later change to the seats makes that false.
+**Proved for every route** that saves, including any that's added later (src/rules.stet and src/invariants.stet):
+- Each recorded vote counts every member seated on its date once, and nobody else, and no later change to the seats makes that false. It keeps the date of its meeting.
 - A vote carries just as described above. Minutes are approved only by a vote that carried on their current version, and a vote that carries on a proposal or an approval takes effect.
-- Approved minutes change only by a correction that carried at a meeting dated after the one that approved them.
-- An adopted proposal makes just its own change, and only if the passage that it quotes is still there, with the same id and words. After that, only votes change those minutes.
-- Each version is stored, and no version, proposal or vote is ever edited or removed.
+- Minutes aren't approved while an amendment is `open`, and none is open afterward.
+- Approved minutes change only by a correction that carried at a meeting dated after the one that approved them. Corrections are proposed and voted on only once minutes are approved, and amendments only before.
+- A proposal quotes a passage of the version that it names. If it's adopted, it makes just its own change, and that passage was in every version from that one until then, with the same id and words. After that, only votes change those minutes.
+- No two passages of a version share an id, and once a passage is reworded or struck, its id never comes back.
+- Versions are numbered from 1 with no gaps, each was current when it was stored, and the last is the current one. No version, proposal or vote is ever edited or removed, and no member or meeting is removed.
+- A vote isn't entered before its day has begun somewhere, or dated before the meeting whose minutes it's on. If it's on minutes and carries, it isn't dated before the vote that adopted their current wording.
 - Only clerks change members, tokens, meetings, minutes and votes, and a proposal is saved only for the seated member who sent it.
 
-These are only tested: that valid requests are accepted and saved as sent, what replies show (such as `original`), who may read, telling clerks and members by their tokens, that a passage's id isn't used again, that approval waits for open amendments, the other checks on votes' dates, and the size limits. The tests include a plain model, races, crashes and disk faults, and the longest minutes on the built server. That a proposal gets only one vote is checked on every write.
+**Proved of the functions that the routes call.** That a route passes on what it was sent, and sends back the answer, is only tested.
+- `voting.enter` doesn't refuse a vote that's dated today or earlier, counts the seated members, and is on something that can be voted on and, if need be, adopted. It saves the vote's subject and roll as given.
+- A proposal has the kind, action, passage and wording that were asked for.
+- The view of the minutes has their `status`, their current passages and, once they're corrected, those of the approved version as `original`.
+
+**Where the proofs stop.** They trust the library's store, and say nothing of a request that panics or runs out of time, memory or disk. What they say of the whole history assumes a register that began empty, and has only been changed under these rules. Data from before a rule was added isn't checked against it.
+
+**Checked as it runs:** each write is also tested against the named rules in src/rules.stet, and saves nothing if it breaks one. That a proposal gets only one vote is checked on every write, and isn't proved.
+
+**Checked by the compiler:** only src/state.stet and its parts can read the tokens' hashes, and the only other module that may look one up is src/access.stet.
+
+**Only tested:** that other valid requests are accepted and saved as sent, what other replies show, who may read, telling clerks and members by their tokens, that a token isn't saved, logged or usable once revoked, that no reply tells another member whether it still works, that a vote with nobody seated is refused, and the size limits. The tests include a plain model, races, crashes and disk faults, a bad change for each rule to refuse, and the longest minutes on the built server.
