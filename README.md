@@ -69,7 +69,7 @@ A list has `items` and `next`, and takes `?limit=` (up to 200) and `?from=` with
 - Only clerks change members, tokens, meetings, minutes and votes, and a proposal is saved only for the seated member who sent it.
 
 **Proved of the functions that the routes call.** That a route passes on what it was sent, and sends back the answer, is only tested.
-- `voting.enter` doesn't refuse a vote that's dated today or earlier, counts the seated members, and is on something that can be voted on and, if need be, adopted. It saves the vote's subject and roll as given.
+- `voting.enter` doesn't refuse a vote that's dated today or earlier, counts the one or more members who were seated, and would be in order if it carried. It saves the vote's subject and roll as given.
 - A proposal has the kind, action, passage and wording that were asked for.
 - The view of the minutes has their `status`, their current passages and, once they're corrected, those of the approved version as `original`.
 
