@@ -143,6 +143,14 @@ pub fn State.has_open_proposal(self, meeting_id: Str, minutes: Minutes) -> Bool 
 
   passages = Set.of(minutes.current.passages)
   for row in @proposals.all().under(meeting_id) {
+    // None that's been seen is open. The prover finds this by itself, but only by a long search.
+    invariant every id: Text {
+      if @proposals.row((meeting_id, id)) is some(seen)
+          and not _rest.rows_left().has((meeting_id, id)) {
+        @is_decided((meeting_id, id)) or not passages.has(seen.change.target)
+      }
+    }
+
     if passages.has(row.value().change.target) and @vote_on(row.key()) is none { return true }
   }
 
