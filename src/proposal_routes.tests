@@ -1,3 +1,4 @@
+import json
 import server/scenarios
 import ./council {
   add_member, amend, change, clerk, drafted_meeting, revise_draft, status_of, with_server,
@@ -51,5 +52,20 @@ test "a member may make 200 proposals on one meeting's minutes" {
     expect amend(ann, meeting, strike).text_at("error") == "too_many_proposals"
     expect amend(bo, meeting, strike).status() == 201
     expect amend(ann, drafted_meeting("2027-02-01"), strike).status() == 201
+  })
+}
+
+test "a member can't go on storing large proposals by moving to other minutes" {
+  with_server(() => {
+    ann = add_member("Ann")
+    meetings = ["2026-12-07", "2027-01-04", "2027-02-01"].map(date => drafted_meeting(date))
+
+    // The second takes far more room to keep than to send.
+    wording: List<Text> = each(List.filled(13, "w".repeat(20_000)), List.filled(4_990, "w"))
+    large =
+      json.object().put("action", "replace").put("passage", 1).put("wording", wording).finish()
+    saved = List.filled_by(24, i => amend(ann, meetings[i % 3], large).status())
+    expect saved[0] == 201 and saved[23] == 409
+    expect amend(add_member("Bo"), meetings[0], large).status() == 201
   })
 }
