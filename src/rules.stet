@@ -101,6 +101,12 @@ pub State is saved_state.Stored {
     )
     proved require kept_rows
 
+    kept_allowance = tx.keeps_rule(
+      "a member stores no more than their allowance",
+      keeps_to_allowances(before, after, tx),
+    )
+    proved require kept_allowance
+
     // This holds only if the earlier passages had different ids too, so it's proved below.
     has_distinct_ids = after.minutes.all_changes(before.minutes, (_, _, new) => {
       now = new else return true
@@ -359,4 +365,12 @@ fn dates_no_vote_ahead(before: State, after: State, tx: Tx) -> Bool {
 fn deletes_no_member_or_meeting(before: State, after: State) -> Bool {
   after.members.all_changes(before.members, (_, _, new) => new is not none)
     and after.meetings.all_changes(before.meetings, (_, _, new) => new is not none)
+}
+
+// Proposals are all that a member can store. A false date would spend another month's allowance.
+fn keeps_to_allowances(before: State, after: State, tx: Tx) -> Bool {
+  after.proposals.all_changes(before.proposals, (_, _, new) => {
+    proposal = new else return true
+    proposal.proposed_at == tx.now and after.is_within_allowance(proposal)
+  })
 }

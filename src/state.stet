@@ -6,7 +6,7 @@ import time { Date }
 import server/saved_state { Tx }
 import server/store
 import ./minutes { Decision, Minutes, Origin, Version }
-import ./proposal { Kind, Proposal }
+import ./proposal { Kind, monthly_allowance, Proposal }
 import ./seats { Member, Name }
 import ./vote { Subject, VersionRef, Vote }
 import ./wording { Passage }
@@ -65,11 +65,12 @@ VoteIndexes is store.Indexes<Text, Vote> {
   }
 }
 
-pub data ProposalIndexes { author: store.Index<(Text, Text)> }
+pub data ProposalIndexes { author: store.Index<(Text, Text)>, allowance: store.Index<(Text, Date)> }
 
 ProposalIndexes is store.Indexes<ProposalKey, Proposal> {
   fn add_keys(edit self, key: ProposalKey, proposal: Proposal) {
     @author.add((key.0, proposal.member_id))
+    @allowance.add_amount(proposal.charged_to(), proposal.stored_bytes())
   }
 }
 
@@ -155,6 +156,11 @@ pub fn State.has_open_proposal(self, meeting_id: Str, minutes: Minutes) -> Bool 
   }
 
   false
+}
+
+// Whether the proposals that are stored for this one's member and month fit in their allowance.
+pub fn State.is_within_allowance(self, proposal: Proposal) -> Bool {
+  @proposals.sum_by(it => it.allowance, proposal.charged_to()) <= monthly_allowance
 }
 
 // Saves minutes that have a new version, and adds that to their history.

@@ -46,7 +46,7 @@ fn proposal_by(member_id: Str) -> Proposal {
     change: strike(0),
     version: 1,
     member_id,
-    proposed_at: Moment.epoch(),
+    proposed_at: february.start_of_day(),
   }
 }
 
@@ -522,4 +522,26 @@ test "members and meetings are never deleted, even those that no vote relies on"
   rule = "members and meetings are never deleted"
   expect broken_by(state, "carol", after => after.members.remove("bo")) == rule
   expect broken_by(state, "carol", after => after.meetings.remove("{february}")) == rule
+}
+
+const allowance_rule = "a member stores no more than their allowance"
+
+// Before Ann proposes in February, this member has proposed 5,000,000 bytes on this date.
+fn broken_after_spending(member_id: Str, date: Date) -> Text {
+  text = PassageText.of("w".repeat(20_000)) else panic("that's a passage")
+  change = Change { ..sign_off(), wording: List.filled(250, text) }
+  var state = small_council()
+  large = Proposal { ..proposal_by(member_id), change, proposed_at: date.start_of_day() }
+  state.proposals.insert(("other minutes", "large"), large)
+  broken_by_proposing(state, january, proposal_by("ann"))
+}
+
+test "a member stores no more than their allowance, and can't use another month's" {
+  expect broken_after_spending("ann", february) == allowance_rule
+  expect broken_after_spending("ann", Date { ..february, day: 28 }) == allowance_rule
+  expect broken_after_spending("ann", Date { ..january, day: 31 }) == ""
+  expect broken_after_spending("bo", february) == ""
+
+  backdated = Proposal { ..proposal_by("ann"), proposed_at: january.start_of_day() }
+  expect broken_by_proposing(small_council(), january, backdated) == allowance_rule
 }
