@@ -15,6 +15,7 @@
 5. An amendment takes effect, and minutes are approved, only by a recorded vote that carried.
 6. Only clerks keep seats, draft minutes and enter votes, and only seated members propose changes.
 7. Minutes aren't approved while an amendment is open. Amendments are only to drafts, and corrections only to approved minutes.
+8. No member can fill the store. Their proposals take at most 5,000,000 bytes in a calendar month, in UTC, on all minutes together.
 
 ## Other rules that a user would notice
 - A term includes its first and last days. A member whose terms overlap still has one vote.
@@ -26,4 +27,5 @@
 - Members and meetings are never deleted. A former member can read until a clerk revokes their token.
 - A clerk sees each token that they issue, so clerks are trusted not to propose in a member's name.
 - A change is refused if it would leave no passages, or replaces a passage with the same words.
+- Toward a member's monthly allowance, a proposal counts the passage that it quotes and each that it adds, at their bytes plus 100 each. Past it, they get 409 `over_allowance` until the next month.
 - Minutes have up to 5,000 passages and 1,000,000 bytes, and a passage up to 20,000 bytes. A name or a title has up to 400 bytes, and a motion 4,000. A member has up to 100 terms, and may make 200 proposals on one meeting's minutes. A request's body is up to 256 KiB, or 8 MB for a first draft.

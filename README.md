@@ -67,6 +67,7 @@ A list has `items` and `next`, and takes `?limit=` (up to 200) and `?from=` with
 - Versions are numbered from 1 with no gaps, each was current when it was stored, and the last is the current one. No version, proposal or vote is ever edited or removed, and no member or meeting is removed.
 - A vote isn't entered before its day has begun somewhere, or dated before the meeting whose minutes it's on. If it's on minutes and carries, it isn't dated before the vote that adopted their current wording.
 - Only clerks change members, tokens, meetings, minutes and votes, and a proposal is saved only for the seated member who sent it.
+- A proposal has the time at which it was saved, and isn't saved if it takes its member past their monthly allowance (NOTES.md). Working out its size and its month is only tested.
 
 **Proved of the functions that the routes call.** That a route passes on what it was sent, and sends back the answer, is only tested.
 - `voting.enter` doesn't refuse a vote that's dated today or earlier, counts the one or more members who were seated, and would be in order if it carried. It saves the vote's subject and roll as given.

@@ -63,6 +63,19 @@ test "a vote and the end of a seat that it counts aren't both saved" {
   })
 }
 
+test "of two proposals at once, only one gets the last of a member's allowance" {
+  set_time_limit(120s)
+  with_server(() => {
+    ann = add_member("Ann")
+    meetings = [drafted_meeting("2027-01-04"), drafted_meeting("2027-02-01")]
+    text = "w".repeat(20_000)
+    large = change("replace", 1, List.filled(13, text[..]))
+    for _ in 0..19 { expect amend(ann, meetings[0], large).status() == 201 }
+
+    _ = only_winner(i => amend(ann, meetings[i], change("replace", 1, [text])))
+  })
+}
+
 test "whatever fails, a vote and its amendment are saved together, and only once" {
   with_server(() => {
     council = seat_council()

@@ -11,7 +11,7 @@ import ./refusals
 import ./state { database, member_role, ProposalKey, State }
 import ./wording { Change, ChangeRequest }
 
-// This is for each member and each meeting's minutes, so that nobody can fill the store.
+// This is for each member and each meeting's minutes, since each amendment needs a vote.
 const max_proposals = 200
 
 pub fn add_routes(edit router: http.Router<Text>) {
@@ -101,6 +101,13 @@ fn propose(
     proposal = minutes.propose(kind, input, tx.user_id, tx.now) catch e { fail refusals.of(e) }
     id = tx.new_id()
     state.proposals.insert((meeting, id), proposal)
+    if not state.is_within_allowance(proposal) {
+      fail error.conflict(
+        "that would take your proposals past this month's allowance of text",
+        code: "over_allowance",
+      )
+    }
+
     Created(find(state, meeting, id)).respond()
   })
 }

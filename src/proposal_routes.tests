@@ -1,8 +1,8 @@
 import json
-import server/scenarios
+import server/scenarios { kill, start, wait }
 import ./council {
-  add_member, amend, change, clerk, drafted_meeting, revise_draft, status_of, with_server,
-  wording_of,
+  add_meeting, add_member, amend, change, clerk, draft, drafted_meeting, revise_draft, status_of,
+  with_server, wording_of,
 }
 
 with scenarios
@@ -67,5 +67,33 @@ test "a member can't go on storing large proposals by moving to other minutes" {
     saved = List.filled_by(24, i => amend(ann, meetings[i % 3], large).status())
     expect saved[0] == 201 and saved[23] == 409
     expect amend(add_member("Bo"), meetings[0], large).status() == 201
+  })
+}
+
+test "a member may reword the longest minutes, and use all of the allowance but no more, each month" {
+  set_time_limit(120s)
+  with_server(() => {
+    ann = add_member("Ann")
+    (longest, short) = (add_meeting("2027-01-04"), drafted_meeting("2027-02-01"))
+    (before, after) = ("a".repeat(20_000), "b".repeat(20_000))
+    expect draft(longest, List.filled(50, before[..])).status() == 201
+
+    // Each counts its two passages, and 100 bytes for each, so these come to 4,984,800.
+    for i in 0..124 {
+      expect amend(ann, longest, change("replace", 1 + i % 50, [after])).status() == 201
+    }
+
+    kill()
+    start([])
+    rest = 5_000_000 - 4_984_800 - "Opened.".size - 200
+    too_long = change("replace", 1, ["c".repeat(rest + 1)])
+    expect amend(ann, short, too_long).text_at("error") == "over_allowance"
+    expect amend(ann, short, change("replace", 1, ["c".repeat(rest)])).status() == 201
+    expect clerk().get("/meetings/{short}/minutes/proposals").int_at("items.size") == 1
+
+    wait(24h * 30)  // That's the last day of March.
+    expect amend(ann, short, change("strike", 1)).text_at("error") == "over_allowance"
+    wait(24h)
+    expect amend(ann, short, too_long).status() == 201
   })
 }
