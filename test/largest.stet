@@ -5,18 +5,18 @@ import json { Json }
 import settings
 import web
 
-data Made is Json { id: Text }
-data Issued is Json { token: Text }
+pub data Made is Json { id: Text }
+pub data Issued is Json { token: Text }
 data Passage is Json { text: Text }
 data Version is Json { version: Int, passages: List<Passage> }
 data Minutes is Json { status: Text, current: Version, original: Version? }
 data Listing is Json { items: List<Made> }
 
-const clerk_token = "a-long-token-for-the-clerk"
+pub const clerk_token = "a-long-token-for-the-clerk"
 const council_size = 1_000
 
 // Starts the server, and waits until it says that it's ready.
-fn start() -> exec.Child {
+pub fn start() -> exec.Child {
   program = settings.program("PROGRAM") else panic("PROGRAM isn't set")
   options = exec.Start {
     output: :pipe,
@@ -30,25 +30,25 @@ fn start() -> exec.Child {
   server
 }
 
-fn signed_in(token: Str) -> web.Client {
+pub fn signed_in(token: Str) -> web.Client {
   url = settings.url("URL") else panic("URL isn't set")
   web.Client { site: web.site(url), auth: web.bearer_from_secret(copy token, url) }
 }
 
-fn replacement(passage: Int, text: Str) -> Text {
+pub fn replacement(passage: Int, text: Str) -> Text {
   json.object().put("action", "replace").put("passage", passage).put("wording", [text]).finish()
 }
 
-fn add_meeting(clerk: web.Client, date: Str) -> Text {
+pub fn add_meeting(clerk: web.Client, date: Str) -> Text {
   clerk.post_json<Made>("/meetings", json.object().put("date", date).put("title", "M").finish()).id
 }
 
-fn carry(clerk: web.Client, meeting: Str, take subject: json.Writer, members: [Text]) {
+pub fn carry(clerk: web.Client, meeting: Str, take subject: json.Writer, members: [Text]) {
   body = json.object().object("subject", subject).object("roll", json.object().put("for", members))
   _ = clerk.post_json<Made>("/meetings/{meeting}/votes", body.finish())
 }
 
-fn about(kind: Str, meeting: Str) -> json.Writer {
+pub fn about(kind: Str, meeting: Str) -> json.Writer {
   json.object().put("type", kind).put("minutes_of", meeting)
 }
 

@@ -1,0 +1,73 @@
+// Gives the built server a long history, and checks that the clerk can still change the seats and
+// approve minutes. A change gets about a second of CPU, so neither may do much for each old row.
+// It needs about 6 GB of memory, and as much disk. After `stet build`, run:
+//
+//     PROGRAM=tmp/main DATA=$(mktemp -d) PORT=8091 URL=http://127.0.0.1:8091 \
+//       stet run slow/long_history.stet
+import exec
+import json { Json }
+import web
+import /test/largest {
+  about, add_meeting, carry, clerk_token, Issued, Made, replacement, signed_in, start,
+}
+
+const council_size = 1_000
+
+data Term is Json { from: Text }
+
+fn add_member(clerk: web.Client, from: Str) -> Text {
+  terms: List<Term> = [Term { from }]
+  clerk.post_json<Made>("/members", json.object().put("name", "M").put("terms", terms).finish()).id
+}
+
+// Returns whether a member can be added after ten years of a busy parliament's votes.
+fn seats_after_many_votes(clerk: web.Client, members: [Text]) -> Bool {
+  meeting = add_meeting(clerk, "2025-01-06")
+  for _ in 0..40_000 {
+    carry(clerk, meeting, json.object().put("type", "motion").put("text", "Rise"), members)
+  }
+
+  _ = add_member(clerk, "2026-01-01") catch e {
+    Log.line("a member couldn't be added: {e}")
+    return false
+  }
+
+  true
+}
+
+// Returns whether minutes can be approved once each member has spent their allowance on amendments
+// that are now outdated.
+fn approves_after_many_amendments(clerk: web.Client, members: [Text]) -> Bool {
+  meeting = add_meeting(clerk, "2025-02-03")
+  _ = clerk.post_json<json.RawJson>("/meetings/{meeting}/minutes", `{"passages":["Opened."]}`)
+
+  wording: List<Text> = List.filled(4_900, "w")
+  large = json.object().put("action", "replace").put("passage", 1).put("wording", wording).finish()
+  for id in members {
+    member = signed_in(clerk.post_json<Issued>("/members/{id}/token", "\{}").token)
+    for _ in 0..10 {
+      _ = member.post_json<Made>("/meetings/{meeting}/minutes/amendments", large)
+    }
+  }
+
+  _ = clerk.post_json<json.RawJson>(
+    "/meetings/{meeting}/minutes/revisions",
+    replacement(1, "Began."),
+  )
+  carry(clerk, meeting, about("approval", meeting).put("version", 2), members) catch e {
+    Log.line("the minutes couldn't be approved: {e}")
+    return false
+  }
+
+  true
+}
+
+fn main() -> u8 {
+  server = start()
+  clerk = signed_in(clerk_token)
+  members = List.filled_by(council_size, _ => add_member(clerk, "2020-01-01"))
+  can_seat = seats_after_many_votes(clerk, members)
+  can_approve = approves_after_many_amendments(clerk, members)
+  _ = exec.stop(server, :kill, 0s)
+  if can_seat and can_approve { 0 } else { 1 }
+}
