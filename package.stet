@@ -7,4 +7,7 @@ limits src/main.stet
   // `including` lets an operator link a subfolder to another disk, which they name in MORE_DATA.
   may edit ($DATA or data) including $MORE_DATA
   nobody may use saved_state.Tx.skip_proof
+  // These copy each row of a walk, and a change gets only about a second. Use the row's `read`.
+  only deps/server may use store.IterRow.value, store.IndexRow.value, store.Iter.values
+  only deps/server may use store.Iter.to_list, store.Iter.to_map
   only src/access, src/state may use src/state.State.token_holder
