@@ -81,7 +81,7 @@ pub fn seated_on(members: store.Table<Text, Member>, date: Date) -> Set<Text> {
 
   var seated = Set<Text>()
   for row in members.all() {
-    if row.value().is_seated_on(date) { seated.add(row.key()) }
+    if row.read(member => member.is_seated_on(date)) { seated.add(row.key()) }
   }
 
   seated
@@ -98,7 +98,7 @@ pub fn keeps_votes_whole(votes: Votes, was: Member?, now: Member?) -> Bool {
   }
 
   for row in votes.all() {
-    date = row.value().date
+    date = row.read(vote => vote.date)
     if has_seat(was, date) != has_seat(now, date) { return false }
   }
 
@@ -152,7 +152,8 @@ pub fn State.has_open_proposal(self, meeting_id: Str, minutes: Minutes) -> Bool 
       }
     }
 
-    if passages.has(row.value().change.target) and @vote_on(row.key()) is none { return true }
+    has_passage = row.read(proposal => passages.has(proposal.change.target))
+    if has_passage and @vote_on(row.key()) is none { return true }
   }
 
   false
