@@ -73,6 +73,7 @@ A list has `items` and `next`, and takes `?limit=` (up to 200) and `?from=` with
 - `voting.enter` doesn't refuse a vote that's dated today or earlier, counts the one or more members who were seated, and would be in order if it carried. It saves the vote's subject and roll as given.
 - A proposal has the kind, action, passage and wording that were asked for.
 - The view of the minutes has their `status`, their current passages and, once they're corrected, those of the approved version as `original`.
+- A proposal's view is `adopted` or `rejected` just as its vote went. With no vote, it's `open` if its passage is unchanged, and otherwise `outdated`.
 
 **Where the proofs stop.** They trust the library's store, and say nothing of a request that panics or runs out of time, memory or disk. What they say of the whole history assumes a register that began empty, and has only been changed under these rules. Data from before a rule was added isn't checked against it.
 

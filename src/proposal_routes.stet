@@ -8,7 +8,7 @@ import ./minutes { Minutes }
 import ./paging { Listing, listing, Paging }
 import ./proposal { Kind, Proposal }
 import ./refusals
-import ./state { database, member_role, ProposalKey, State }
+import ./state { database, is_on, member_role, ProposalKey, State }
 import ./wording { Change, ChangeRequest }
 
 // This is for each member and each meeting's minutes, since each amendment needs a vote.
@@ -35,6 +35,17 @@ data ProposalView is Json {
 }
 
 fn view(state: State, minutes: Minutes, key: ProposalKey, proposal: Proposal) -> ProposalView {
+  // It's shown as open just when it would hold up approval.
+  claim (result.status is :open)
+    == (not state.is_decided(key) and minutes.current.passages.has(proposal.change.target))
+  claim (result.status is :adopted | :rejected) == state.is_decided(key)
+  claim if state.is_decided(key) {
+    result.vote is some(id)
+      and state.votes.row(id) is some(vote)
+      and is_on(vote, key)
+      and (result.status is :adopted) == vote.roll.carries()
+  }
+
   decided = state.vote_on(key)
   status: Status = match decided {
     some((_, vote)) => if vote.roll.carries() { :adopted } else { :rejected }

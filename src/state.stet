@@ -130,7 +130,7 @@ pub spec fn State.is_decided(self, key: ProposalKey) -> Bool {
   any vote_id: Text { @votes.row(vote_id) is some(vote) and is_on(vote, key) }
 }
 
-spec fn is_on(vote: Vote, key: ProposalKey) -> Bool {
+pub spec fn is_on(vote: Vote, key: ProposalKey) -> Bool {
   vote.subject is :proposal(it) and it.minutes_of == key.0 and it.id == key.1
 }
 

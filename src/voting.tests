@@ -1,8 +1,10 @@
+import json
 import server/scenarios
 import ./council {
   add_meeting, amend, change, clerk, correct, texts_at, drafted_meeting, minutes_of, on_approval,
   on_proposal, revise_draft, seat_council, status_of, vote, with_server, wording_of,
 }
+import ./roll { Roll }
 
 with scenarios
 
@@ -190,5 +192,35 @@ test "an amendment that would empty the minutes holds up approval until any meet
 
     expect vote(add_meeting("2027-03-01"), last, council.tie()).status() == 201
     expect vote(february, on_approval(january, 3), council.ayes()).status() == 201
+  })
+}
+
+test "however three members vote, readers see that roll, and the result that took effect" {
+  set_time_limit(120s)
+  with_server(() => {
+    council = seat_council()
+    meeting = drafted_meeting("2027-01-04")
+    for choices in 0..64 {
+      var roll = Roll {}
+      for at, member in [council.ann.id, council.bo.id, council.cy.id] {
+        match choices / 4.pow(at) % 4 {
+          0 => roll.in_favor.push(member)
+          1 => roll.against.push(member)
+          2 => roll.abstaining.push(member)
+          else => roll.absent.push(member)
+        }
+      }
+
+      size_before = minutes_of(meeting).int_at("current.passages.size")
+      proposed = amend(council.ann, meeting, change("insert_after", 3, ["More."]))
+      id = vote(meeting, on_proposal(meeting, proposed), roll).text_at("id")
+      shown = council.bo.client.get("/votes/{id}")
+      expect shown.json_at("roll") == json.encode(roll)
+
+      is_carried = roll.absent.size <= 1 and roll.in_favor.size > roll.against.size
+      expect shown.json_at("carried") == "{is_carried}"
+      expect status_of(meeting, proposed) == if is_carried { "adopted" } else { "rejected" }
+      expect (minutes_of(meeting).int_at("current.passages.size") > size_before) == is_carried
+    }
   })
 }
