@@ -1,10 +1,15 @@
 # Notes
 
 ## Open questions about the spec
-- **May a seat's dates be changed after a vote that they affect?** Here they may not, since the vote would stop adding up. So a resignation that the clerk hears of late can be dated no earlier than the last vote that counted the member.
-- **May a vote that was entered wrongly be mended?** The spec gives no way, so a vote is final.
+- **May a seat's dates be changed after a vote that they affect?** Here they may not, since the vote would stop adding up. So a resignation that the clerk hears of late can be dated no earlier than the last vote that counted the member, and a member who was left out can't be added for a date that has a vote. The alternative is to allow it, and mark those votes as in doubt.
+- **May a vote that was entered wrongly be mended?** The spec gives no way, so a vote is final. So is the order of entry: once an adoption or an approval is entered, a vote that should have come before it may be refused for good.
 - **"A later meeting" than which?** Here it's one on a later date than the meeting that approved the minutes, which is the stricter reading.
 - **Does every amendment need a vote before the final one?** Here approval waits for each one whose passage is unchanged, and nobody can withdraw one. That includes one that was proposed after the approving meeting, or that would now leave the minutes empty or too long. The vote that rejects it may be dated after the approval. An amendment whose passage has since changed is shown as outdated, and doesn't hold up approval.
+- **May an amendment that's sent after the final vote was taken stop that vote from being entered?** Here it does, until it has a vote of its own. If a later meeting adopts it, the earlier approval can never be entered. The alternative is to let such an amendment lapse, or become a correction.
+- **May a meeting adopt a proposal that was sent after its date?** Here it may, by any length of time, so that what was moved aloud can be entered afterward. The record shows both dates. The alternative is to refuse it, or to allow only a few days.
+- **May a clerk's revision leave an amendment without a vote?** Here it may. Rewording its passage outdates it, even if the words are then put back, and once the minutes are approved it can't be voted on. The spec has each one adopted or rejected, so the alternative is to make approval wait for the outdated ones too.
+- **Should a vote keep the names that its members had?** Here it has only their ids, so a clerk who renames a member changes who seems to have voted, and the earlier name isn't kept. The alternative is to store each name with its dates.
+- **Is 5,000,000 bytes a month the right allowance for a member's proposals?** The spec gives none. It's enough to reword a million bytes of minutes twice.
 - **May the clerk still revise a draft once an amendment is adopted?** Here they may not, so that they can't undo it.
 
 ## Rules that must always hold
@@ -22,7 +27,7 @@
 - "Today", for who may propose, is the date in UTC. A vote can be entered once its meeting's date has begun anywhere on Earth, and at any time after.
 - A vote without a quorum is recorded as lost. One on a date when nobody was seated is refused.
 - A proposal gets one vote. An outdated one can still be voted down, unless it's an amendment and the minutes have been approved. A lost vote to approve leaves the minutes in draft.
-- Minutes may be amended and approved at their own meeting or a later one. A vote that carries can't be dated before the one that adopted the current wording.
+- Minutes may be amended and approved at their own meeting or a later one. A vote that carries can't be dated before the one that adopted the current wording, though one that's lost can.
 - A meeting's date and title are fixed once a vote is taken at it, or on its minutes.
 - Members and meetings are never deleted. A former member can read until a clerk revokes their token.
 - A clerk sees each token that they issue, so clerks are trusted not to propose in a member's name.

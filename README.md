@@ -7,7 +7,7 @@ An HTTP service that keeps the minutes of one council or board. Clerks keep the 
     stet build
     CLERK_TOKENS=carol:change-this-long-token tmp/main
 
-It listens on `HOST` and `PORT` (127.0.0.1:8080), and saves in the folder `DATA` (data/). `CLERK_TOKENS` has `name:token` pairs, separated by commas. Members get their tokens from a clerk.
+It listens on `HOST` and `PORT` (127.0.0.1:8080), and saves in the folder `DATA` (data/). `CLERK_TOKENS` has `name:token` pairs, separated by commas. Members get their tokens from a clerk. The whole register is also held in memory, and each version is a full copy, so give it room for the minutes' size times their number of versions.
 
 In another shell:
 
@@ -49,7 +49,7 @@ Anyone who is signed in may read everything. Amendments and corrections come fro
 | `POST /meetings/:id/votes` | `subject` and `roll`, of a vote taken at this meeting |
 | `GET /meetings/:id/votes`, `/votes/:id` | Each vote's roll, and whether it `carried` |
 
-A list has `items` and `next`, and takes `?limit=` (up to 200) and `?from=` with the last page's `next`. A refusal has an `error` code and a `message`. A write that repeats an `Idempotency-Key` header isn't done twice.
+A list has `items` and `next`, and takes `?limit=` (up to 200) and `?from=` with the last page's `next`. A refusal has an `error` code and a `message`. A write that repeats an `Idempotency-Key` header within a day isn't done twice.
 
 **A change** has an `action` (`replace`, `strike`, `insert_before` or `insert_after`), the id of a `passage`, and unless it's a strike, `wording`, a list of new passages. A passage keeps its id when it moves, and gets a new one when it's reworded. So a change whose passage has been reworded or struck is refused with 409 `outdated`, both when it's sent and when a vote would adopt it. Its author can propose it again against the new wording.
 
@@ -60,7 +60,7 @@ A list has `items` and `next`, and takes `?limit=` (up to 200) and `?from=` with
 **Proved for every route** that saves, including any that's added later (src/rules.stet and src/invariants.stet):
 - Each recorded vote counts every member seated on its date once, and nobody else, and no later change to the seats makes that false. It keeps the date of its meeting.
 - A vote carries just as described above. Minutes are approved only by a vote that carried on their current version, and a vote that carries on a proposal or an approval takes effect.
-- Minutes aren't approved while an amendment is `open`, and none is open afterward.
+- Minutes aren't approved while an amendment is `open`, and none is open afterward. That goes by the order in which votes are entered, and not by their dates.
 - Approved minutes change only by a correction that carried at a meeting dated after the one that approved them. Corrections are proposed and voted on only once minutes are approved, and amendments only before.
 - A proposal quotes a passage of the version that it names. If it's adopted, it makes just its own change, and that passage was in every version from that one until then, with the same id and words. After that, only votes change those minutes.
 - No two passages of a version share an id, and once a passage is reworded or struck, its id never comes back.
@@ -79,6 +79,6 @@ A list has `items` and `next`, and takes `?limit=` (up to 200) and `?from=` with
 
 **Checked as it runs:** each write is also tested against the named rules in src/rules.stet, and saves nothing if it breaks one. That a proposal gets only one vote is checked on every write, and isn't proved.
 
-**Checked by the compiler:** only src/state.stet and its parts can read the tokens' hashes, and the only other module that may look one up is src/access.stet.
+**Checked by the compiler:** only src/state.stet and its parts can read the tokens' hashes, and the only other module that may look one up is src/access.stet. No walk over a table copies its rows with `value`, `values`, `to_list` or `to_map`.
 
-**Only tested:** that other valid requests are accepted and saved as sent, what other replies show, who may read, telling clerks and members by their tokens, that a token isn't saved, logged or usable once revoked, that no reply tells another member whether it still works, that a vote with nobody seated is refused, and the size limits. The tests include a plain model, races, crashes and disk faults, a bad change for each rule to refuse, and the longest minutes on the built server.
+**Only tested:** that other valid requests are accepted and saved as sent, what other replies show, who may read, telling clerks and members by their tokens, that a token isn't saved, logged or usable once revoked, that no reply tells another member whether it still works, that a vote with nobody seated is refused, and the size limits. The tests include a plain model, races, crashes and disk faults, a bad change for each rule to refuse, and the longest minutes on the built server. slow/long_history.stet, which is run by hand, changes the seats after 40,000 votes of a council of 1,000.
