@@ -1,7 +1,8 @@
 // Helpers for the tests that run the real server on a simulated network, disk and clock. It starts
 // on 2027-03-01, just after 09:00 UTC.
 import json
-import server/scenarios { Reply, TestClient, as_user }
+import time
+import server/scenarios { Reply, TestClient, as_user, move_clock }
 import ./main
 import ./roll { Roll }
 
@@ -51,6 +52,9 @@ pub fn seat_council() -> Council {
 
 pub fn Council.ayes(self) -> Roll { Roll { in_favor: [@ann.id, @bo.id], against: [@cy.id] } }
 
+pub fn Council.all_for(self) -> Roll { Roll { in_favor: [@ann.id, @bo.id, @cy.id] } }
+pub fn Council.all_against(self) -> Roll { Roll { against: [@ann.id, @bo.id, @cy.id] } }
+
 pub fn Council.tie(self) -> Roll {
   Roll { in_favor: [@ann.id], against: [@bo.id], abstaining: [@cy.id] }
 }
@@ -98,9 +102,13 @@ pub fn amend(member: Councillor, meeting: Str, body: Str) -> Reply {
   member.client.post("/meetings/{meeting}/minutes/amendments", body)
 }
 
-// Returns the present status of the proposal that's in this reply.
+// Reads the proposal that's in this reply again.
+pub fn reread(meeting: Str, proposed: Reply) -> Reply {
+  clerk().get("/meetings/{meeting}/minutes/proposals/{proposed.text_at("id")}")
+}
+
 pub fn status_of(meeting: Str, proposed: Reply) -> Text {
-  clerk().get("/meetings/{meeting}/minutes/proposals/{proposed.text_at("id")}").text_at("status")
+  reread(meeting, proposed).text_at("status")
 }
 
 // The subject of a vote on the proposal that's in this reply.
@@ -113,6 +121,43 @@ pub fn on_approval(meeting: Str, version: Int) -> Text {
   json.object().put("type", "approval").put("minutes_of", meeting).put("version", version).finish()
 }
 
+pub fn on_approval_lapsing(meeting: Str, version: Int, lapsing: [Text]) -> Text {
+  subject = json.object().put("type", "approval").put("minutes_of", meeting).put("version", version)
+  subject.put("lapsing", lapsing).finish()
+}
+
 pub fn correct(member: Councillor, meeting: Str, body: Str) -> Reply {
   member.client.post("/meetings/{meeting}/minutes/corrections", body)
 }
+
+pub fn is_conflict(reply: Reply, code: Str) -> Bool {
+  reply.status() == 409 and reply.text_at("error") == code
+}
+
+pub fn set_clock(to: Str) {
+  move_clock((time.parse(to) else panic("that's a time")) - Clock.now())
+}
+
+pub data Quarter { council: Council, january: Text, february: Text, march: Text }
+
+// Sets the clock to 2026-03-10, when three meetings have been held, and January's has a draft.
+pub fn first_quarter() -> Quarter {
+  set_clock("2026-03-10T12:00:00Z")
+  terms = `[{"from":"2024-01-01"}]`
+  council = Council {
+    ann: add_member("Ann", terms),
+    bo: add_member("Bo", terms),
+    cy: add_member("Cy", terms),
+  }
+
+  january = add_meeting("2026-01-05")
+  expect draft(january, ["Opened at 7.", "Paid $50 for tea.", "Closed at 9."]).status() == 201
+  Quarter {
+    council,
+    january,
+    february: add_meeting("2026-02-02"),
+    march: add_meeting("2026-03-02"),
+  }
+}
+
+pub fn dearer_tea() -> Text { change("replace", 2, ["Paid $60 for tea."]) }
