@@ -4,8 +4,9 @@
 import json
 import server/scenarios { Reply, kill, start }
 import ./council {
-  add_meeting, amend, change, clerk, correct, Council, drafted_meeting, minutes_of, on_approval,
-  on_proposal, revise_draft, seat_council, status_of, texts_at, vote, with_server,
+  add_meeting, amend, change, clerk, correct, Council, drafted_meeting, minutes_of,
+  on_approval_lapsing, on_proposal, revise_draft, seat_council, set_clock, status_of, texts_at,
+  vote, with_server,
 }
 import ./roll { Roll }
 
@@ -14,12 +15,19 @@ type Month = Int where 0 <= it <= 3  // The minutes are of month 1.
 type Edit = replace | strike | insert_before | insert_after
 type Tally = majority | with_abstention | unanimous | tied | no_quorum | miscounted
 
+// Which proposals an approval names as lapsing. A pick is named as well as those that are open.
+type Naming = nothing | all_open | latest_open | one_more(Pick)
+
+const dates: List<Text> = ["2026-12-07", "2027-01-04", "2027-02-01", "2027-03-01"]
+
 type Step =
   | revise(Edit, Pick)
-  | propose(Edit, Pick, Bool)  // with whether it's a correction
+  // with whether it's a correction, and the meeting day it's sent on
+  | propose(Edit, Pick, Bool, Month)
   | decide(Pick, Month, Tally)
   | propose_and_decide(Edit, Pick, Month)
-  | approve(Pick, Month, Tally)  // of the current version, or for a high pick the one before
+  // of the current version, or for a high pick the one before
+  | approve(Pick, Month, Tally, Naming)
   | crash
 
 type Steps = List<Step> where it.size <= 24
@@ -29,6 +37,7 @@ data Proposed {
   old_text: Text,
   new_text: Text,
   is_correction: Bool,
+  sent_in: Month,
   reply: Reply,
   result: Text? = none,
 }
@@ -108,15 +117,24 @@ fn Model.revise(edit self, world: World, how: Edit, pick: Pick) {
   if agrees(reply, is_clerks and texts is not none) and texts is some(it) { @history.push(it) }
 }
 
-fn Model.propose(edit self, world: World, how: Edit, pick: Pick, is_correction: Bool) {
+fn Model.propose(
+  edit self,
+  world: World,
+  how: Edit,
+  pick: Pick,
+  is_correction: Bool,
+  sent_in: Month,
+) {
   (at, new_text) = (pick % @now().size, @new_text())
   (member, meeting, body) =
     (world.council.bo, world.meetings[1], world.change_at(at, how, new_text))
+  set_clock("{dates[sent_in]}T09:00:00Z")
   reply = if is_correction { correct(member, meeting, body) } else { amend(member, meeting, body) }
+  set_clock("{dates[3]}T09:00:00Z")
   old_text = @now()[at]
   is_in_season = is_correction == (@approved_in is not none)
   if agrees(reply, is_in_season and @edited(how, old_text, new_text) is not none) {
-    @proposals.push(Proposed { how, old_text, new_text, is_correction, reply })
+    @proposals.push(Proposed { how, old_text, new_text, is_correction, sent_in, reply })
   }
 }
 
@@ -146,19 +164,34 @@ fn Model.decide(edit self, world: World, pick: Pick, month: Month, tally: Tally)
   }
 }
 
-fn Model.approve(edit self, world: World, pick: Pick, month: Month, tally: Tally) {
+fn Model.approve(edit self, world: World, pick: Pick, month: Month, tally: Tally, naming: Naming) {
   version = @history.size - pick / 4 % @history.size
-  reply = world.vote(month, on_approval(world.meetings[1], version), tally)
+  every_position = List.filled_by(@proposals.size, at => at)
+  open = every_position.filter(at => @status(@proposals[at]) == "open")
+  named: List<Int> = match naming {
+    :nothing => []
+    :all_open => open
+    :latest_open => open.last_items(1)
+    :one_more(extra) => open + every_position.first_items(extra + 1).last_items(1)
+  }
+
+  ids = named.map(at => @proposals[at].reply.text_at("id"))
+  reply = world.vote(month, on_approval_lapsing(world.meetings[1], version, ids), tally)
   is_ready = version == @history.size
     and month >= (@last_adopted_in else 0)
-    and @proposals.all(proposed => @status(proposed) != "open")
-  may_vote = tally is not :miscounted and @approved_in is none and month >= 1
+    and open.all(at => named.has(at))
+  can_lapse = named.all(at => {
+    open.has(at) and named.count(other => other == at) == 1 and @proposals[at].sent_in >= month
+  })
+
+  may_vote = tally is not :miscounted and @approved_in is none and month >= 1 and can_lapse
   if not agrees(reply, may_vote and (is_ready or not tally.wins())) { return }
 
   @vote_count += 1
   if tally.wins() {
     @approved_in = month
     @approved_version = @history.size
+    for at in named { @proposals[at].result = "lapsed" }
   }
 }
 
@@ -199,10 +232,10 @@ test "the server agrees with a plain model of the minutes" (steps: Steps) with s
   set_time_limit(120s)
   with_server(() => {
     meetings: List<Text> = [
-      add_meeting("2026-12-07"),
-      drafted_meeting("2027-01-04"),
-      add_meeting("2027-02-01"),
-      add_meeting("2027-03-01"),
+      add_meeting(dates[0]),
+      drafted_meeting(dates[1]),
+      add_meeting(dates[2]),
+      add_meeting(dates[3]),
     ]
 
     world = World { council: seat_council(), meetings }
@@ -210,13 +243,14 @@ test "the server agrees with a plain model of the minutes" (steps: Steps) with s
     for step in steps {
       match step {
         :revise(how, pick) => model.revise(world, how, pick)
-        :propose(how, pick, is_correction) => model.propose(world, how, pick, is_correction)
+        :propose(how, pick, is_correction, month) =>
+          model.propose(world, how, pick, is_correction, month)
         :decide(pick, month, tally) => model.decide(world, pick, month, tally)
         :propose_and_decide(how, pick, month) => {
-          model.propose(world, how, pick, model.approved_in is not none)
+          model.propose(world, how, pick, model.approved_in is not none, 3)
           model.decide(world, 0, month, :majority)
         }
-        :approve(pick, month, tally) => model.approve(world, pick, month, tally)
+        :approve(pick, month, tally, naming) => model.approve(world, pick, month, tally, naming)
         :crash => {
           kill()
           start([])

@@ -134,6 +134,20 @@ pub spec fn is_on(vote: Vote, key: ProposalKey) -> Bool {
   vote.subject is :proposal(it) and it.minutes_of == key.0 and it.id == key.1
 }
 
+// Whether this is a proposal that has had no vote, and whose passage is still in these minutes.
+pub spec fn State.is_waiting(self, key: ProposalKey, minutes: Minutes) -> Bool {
+  @proposals.row(key) is some(proposal)
+    and not @is_decided(key)
+    and minutes.current.passages.has(proposal.change.target)
+}
+
+// Whether this is an amendment that was sent once the date had begun somewhere on Earth.
+pub spec fn State.is_late_for(self, key: ProposalKey, date: Date) -> Bool {
+  @proposals.row(key) is some(proposal)
+    and proposal.kind is :amendment
+    and proposal.proposed_at >= date.start_of_day() - 14h
+}
+
 // Whether a proposal on these minutes has had no vote, and still has its passage.
 pub fn State.has_open_proposal(self, meeting_id: Str, minutes: Minutes) -> Bool {
   claim result == any id: Text {

@@ -12,8 +12,10 @@ pub data Motion { text: MotionText }
 // `minutes_of` is the id of the meeting whose minutes the proposal would change.
 pub data ProposalRef { minutes_of: Text, id: Text }
 
-// A vote to approve names the version that the members saw.
-pub data VersionRef { minutes_of: Text, version: Int }
+// A vote to approve names the version that the members saw. `lapsing` has the ids of amendments
+// that came too late for their meeting.
+pub data VersionRef { minutes_of: Text, version: Int, lapsing: List<Text> = [] }
+pub VersionRef is Json { omits_defaults = true }
 
 pub type Subject = motion(Motion) | proposal(ProposalRef) | approval(VersionRef)
 pub Subject is Json { tag = :member("type") }

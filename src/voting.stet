@@ -125,7 +125,13 @@ spec fn is_in_order(state: State, subject: Subject, date: Date) -> Bool {
     :approval(it) => minutes.approval is none
       and it.version == minutes.current.number
       and state.versions.row((id, it.version)) is not none
-      and not state.has_open_proposal(id, minutes)
+      and it.lapsing.all_distinct(named => named)
+      and every named in it.lapsing {
+        state.is_waiting((id, named), minutes) and state.is_late_for((id, named), date)
+      }
+      and every other: Text {
+        if state.is_waiting((id, other), minutes) { it.lapsing.has(other) }
+      }
     :proposal(it) => state.proposals.row((id, it.id)) is some(proposal)
       and not state.is_decided((id, it.id))
       and match proposal.kind {
