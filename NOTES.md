@@ -4,8 +4,7 @@
 - **May a seat's dates be changed after a vote that they affect?** Here they may not, since the vote would stop adding up. So a resignation that the clerk hears of late can be dated no earlier than the last vote that counted the member, and a member who was left out can't be added for a date that has a vote. The alternative is to allow it, and mark those votes as in doubt.
 - **May a vote that was entered wrongly be mended?** The spec gives no way, so a vote is final. So is the order of entry: once an adoption or an approval is entered, a vote that should have come before it may be refused for good.
 - **"A later meeting" than which?** Here it's one on a later date than the meeting that approved the minutes, which is the stricter reading.
-- **Does every amendment need a vote before the final one?** Here approval waits for each one whose passage is unchanged, and nobody can withdraw one. That includes one that was proposed after the approving meeting, or that would now leave the minutes empty or too long. The vote that rejects it may be dated after the approval. An amendment whose passage has since changed is shown as outdated, and doesn't hold up approval.
-- **May an amendment that's sent after the final vote was taken stop that vote from being entered?** Here it does, until it has a vote of its own. If a later meeting adopts it, the earlier approval can never be entered. The alternative is to let such an amendment lapse, or become a correction.
+- **Does every amendment need a vote before the final one?** Here approval waits for each one whose passage is unchanged, and nobody can withdraw one. That includes one that would now leave the minutes empty or too long. The vote that rejects it may be dated after the approval. An amendment whose passage has since changed is shown as outdated, and doesn't hold up approval.
 - **May a meeting adopt a proposal that was sent after its date?** Here it may, by any length of time, so that what was moved aloud can be entered afterward. The record shows both dates. The alternative is to refuse it, or to allow only a few days.
 - **May a clerk's revision leave an amendment without a vote?** Here it may. Rewording its passage outdates it, even if the words are then put back, and once the minutes are approved it can't be voted on. The spec has each one adopted or rejected, so the alternative is to make approval wait for the outdated ones too.
 - **Should a vote keep the names that its members had?** Here it has only their ids, so a clerk who renames a member changes who seems to have voted, and the earlier name isn't kept. The alternative is to store each name with its dates.
@@ -19,7 +18,7 @@
 4. Every version and every vote stays readable, just as it was recorded. That includes the minutes as first approved. Versions are numbered without gaps, and the last is the current one.
 5. An amendment takes effect, and minutes are approved, only by a recorded vote that carried.
 6. Only clerks keep seats, draft minutes and enter votes, and only seated members propose changes.
-7. Minutes aren't approved while an amendment is open. Amendments are only to drafts, and corrections only to approved minutes.
+7. Minutes aren't approved while an amendment is open, unless it lapses by name in that vote. One that was sent before that meeting's date began never lapses. Amendments are only to drafts, and corrections only to approved minutes.
 8. No member can fill the store. Their proposals take at most 5,000,000 bytes in a calendar month, in UTC, on all minutes together.
 
 ## Other rules that a user would notice

@@ -45,7 +45,7 @@ Anyone who is signed in may read everything. Amendments and corrections come fro
 | `POST …/minutes/amendments`, `…/minutes/corrections` | A member's proposed change to a draft, or to approved minutes |
 | `GET …/minutes` | `status` (`draft`, `approved` or `corrected`), `approval`, `current` and, once corrected, `original` |
 | `GET …/minutes/versions`, `…/versions/:number` | Each version, with the clerk or the vote that made it |
-| `GET …/minutes/proposals`, `…/proposals/:id` | Amendments and corrections, each `open`, `outdated`, `adopted` or `rejected` |
+| `GET …/minutes/proposals`, `…/proposals/:id` | Amendments and corrections, each `open`, `outdated`, `adopted`, `rejected` or `lapsed` |
 | `POST /meetings/:id/votes` | `subject` and `roll`, of a vote taken at this meeting |
 | `GET /meetings/:id/votes`, `/votes/:id` | Each vote's roll, and whether it `carried` |
 
@@ -55,12 +55,15 @@ A list has `items` and `next`, and takes `?limit=` (up to 200) and `?from=` with
 
 **A vote's** `subject` is a `proposal` or an `approval`, as above, or any other business, as in `{"type": "motion", "text": "…"}`. Its `roll` lists members' ids under `for`, `against`, `abstaining` and `absent`. Unless it has just the members seated on the meeting's date, once each, it gets 422, which names a `member` at fault. It carries if more are for than against, and over half of the seated members are present. A tie is lost.
 
+**An approval** that carries gets 409 `amendments_open` while an amendment is open, unless its subject lists that one's id in `lapsing`. That's for amendments that came too late for the meeting. If the vote carries, each is `lapsed`, with the approval as its `vote`: it changes nothing and can't be voted on, and its author may propose it again as a correction. If the vote is lost, they stay open. Either way, it gets 409 `cannot_lapse` unless each is an open amendment to those minutes, is named once, and was sent no earlier than 10:00 UTC on the day before the meeting, when its date began somewhere on Earth. The register doesn't know the hour of a meeting, so it can't stop a clerk from naming one that was sent between that moment and the meeting itself.
+
 ## How sure it is
 
 **Proved for every route** that saves, including any that's added later (src/rules.stet and src/invariants.stet):
 - Each recorded vote counts every member seated on its date once, and nobody else, and no later change to the seats makes that false. It keeps the date of its meeting.
 - A vote carries just as described above. Minutes are approved only by a vote that carried on their current version, and a vote that carries on a proposal or an approval takes effect.
-- Minutes aren't approved while an amendment is `open`, and none is open afterward. That goes by the order in which votes are entered, and not by their dates.
+- Minutes aren't approved while an amendment is `open`, unless that vote names it as lapsing, and none is open afterward. That goes by the order in which votes are entered, and not by their dates.
+- A vote, carried or lost, names as lapsing only open amendments to its minutes, once each, and never one that was sent before its date began.
 - Approved minutes change only by a correction that carried at a meeting dated after the one that approved them. Corrections are proposed and voted on only once minutes are approved, and amendments only before.
 - A proposal quotes a passage of the version that it names. If it's adopted, it makes just its own change, and that passage was in every version from that one until then, with the same id and words. After that, only votes change those minutes.
 - No two passages of a version share an id, and once a passage is reworded or struck, its id never comes back.
@@ -70,10 +73,10 @@ A list has `items` and `next`, and takes `?limit=` (up to 200) and `?from=` with
 - A proposal has the time at which it was saved, and isn't saved if it takes its member past their monthly allowance (NOTES.md). Working out its size and its month is only tested.
 
 **Proved of the functions that the routes call.** That a route passes on what it was sent, and sends back the answer, is only tested.
-- `voting.enter` doesn't refuse a vote that's dated today or earlier, counts the one or more members who were seated, and would be in order if it carried. It saves the vote's subject and roll as given.
+- `voting.enter` doesn't refuse a vote that's dated today or earlier, counts the one or more members who were seated, and would be in order if it carried. That includes an approval that names each open amendment as lapsing, if they all came too late. It saves the vote's subject and roll as given.
 - A proposal has the kind, action, passage and wording that were asked for.
 - The view of the minutes has their `status`, their current passages and, once they're corrected, those of the approved version as `original`.
-- A proposal's view is `adopted` or `rejected` just as its vote went. With no vote, it's `open` if its passage is unchanged, and otherwise `outdated`.
+- A proposal's view is `adopted` or `rejected` just as its vote went. With no vote, it's `lapsed` if the vote that approved the minutes named it, and shows that vote. Any other is `open` if its passage is unchanged, and otherwise `outdated`.
 
 **Where the proofs stop.** They trust the library's store, and say nothing of a request that panics or runs out of time, memory or disk. What they say of the whole history assumes a register that began empty, and has only been changed under these rules. Data from before a rule was added isn't checked against it.
 

@@ -13,6 +13,7 @@ pub proof fn new_state_is_sound() {
   claim State {}.overwrites_nothing_newer()
   claim State {}.only_corrects_after_approval()
   claim State {}.leaves_no_amendment_open()
+  claim State {}.never_lapses_timely_amendment()
 }
 
 // Every vote that was ever recorded agrees with the seats as they're recorded now.
@@ -138,7 +139,20 @@ spec fn State.leaves_no_amendment_open(self) -> Bool {
         and proposal.kind is :amendment
         and @minutes.row(id) is some(minutes)
         and minutes.approval is not none {
-      @is_decided((id, proposal_id)) or not minutes.current.passages.has(proposal.change.target)
+      @is_decided((id, proposal_id))
+        or not minutes.current.passages.has(proposal.change.target)
+        or @is_lapsed(minutes, proposal_id)
+    }
+  }
+}
+
+// No vote names as lapsing a correction, or an amendment that was sent before its meeting's date.
+spec fn State.never_lapses_timely_amendment(self) -> Bool {
+  every vote_id: Text, proposal_id: Text {
+    if @votes.row(vote_id) is some(vote)
+        and vote.subject is :approval(it)
+        and it.lapsing.has(proposal_id) {
+      @is_late_for((it.minutes_of, proposal_id), vote.date)
     }
   }
 }

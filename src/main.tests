@@ -6,8 +6,8 @@ import server/request_search
 import server/scenarios { Reply }
 import ./council {
   add_meeting, add_member, amend, change, clerk, correct, drafted_meeting, member_json, minutes_of,
-  motion, on_approval, on_proposal, revise_draft, seat_council, set_terms, vote, vote_json,
-  with_server, wording_of,
+  motion, on_approval, on_approval_lapsing, on_proposal, revise_draft, seat_council, set_terms,
+  status_of, vote, vote_json, with_server, wording_of,
 }
 import ./roll { Roll }
 
@@ -50,6 +50,18 @@ test "a revision or an amendment that races the final vote doesn't slip past it"
     })
 
     expect minutes_of(meeting).text_at("status") == if winner == 0 { "approved" } else { "draft" }
+  })
+}
+
+test "an amendment doesn't both lapse and get a vote, if they're entered at once" {
+  with_server(() => {
+    council = seat_council()
+    meeting = drafted_meeting("2027-01-04")
+    late = amend(council.ann, meeting, change("strike", 1))
+    subjects = [on_approval_lapsing(meeting, 1, [late.text_at("id")]), on_proposal(meeting, late)]
+    rolls = [council.ayes(), council.tie()]
+    winner = only_winner(i => vote(meeting, subjects[i], rolls[i]))
+    expect status_of(meeting, late) == if winner == 0 { "lapsed" } else { "rejected" }
   })
 }
 

@@ -14,6 +14,7 @@ pub table Refusal     | message: Literal {
   already_approved    | "these minutes are approved, so only a correction can change them"
   version_changed     | "that version of the minutes is no longer the current one"
   amendments_open     | "an amendment to these minutes is still waiting for its vote"
+  cannot_lapse        | "only open amendments sent since that meeting's date began can lapse, once each"
   not_approved        | "these minutes are still a draft, so propose an amendment"
   not_a_later_meeting | "a correction needs a later meeting than the one that approved the minutes"
 }

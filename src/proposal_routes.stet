@@ -21,7 +21,7 @@ pub fn add_routes(edit router: http.Router<Text>) {
   router.read("GET /meetings/:meeting/minutes/proposals/:id", show)
 }
 
-type Status = open | outdated | adopted | rejected
+type Status = open | outdated | adopted | rejected | lapsed
 
 data ProposalView is Json {
   id: Text,
@@ -35,9 +35,15 @@ data ProposalView is Json {
 }
 
 fn view(state: State, minutes: Minutes, key: ProposalKey, proposal: Proposal) -> ProposalView {
-  // It's shown as open just when it would hold up approval.
+  spec is_lapsed = not state.is_decided(key) and state.is_lapsed(minutes, key.1)
+  claim (result.status is :lapsed) == is_lapsed
+  claim if is_lapsed { result.vote == minutes.approval?.decision.vote_id }
+
+  // On a draft, it's shown as open just when it would hold up approval.
   claim (result.status is :open)
-    == (not state.is_decided(key) and minutes.current.passages.has(proposal.change.target))
+    == (not state.is_decided(key)
+      and not is_lapsed
+      and minutes.current.passages.has(proposal.change.target))
   claim (result.status is :adopted | :rejected) == state.is_decided(key)
   claim if state.is_decided(key) {
     result.vote is some(id)
@@ -46,17 +52,17 @@ fn view(state: State, minutes: Minutes, key: ProposalKey, proposal: Proposal) ->
       and (result.status is :adopted) == vote.roll.carries()
   }
 
-  decided = state.vote_on(key)
-  status: Status = match decided {
-    some((_, vote)) => if vote.roll.carries() { :adopted } else { :rejected }
-    none => if minutes.has_target_of(proposal.change) { :open } else { :outdated }
+  (status, vote_id): (Status, Text?) = match state.vote_on(key) {
+    some((id, vote)) => (if vote.roll.carries() { :adopted } else { :rejected }, id)
+    none if state.has_lapsed(minutes, key.1) => (:lapsed, minutes.approval?.decision.vote_id)
+    none => (if minutes.has_target_of(proposal.change) { :open } else { :outdated }, none)
   }
 
   ProposalView {
     id: key.1,
     kind: proposal.kind,
     status,
-    vote: decided.map(((vote_id, _)) => vote_id),
+    vote: vote_id,
     change: proposal.change,
     written_against: proposal.version,
     member: proposal.member_id,

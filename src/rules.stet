@@ -87,6 +87,12 @@ pub State is saved_state.Stored {
       tx.keeps_rule("approval waits for open amendments", waits_for_amendments(before, after))
     proved require kept_wait
 
+    kept_lapse = tx.keeps_rule(
+      "only a late, open amendment lapses",
+      lapses_only_late_amendments(before, after),
+    )
+    proved require kept_lapse
+
     kept_order =
       tx.keeps_rule("a vote is dated after what it acts on", dates_votes_in_order(before, after))
     proved require kept_order
@@ -148,6 +154,10 @@ pub State is saved_state.Stored {
           and before.never_revives_passages()
           and before.leaves_no_amendment_open() {
         after.leaves_no_amendment_open()
+      }
+
+      proved require if before.never_lapses_timely_amendment() {
+        after.never_lapses_timely_amendment()
       }
     }
   }
@@ -229,8 +239,9 @@ fn approvals_follow_votes(before: State, after: State) -> Bool {
   after.minutes.all_changes(before.minutes, (id, was, now) => {
     if was?.approval == now?.approval { return true }
     approval = now?.approval else return false
-    voted_on = Subject.approval(VersionRef { minutes_of: id, version: approval.version })
-    subject_carried_by(before, after, approval.decision) == voted_on
+    subject_carried_by(before, after, approval.decision) is some(:approval(voted_on))
+      and voted_on.minutes_of == id
+      and voted_on.version == approval.version
       and was?.current == now?.current
       and now?.current.number == approval.version
   })
@@ -337,7 +348,20 @@ fn kind_in_order(state: State, meeting_id: Str) -> Kind? {
 fn waits_for_amendments(before: State, after: State) -> Bool {
   after.minutes.all_changes(before.minutes, (id, was, new) => {
     now = new else return true
-    was?.approval == now.approval or not before.has_open_proposal(id, now)
+    if was?.approval == now.approval { return true }
+    approval = now.approval else return false
+    subject_carried_by(before, after, approval.decision) is some(:approval(voted_on))
+      and not before.has_open_proposal(id, now, except: voted_on.lapsing)
+  })
+}
+
+// This covers the votes that are lost too.
+fn lapses_only_late_amendments(before: State, after: State) -> Bool {
+  after.votes.all_changes(before.votes, (_, _, new) => {
+    vote = new else return true
+    :approval(approval) = vote.subject else return true
+    minutes = before.minutes.get(approval.minutes_of) else return false
+    before.can_lapse(approval, minutes, vote.date)
   })
 }
 

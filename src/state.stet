@@ -8,7 +8,7 @@ import server/store
 import ./minutes { Decision, Minutes, Origin, Version }
 import ./proposal { Kind, monthly_allowance, Proposal }
 import ./seats { Member, Name }
-import ./vote { Subject, VersionRef, Vote }
+import ./vote { earliest_zone_offset, Subject, VersionRef, Vote }
 import ./wording { Passage }
 
 pub const member_role = 0
@@ -142,32 +142,77 @@ pub spec fn State.is_waiting(self, key: ProposalKey, minutes: Minutes) -> Bool {
 }
 
 // Whether this is an amendment that was sent once the date had begun somewhere on Earth.
-pub spec fn State.is_late_for(self, key: ProposalKey, date: Date) -> Bool {
+spec fn State.is_late_for(self, key: ProposalKey, date: Date) -> Bool {
   @proposals.row(key) is some(proposal)
     and proposal.kind is :amendment
     and proposal.proposed_at >= date.start_of_day() - 14h
 }
 
-// Whether a proposal on these minutes has had no vote, and still has its passage.
-pub fn State.has_open_proposal(self, meeting_id: Str, minutes: Minutes) -> Bool {
+pub spec fn State.names_only_late_ones(
+  self,
+  approval: VersionRef,
+  minutes: Minutes,
+  date: Date,
+) -> Bool {
+  approval.lapsing.all_distinct(id => id) and every id in approval.lapsing {
+    @is_waiting((approval.minutes_of, id), minutes)
+      and @is_late_for((approval.minutes_of, id), date)
+  }
+}
+
+// Whether all that this approval names as lapsing may do so, at a meeting on this date.
+pub fn State.can_lapse(self, approval: VersionRef, minutes: Minutes, date: Date) -> Bool {
+  claim result == @names_only_late_ones(approval, minutes, date)
+
+  passages = Set.of(minutes.current.passages)
+  day_began = date.start_of_day() - earliest_zone_offset
+  Set.of(approval.lapsing).size == approval.lapsing.size and approval.lapsing.all(id => {
+    key = (approval.minutes_of, id)
+    fits = @proposals.read(key, proposal => {
+      proposal.kind is :amendment
+        and proposal.proposed_at >= day_began
+        and passages.has(proposal.change.target)
+    })
+
+    fits == true and @vote_on(key) is none
+  })
+}
+
+// Whether the vote that approved these minutes named this proposal as lapsing.
+pub fn State.has_lapsed(self, minutes: Minutes, proposal_id: Str) -> Bool {
+  claim result == @is_lapsed(minutes, proposal_id)
+
+  approval = minutes.approval else return false
+  @votes.read(approval.decision.vote_id, vote => {
+    vote.subject is :approval(it) and it.lapsing.has(proposal_id)
+  }) == true
+}
+
+pub spec fn State.is_lapsed(self, minutes: Minutes, proposal_id: Text) -> Bool {
+  minutes.approval is some(approval)
+    and @votes.row(approval.decision.vote_id)?.subject is some(:approval(it))
+    and it.lapsing.has(proposal_id)
+}
+
+// Whether a proposal on these minutes is waiting for its vote, other than those with these ids.
+pub fn State.has_open_proposal(self, meeting_id: Str, minutes: Minutes, except: [Text]) -> Bool {
   claim result == any id: Text {
-    @proposals.row((meeting_id, id)) is some(proposal)
-      and not @is_decided((meeting_id, id))
-      and minutes.current.passages.has(proposal.change.target)
+    @is_waiting((meeting_id, id), minutes) and not except.has(id)
   }
 
   passages = Set.of(minutes.current.passages)
+  excepted = Set.of(except)
   for row in @proposals.all().under(meeting_id) {
     // None that's been seen is open. The prover finds this by itself, but only by a long search.
     invariant every id: Text {
       if @proposals.row((meeting_id, id)) is some(seen)
           and not _rest.rows_left().has((meeting_id, id)) {
-        @is_decided((meeting_id, id)) or not passages.has(seen.change.target)
+        @is_decided((meeting_id, id)) or not passages.has(seen.change.target) or excepted.has(id)
       }
     }
 
     has_passage = row.read(proposal => passages.has(proposal.change.target))
-    if has_passage and @vote_on(row.key()) is none { return true }
+    if has_passage and not excepted.has(row.key().1) and @vote_on(row.key()) is none { return true }
   }
 
   false

@@ -477,6 +477,43 @@ test "approval waits for open amendments, but not for outdated ones or those on 
   expect broken_by(state, "carol", after => approve(edit after, january, 2)) == ""
 }
 
+// The proposal "strike" was sent at this time, and February's final vote names these as lapsing.
+fn broken_by_lapsing(take state: State, sent_at: Moment, lapsing: [Text], roll: Roll) -> Text {
+  _ = state.proposals.update(("{january}", "strike"), proposal => {
+    proposal.proposed_at = sent_at
+  })
+
+  version = minutes_in(state).current.number
+  subject = Subject.approval(VersionRef { minutes_of: "{january}", version, lapsing })
+  broken_by(state, "carol", after => {
+    after.votes.insert("final {february}", vote_on(february, subject, roll))
+    if roll.carries() { mark_approved(edit after, february, version) }
+  })
+}
+
+test "only a late, open amendment lapses, even in a vote that's lost" {
+  (began, roll) = (february.start_of_day() - 14h, each(ayes(), noes()))
+  rule = "only a late, open amendment lapses"
+  expect broken_by_lapsing(small_council(), began, ["strike"], roll) == ""
+  expect broken_by_lapsing(small_council(), began - 1us, ["strike"], roll) == rule
+  expect broken_by_lapsing(small_council(), began, ["strike", "strike"], roll) == rule
+  expect broken_by_lapsing(small_council(), began, ["strike", "nothing"], roll) == rule
+
+  var rejected = small_council(), outdated = small_council()
+  vote_on_strike(edit rejected, january, noes())
+  revise(edit outdated, strike(0))
+  for state in [rejected, outdated] {
+    expect broken_by_lapsing(copy state, began, ["strike"], roll) == rule
+  }
+}
+
+test "an amendment that isn't named still holds up approval" {
+  var state = small_council()
+  state.proposals.insert(("{january}", "other"), proposal_by("ann"))
+  expect broken_by_lapsing(state, february.start_of_day(), ["strike"], ayes())
+    == "approval waits for open amendments"
+}
+
 const order_rule = "a vote is dated after what it acts on"
 
 test "no meeting votes on the minutes of a later one" {

@@ -3,6 +3,9 @@ import json { Json }
 import time { Date }
 import ./roll { Roll }
 
+// The register doesn't know the council's time zone, and none is further ahead of UTC than this.
+pub const earliest_zone_offset = 14h
+
 pub type MotionText = Text
   where not it.is_blank() and it.size <= 4_000, "must have 1 to 4,000 bytes, and not be blank"
 

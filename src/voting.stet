@@ -6,11 +6,8 @@ import ./minutes { Decision, Minutes, Refusal }
 import ./refusals
 import ./roll { Roll }
 import ./state { seated_on, State }
-import ./vote { ProposalRef, Subject, VersionRef, Vote }
+import ./vote { earliest_zone_offset, ProposalRef, Subject, VersionRef, Vote }
 import ./wording
-
-// The register doesn't know the council's time zone, and none is further ahead of UTC than this.
-const earliest_zone_offset = 14h
 
 // Records a vote that was taken at this meeting, and returns its id.
 pub fn enter(
@@ -90,10 +87,14 @@ fn decide_approval(edit state: State, wanted: VersionRef, decision: Decision, is
   if not state.versions.has((wanted.minutes_of, wanted.version)) { fail error.not_found() }
   var minutes = error.found(state.minutes.get(wanted.minutes_of))
   minutes.check_is_draft()
+  if not state.can_lapse(wanted, minutes, decision.date) { fail Refusal.cannot_lapse }
   if not is_carried { return }
 
   minutes.approve(wanted.version, decision)
-  if state.has_open_proposal(wanted.minutes_of, minutes) { fail Refusal.amendments_open }
+  if state.has_open_proposal(wanted.minutes_of, minutes, except: wanted.lapsing) {
+    fail Refusal.amendments_open
+  }
+
   state.minutes.put(wanted.minutes_of, minutes)
 }
 
@@ -125,10 +126,7 @@ spec fn is_in_order(state: State, subject: Subject, date: Date) -> Bool {
     :approval(it) => minutes.approval is none
       and it.version == minutes.current.number
       and state.versions.row((id, it.version)) is not none
-      and it.lapsing.all_distinct(named => named)
-      and every named in it.lapsing {
-        state.is_waiting((id, named), minutes) and state.is_late_for((id, named), date)
-      }
+      and state.names_only_late_ones(it, minutes, date)
       and every other: Text {
         if state.is_waiting((id, other), minutes) { it.lapsing.has(other) }
       }
