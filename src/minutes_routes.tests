@@ -1,7 +1,8 @@
 import server/scenarios
 import ./council {
-  add_meeting, add_member, change, clerk, draft, drafted_meeting, revise_draft, texts_at,
-  with_server, wording_of,
+  add_meeting, add_member, amend, change, clerk, dearer_tea, draft, drafted_meeting, first_quarter,
+  is_conflict, on_approval, on_approval_lapsing, on_proposal, Quarter, revise_draft, status_of,
+  texts_at, vote, with_server, wording_of,
 }
 
 with scenarios
@@ -60,5 +61,39 @@ test "a revision is refused if its passage has changed, or if it makes no sense"
     expect revise_draft(meeting, change("replace", 1)).status() == 400
     expect revise_draft(meeting, change("strike", 1, ["Why?"])).status() == 400
     expect wording_of(meeting) == ["Opened."]
+  })
+}
+
+test "a clerk can't reword or strike the passage of an open amendment, but can revise around it" {
+  with_server(() => {
+    Quarter { council, january, february, .. } = first_quarter()
+    tea = amend(council.ann, january, dearer_tea())
+    reword = change("replace", 2, ["Paid $55 for tea."])
+    expect is_conflict(revise_draft(january, reword), "amendments_open")
+    expect is_conflict(revise_draft(january, change("strike", 2)), "amendments_open")
+
+    beside = change("insert_after", 2, ["Took a break."])
+    expect revise_draft(january, beside).int_at("current.version") == 2
+    elsewhere = change("replace", 1, ["Opened at 8."])
+    expect revise_draft(january, elsewhere).int_at("current.version") == 3
+    expect status_of(january, tea) == "open"
+
+    expect vote(february, on_proposal(january, tea), council.all_against()).status() == 201
+    expect revise_draft(january, reword).int_at("current.version") == 4
+  })
+}
+
+test "only an adopted amendment outdates another, which then needs no vote and can't lapse" {
+  with_server(() => {
+    Quarter { council, january, february, .. } = first_quarter()
+    served = amend(council.bo, january, change("insert_after", 3, ["Tea was served."]))
+    expect is_conflict(revise_draft(january, change("strike", 3)), "amendments_open")
+    strike = amend(council.cy, january, change("strike", 3))
+    expect vote(february, on_proposal(january, strike), council.all_for()).status() == 201
+    expect status_of(january, served) == "outdated"
+
+    naming_it = on_approval_lapsing(january, 2, [served.text_at("id")])
+    expect is_conflict(vote(february, naming_it, council.all_for()), "cannot_lapse")
+    expect vote(february, on_approval(january, 2), council.all_for()).status() == 201
   })
 }
