@@ -13,6 +13,7 @@ pub proof fn new_state_is_sound() {
   claim State {}.overwrites_nothing_newer()
   claim State {}.only_corrects_after_approval()
   claim State {}.leaves_no_amendment_open()
+  claim State {}.silences_no_proposal()
   claim State {}.never_lapses_timely_amendment()
 }
 
@@ -144,6 +145,26 @@ spec fn State.leaves_no_amendment_open(self) -> Bool {
         or @is_lapsed(minutes, proposal_id)
     }
   }
+}
+
+// A proposal that has had no vote still has its passage, unless a vote took that away. So once
+// minutes are approved, each amendment was voted on, was outdated by an adopted one, or has lapsed.
+spec fn State.silences_no_proposal(self) -> Bool {
+  every id: Text, proposal_id: Text {
+    if @proposals.row((id, proposal_id)) is some(proposal) and not @is_decided((id, proposal_id)) {
+      @minutes.row(id) is some(minutes)
+        and (minutes.current.passages.has(proposal.change.target)
+          or any number: Int { @was_voted_out(id, number, proposal.change.target) })
+    }
+  }
+}
+
+// Whether this version was adopted by a vote, and lacks a passage that the one before it had.
+spec fn State.was_voted_out(self, meeting_id: Text, number: Int, passage: Passage) -> Bool {
+  @versions.row((meeting_id, number)) is some(version)
+    and version.origin is :adopted(_)
+    and not version.passages.has(passage)
+    and @shows(meeting_id, number - 1, passage)
 }
 
 // No vote names as lapsing a correction, or an amendment that was sent before its meeting's date.

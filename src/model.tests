@@ -114,7 +114,11 @@ fn Model.revise(edit self, world: World, how: Edit, pick: Pick) {
   reply = revise_draft(world.meetings[1], world.change_at(at, how, new_text))
   texts = @edited(how, @now()[at], new_text)
   is_clerks = @approved_in is none and @last_adopted_in is none
-  if agrees(reply, is_clerks and texts is not none) and texts is some(it) { @history.push(it) }
+  is_contested = how is :replace | :strike
+    and @proposals.any(proposed => proposed.old_text == @now()[at] and @status(proposed) == "open")
+  if agrees(reply, is_clerks and not is_contested and texts is not none) and texts is some(it) {
+    @history.push(it)
+  }
 }
 
 fn Model.propose(

@@ -87,6 +87,10 @@ pub State is saved_state.Stored {
       tx.keeps_rule("approval waits for open amendments", waits_for_amendments(before, after))
     proved require kept_wait
 
+    kept_open =
+      tx.keeps_rule("only a vote outdates an amendment", outdates_only_by_vote(before, after))
+    proved require kept_open
+
     kept_lapse = tx.keeps_rule(
       "only a late, open amendment lapses",
       lapses_only_late_amendments(before, after),
@@ -154,6 +158,10 @@ pub State is saved_state.Stored {
           and before.never_revives_passages()
           and before.leaves_no_amendment_open() {
         after.leaves_no_amendment_open()
+      }
+
+      proved require if before.has_whole_histories() and before.silences_no_proposal() {
+        after.silences_no_proposal()
       }
 
       proved require if before.never_lapses_timely_amendment() {
@@ -352,6 +360,16 @@ fn waits_for_amendments(before: State, after: State) -> Bool {
     approval = now.approval else return false
     subject_carried_by(before, after, approval.decision) is some(:approval(voted_on))
       and not before.has_open_proposal(id, now, except: voted_on.lapsing)
+  })
+}
+
+fn outdates_only_by_vote(before: State, after: State) -> Bool {
+  after.minutes.all_changes(before.minutes, (id, old_minutes, new_minutes) => {
+    was = old_minutes else return true
+    now = new_minutes else return false
+    if now.current.origin is :adopted(_) { return true }
+    kept = Set.of(now.current.passages)
+    was.current.passages.all(passage => kept.has(passage) or not before.awaits_vote_on(id, passage))
   })
 }
 

@@ -126,6 +126,13 @@ pub fn State.vote_on(self, key: ProposalKey) -> (Text, Vote)? {
   @votes.find(it => it.proposal, key)
 }
 
+// Unlike `vote_on`, this doesn't copy the vote and its roll.
+fn State.has_had_vote(self, key: ProposalKey) -> Bool {
+  claim result == @is_decided(key)
+
+  @votes.count_by(it => it.proposal, key) > 0
+}
+
 pub spec fn State.is_decided(self, key: ProposalKey) -> Bool {
   any vote_id: Text { @votes.row(vote_id) is some(vote) and is_on(vote, key) }
 }
@@ -174,7 +181,7 @@ pub fn State.can_lapse(self, approval: VersionRef, minutes: Minutes, date: Date)
         and passages.has(proposal.change.target)
     })
 
-    fits == true and @vote_on(key) is none
+    fits == true and not @has_had_vote(key)
   })
 }
 
@@ -212,7 +219,32 @@ pub fn State.has_open_proposal(self, meeting_id: Str, minutes: Minutes, except: 
     }
 
     has_passage = row.read(proposal => passages.has(proposal.change.target))
-    if has_passage and not excepted.has(row.key().1) and @vote_on(row.key()) is none { return true }
+    if has_passage and not excepted.has(row.key().1) and not @has_had_vote(row.key()) {
+      return true
+    }
+  }
+
+  false
+}
+
+// Whether a proposal on these minutes names this passage, and has had no vote.
+pub fn State.awaits_vote_on(self, meeting_id: Str, passage: Passage) -> Bool {
+  claim result == any id: Text {
+    @proposals.row((meeting_id, id)) is some(proposal)
+      and proposal.change.target == passage
+      and not @is_decided((meeting_id, id))
+  }
+
+  for row in @proposals.all().under(meeting_id) {
+    invariant every id: Text {
+      if @proposals.row((meeting_id, id)) is some(seen)
+          and not _rest.rows_left().has((meeting_id, id)) {
+        @is_decided((meeting_id, id)) or seen.change.target != passage
+      }
+    }
+
+    names_it = row.read(proposal => proposal.change.target == passage)
+    if names_it and not @has_had_vote(row.key()) { return true }
   }
 
   false

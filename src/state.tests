@@ -4,7 +4,7 @@ import ./minutes { Approval, with_approval, with_wording }
 import ./roll { Roll }
 import ./seats { Term }
 import ./vote { Motion, ProposalRef }
-import ./wording { Change, PassageText }
+import ./wording { Action, Change, PassageText }
 
 const january = Date { year: 2027, month: 1, day: 4 }
 const february = Date { year: 2027, month: 2, day: 1 }
@@ -370,6 +370,7 @@ test "an approval is never removed or replaced, and a clerk can't revise past it
 // January's draft has had its passage 2 struck. A clerk then saves these passages.
 fn broken_by_passages(passages: [(Int, PassageText)], last_id: Int) -> Text {
   var state = small_council()
+  state.proposals.remove(("{january}", "strike"))
   revise(edit state, strike(1))
   minutes = minutes_in(state)
   version = Version {
@@ -475,6 +476,18 @@ test "approval waits for open amendments, but not for outdated ones or those on 
   })
 
   expect broken_by(state, "carol", after => approve(edit after, january, 2)) == ""
+}
+
+test "only a vote outdates an amendment" {
+  action = each(Action.all)
+  change = Change { ..strike(0), action, wording: if action is :strike { [] } else { ["Opened."] } }
+  expect broken_by_clerk(state => revise(edit state, change))
+    == if action is :replace | :strike { "only a vote outdates an amendment" } else { "" }
+
+  var rejected = small_council()
+  vote_on_strike(edit rejected, january, noes())
+  expect broken_by(rejected, "carol", after => revise(edit after, change)) == ""
+  expect broken_by_clerk(state => revise(edit state, strike(1))) == ""
 }
 
 // The proposal "strike" was sent at this time, and February's final vote names these as lapsing.
