@@ -6,7 +6,6 @@
 - **"A later meeting" than which?** Here it's one on a later date than the meeting that approved the minutes, which is the stricter reading.
 - **Does every amendment need a vote before the final one?** Here approval waits for each one whose passage is unchanged, and nobody can withdraw one. That includes one that would now leave the minutes empty or too long. The vote that rejects it may be dated after the approval. An amendment whose passage has since changed is shown as outdated, and doesn't hold up approval.
 - **May a meeting adopt a proposal that was sent after its date?** Here it may, by any length of time, so that what was moved aloud can be entered afterward. The record shows both dates. The alternative is to refuse it, or to allow only a few days.
-- **May a clerk's revision leave an amendment without a vote?** Here it may. Rewording its passage outdates it, even if the words are then put back, and once the minutes are approved it can't be voted on. The spec has each one adopted or rejected, so the alternative is to make approval wait for the outdated ones too.
 - **Should a vote keep the names that its members had?** Here it has only their ids, so a clerk who renames a member changes who seems to have voted, and the earlier name isn't kept. The alternative is to store each name with its dates.
 - **Is 5,000,000 bytes a month the right allowance for a member's proposals?** The spec gives none. It's enough to reword a million bytes of minutes twice.
 - **May the clerk still revise a draft once an amendment is adopted?** Here they may not, so that they can't undo it.
@@ -18,7 +17,7 @@
 4. Every version and every vote stays readable, just as it was recorded. That includes the minutes as first approved. Versions are numbered without gaps, and the last is the current one.
 5. An amendment takes effect, and minutes are approved, only by a recorded vote that carried.
 6. Only clerks keep seats, draft minutes and enter votes, and only seated members propose changes.
-7. Minutes aren't approved while an amendment is open, unless it lapses by name in that vote. One that was sent before that meeting's date began never lapses. Amendments are only to drafts, and corrections only to approved minutes.
+7. When minutes are approved, each amendment has been voted on, been outdated by an adopted one, or lapsed by name in that vote. One that was sent before that meeting's date began never lapses. Amendments are only to drafts, and corrections only to approved minutes.
 8. No member can fill the store. Their proposals take at most 5,000,000 bytes in a calendar month, in UTC, on all minutes together.
 
 ## Other rules that a user would notice
@@ -26,6 +25,7 @@
 - "Today", for who may propose, is the date in UTC. A vote can be entered once its meeting's date has begun anywhere on Earth, and at any time after.
 - A vote without a quorum is recorded as lost. One on a date when nobody was seated is refused.
 - A proposal gets one vote. An outdated one can still be voted down, unless it's an amendment and the minutes have been approved. A lost vote to approve leaves the minutes in draft.
+- An amendment that a clerk's revision outdated, in data from when that was allowed, stays outdated and needs no vote.
 - Minutes may be amended and approved at their own meeting or a later one. A vote that carries can't be dated before the one that adopted the current wording, though one that's lost can.
 - A meeting's date and title are fixed once a vote is taken at it, or on its minutes.
 - Members and meetings are never deleted. A former member can read until a clerk revokes their token.

@@ -51,7 +51,7 @@ Anyone who is signed in may read everything. Amendments and corrections come fro
 
 A list has `items` and `next`, and takes `?limit=` (up to 200) and `?from=` with the last page's `next`. A refusal has an `error` code and a `message`. A write that repeats an `Idempotency-Key` header within a day isn't done twice.
 
-**A change** has an `action` (`replace`, `strike`, `insert_before` or `insert_after`), the id of a `passage`, and unless it's a strike, `wording`, a list of new passages. A passage keeps its id when it moves, and gets a new one when it's reworded. So a change whose passage has been reworded or struck is refused with 409 `outdated`, both when it's sent and when a vote would adopt it. Its author can propose it again against the new wording.
+**A change** has an `action` (`replace`, `strike`, `insert_before` or `insert_after`), the id of a `passage`, and unless it's a strike, `wording`, a list of new passages. A passage keeps its id when it moves, and gets a new one when it's reworded. So a change whose passage has been reworded or struck is refused with 409 `outdated`, both when it's sent and when a vote would adopt it. Its author can propose it again against the new wording. A clerk can't bring that about: a revision that replaces or strikes a passage gets 409 `amendments_open` while an open amendment names it, though inserting beside it is allowed.
 
 **A vote's** `subject` is a `proposal` or an `approval`, as above, or any other business, as in `{"type": "motion", "text": "…"}`. Its `roll` lists members' ids under `for`, `against`, `abstaining` and `absent`. Unless it has just the members seated on the meeting's date, once each, it gets 422, which names a `member` at fault. It carries if more are for than against, and over half of the seated members are present. A tie is lost.
 
@@ -63,6 +63,7 @@ A list has `items` and `next`, and takes `?limit=` (up to 200) and `?from=` with
 - Each recorded vote counts every member seated on its date once, and nobody else, and no later change to the seats makes that false. It keeps the date of its meeting.
 - A vote carries just as described above. Minutes are approved only by a vote that carried on their current version, and a vote that carries on a proposal or an approval takes effect.
 - Minutes aren't approved while an amendment is `open`, unless that vote names it as lapsing, and none is open afterward. That goes by the order in which votes are entered, and not by their dates.
+- A proposal that has had no vote loses its passage only to one that's adopted, and never to a clerk's revision.
 - A vote, carried or lost, names as lapsing only open amendments to its minutes, once each, and never one that was sent before its date began.
 - Approved minutes change only by a correction that carried at a meeting dated after the one that approved them. Corrections are proposed and voted on only once minutes are approved, and amendments only before.
 - A proposal quotes a passage of the version that it names. If it's adopted, it makes just its own change, and that passage was in every version from that one until then, with the same id and words. After that, only votes change those minutes.

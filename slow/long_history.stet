@@ -50,10 +50,9 @@ fn approves_after_many_amendments(clerk: web.Client, members: [Text]) -> Bool {
     }
   }
 
-  _ = clerk.post_json<json.RawJson>(
-    "/meetings/{meeting}/minutes/revisions",
-    replacement(1, "Began."),
-  )
+  mover = signed_in(clerk.post_json<Issued>("/members/{members[0]}/token", "\{}").token)
+  rival = mover.post_json<Made>("/meetings/{meeting}/minutes/amendments", replacement(1, "Began."))
+  carry(clerk, meeting, about("proposal", meeting).put("id", rival.id), members)
   carry(clerk, meeting, about("approval", meeting).put("version", 2), members) catch e {
     Log.line("the minutes couldn't be approved: {e}")
     return false

@@ -53,6 +53,19 @@ test "a revision or an amendment that races the final vote doesn't slip past it"
   })
 }
 
+test "of an amendment and a revision that strikes its passage at once, only one is saved" {
+  with_server(() => {
+    ann = add_member("Ann")
+    meeting = drafted_meeting("2027-01-04")
+    strike = change("strike", 1)
+    _ = only_winner(i => if i == 0 {
+      amend(ann, meeting, strike)
+    } else {
+      revise_draft(meeting, strike)
+    })
+  })
+}
+
 test "an amendment doesn't both lapse and get a vote, if they're entered at once" {
   with_server(() => {
     council = seat_council()

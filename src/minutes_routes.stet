@@ -105,7 +105,12 @@ fn add_draft(clerk: Staff<Text>, request: Request, meeting: Str, input: DraftInp
 fn revise(clerk: Staff<Text>, request: Request, meeting: Str, input: ChangeRequest) -> Response {
   database.write(request, clerk, (state, tx) => {
     var minutes = error.found(state.minutes.get(meeting))
-    minutes.revise(minutes.change_for(input), tx.user_id, tx.now) catch e { fail refusals.of(e) }
+    change = minutes.change_for(input) catch e { fail refusals.of(e) }
+    minutes.revise(change, tx.user_id, tx.now) catch e { fail refusals.of(e) }
+    if change.action is :replace | :strike and state.awaits_vote_on(meeting, change.target) {
+      fail refusals.of(:amendments_open)
+    }
+
     state.save_version(meeting, minutes)
     Created(find(state, meeting)).respond()
   })

@@ -1,15 +1,16 @@
 import json
 import server/scenarios { kill, start, wait }
 import ./council {
-  add_meeting, add_member, amend, change, clerk, draft, drafted_meeting, revise_draft, status_of,
-  with_server, wording_of,
+  add_meeting, add_member, amend, change, clerk, draft, drafted_meeting, on_proposal, revise_draft,
+  seat_council, status_of, vote, with_server, wording_of,
 }
 
 with scenarios
 
 test "an amendment quotes its passage, and is outdated once that changes, even if it's changed back" {
   with_server(() => {
-    ann = add_member("Ann")
+    council = seat_council()
+    ann = council.ann
     meeting = drafted_meeting("2027-01-04")
     proposed = amend(ann, meeting, change("replace", 2, ["Paid $60."]))
     expect proposed.status() == 201 and proposed.text_at("change.target.text") == "Paid $50."
@@ -18,13 +19,14 @@ test "an amendment quotes its passage, and is outdated once that changes, even i
 
     _ = revise_draft(meeting, change("strike", 1))
     expect status_of(meeting, proposed) == "open"
-    _ = revise_draft(meeting, change("replace", 2, ["Paid $55."]))
-    expect status_of(meeting, proposed) == "outdated"
-    _ = revise_draft(meeting, change("replace", 4, ["Paid $50."]))
-    expect status_of(meeting, proposed) == "outdated"
+    for rewording in [change("replace", 2, ["Paid $55."]), change("replace", 4, ["Paid $50."])] {
+      rival = amend(council.bo, meeting, rewording)
+      expect vote(meeting, on_proposal(meeting, rival), council.ayes()).status() == 201
+      expect status_of(meeting, proposed) == "outdated"
+    }
 
     expect amend(ann, meeting, change("replace", 2, ["Paid $60."])).text_at("error") == "outdated"
-    expect ann.client.get("/meetings/{meeting}/minutes/proposals").int_at("items.size") == 1
+    expect ann.client.get("/meetings/{meeting}/minutes/proposals").int_at("items.size") == 3
   })
 }
 
