@@ -1,8 +1,9 @@
 import json
 import server/scenarios
 import ./council {
-  add_meeting, amend, change, clerk, correct, texts_at, drafted_meeting, minutes_of, on_approval,
-  on_proposal, revise_draft, seat_council, status_of, vote, with_server, wording_of,
+  add_meeting, amend, change, clerk, correct, dearer_tea, draft, drafted_meeting, first_quarter,
+  is_conflict, minutes_of, motion, on_approval, on_proposal, Quarter, revise_draft, seat_council,
+  status_of, texts_at, vote, with_server, wording_of,
 }
 import ./roll { Roll }
 
@@ -222,5 +223,37 @@ test "however three members vote, readers see that roll, and the result that too
       expect status_of(meeting, proposed) == if is_carried { "adopted" } else { "rejected" }
       expect (minutes_of(meeting).int_at("current.passages.size") > size_before) == is_carried
     }
+  })
+}
+
+test "minutes can't be approved at a meeting before the one that rejected an amendment" {
+  with_server(() => {
+    Quarter { council, january, february, march } = first_quarter()
+    tea = amend(council.ann, january, dearer_tea())
+    expect vote(march, on_proposal(january, tea), council.all_against()).status() == 201
+    expect is_conflict(vote(february, on_approval(january, 1), council.all_for()), "out_of_order")
+    expect vote(march, on_approval(january, 1), council.all_for()).status() == 201
+  })
+}
+
+test "after a lost approval, one at an earlier meeting may be lost but can't carry" {
+  with_server(() => {
+    Quarter { council, january, february, march } = first_quarter()
+    approval = on_approval(january, 1)
+    expect vote(march, approval, council.all_against()).status() == 201
+    expect is_conflict(vote(february, approval, council.all_for()), "out_of_order")
+    expect vote(february, approval, council.all_against()).status() == 201
+  })
+}
+
+test "later votes on other business don't stop an approval" {
+  with_server(() => {
+    Quarter { council, january, february, march } = first_quarter()
+    _ = draft(february, ["Opened."])
+    for subject in [copy motion, on_approval(february, 1)] {
+      expect vote(march, subject, council.all_for()).status() == 201
+    }
+
+    expect vote(february, on_approval(january, 1), council.all_for()).status() == 201
   })
 }
