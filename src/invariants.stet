@@ -14,6 +14,7 @@ pub proof fn new_state_is_sound() {
   claim State {}.only_corrects_after_approval()
   claim State {}.leaves_no_amendment_open()
   claim State {}.silences_no_proposal()
+  claim State {}.ends_drafts_at_approval()
   claim State {}.never_lapses_timely_amendment()
 }
 
@@ -165,6 +166,18 @@ spec fn State.was_voted_out(self, meeting_id: Text, number: Int, passage: Passag
     and version.origin is :adopted(_)
     and not version.passages.has(passage)
     and @shows(meeting_id, number - 1, passage)
+}
+
+// The only votes on minutes that are dated after their approval are on corrections.
+spec fn State.ends_drafts_at_approval(self) -> Bool {
+  every vote_id: Text {
+    if @votes.row(vote_id) is some(vote)
+        and vote.subject.minutes_of() is some(id)
+        and @minutes.row(id)?.approval is some(approval)
+        and vote.date > approval.decision.date {
+      vote.subject is :proposal(it) and @proposals.row((id, it.id))?.kind == Kind.correction
+    }
+  }
 }
 
 // No vote names as lapsing a correction, or an amendment that was sent before its meeting's date.

@@ -48,7 +48,7 @@ data Model {
   last_adopted_in: Int? = none,
   approved_in: Int? = none,
   approved_version: Int = 0,
-  vote_count: Int = 0,
+  vote_months: List<Int> = [],
   text_count: Int = 0,
 }
 
@@ -160,7 +160,7 @@ fn Model.decide(edit self, world: World, pick: Pick, month: Month, tally: Tally)
   may_vote = tally is not :miscounted and proposed.result is none and is_in_season
   if not agrees(reply, may_vote and (can_apply or not tally.wins())) { return }
 
-  @vote_count += 1
+  @vote_months.push(month)
   @proposals[at].result = if tally.wins() { "adopted" } else { "rejected" }
   if tally.wins() and texts is some(it) {
     @history.push(it)
@@ -182,7 +182,7 @@ fn Model.approve(edit self, world: World, pick: Pick, month: Month, tally: Tally
   ids = named.map(at => @proposals[at].reply.text_at("id"))
   reply = world.vote(month, on_approval_lapsing(world.meetings[1], version, ids), tally)
   is_ready = version == @history.size
-    and month >= (@last_adopted_in else 0)
+    and @vote_months.all(other => other <= month)
     and open.all(at => named.has(at))
   can_lapse = named.all(at => {
     open.has(at) and named.count(other => other == at) == 1 and @proposals[at].sent_in >= month
@@ -191,7 +191,7 @@ fn Model.approve(edit self, world: World, pick: Pick, month: Month, tally: Tally
   may_vote = tally is not :miscounted and @approved_in is none and month >= 1 and can_lapse
   if not agrees(reply, may_vote and (is_ready or not tally.wins())) { return }
 
-  @vote_count += 1
+  @vote_months.push(month)
   if tally.wins() {
     @approved_in = month
     @approved_version = @history.size
@@ -229,7 +229,7 @@ fn Model.compare(self, world: World) {
   }
 
   recorded = world.meetings.sum(id => clerk().get("/meetings/{id}/votes").int_at("items.size"))
-  expect recorded == @vote_count
+  expect recorded == @vote_months.size
 }
 
 test "the server agrees with a plain model of the minutes" (steps: Steps) with scenarios {

@@ -101,6 +101,10 @@ pub State is saved_state.Stored {
       tx.keeps_rule("a vote is dated after what it acts on", dates_votes_in_order(before, after))
     proved require kept_order
 
+    kept_last =
+      tx.keeps_rule("the final vote is the last on a draft", dates_approval_last(before, after))
+    proved require kept_last
+
     kept_held =
       tx.keeps_rule("a vote isn't entered before its day", dates_no_vote_ahead(before, after, tx))
     proved require kept_held
@@ -164,6 +168,7 @@ pub State is saved_state.Stored {
         after.silences_no_proposal()
       }
 
+      proved require if before.ends_drafts_at_approval() { after.ends_drafts_at_approval() }
       proved require if before.never_lapses_timely_amendment() {
         after.never_lapses_timely_amendment()
       }
@@ -393,6 +398,13 @@ fn dates_votes_in_order(before: State, after: State) -> Bool {
     if minutes.approval is some(approval) and vote.date <= approval.decision.date { return false }
     :adopted(last) = minutes.current.origin else return true
     last.date <= vote.date or not vote.roll.carries()
+  })
+}
+
+fn dates_approval_last(before: State, after: State) -> Bool {
+  after.minutes.all_changes(before.minutes, (id, was, now) => {
+    approval = now?.approval else return true
+    was?.approval == approval or not after.has_vote_after(id, approval.decision.date)
   })
 }
 

@@ -118,6 +118,21 @@ pub fn State.has_votes_on(self, meeting_id: Str) -> Bool {
     or @votes.count_by(it => it.minutes_of, meeting_id) > 0
 }
 
+// Whether a vote on these minutes, carried or lost, has a later date than this.
+pub fn State.has_vote_after(self, meeting_id: Str, date: Date) -> Bool {
+  claim result == any vote_id: Text {
+    @votes.row(vote_id) is some(vote)
+      and vote.subject.minutes_of() == meeting_id
+      and vote.date > date
+  }
+
+  for row in @votes.all_with_key(it => it.minutes_of, meeting_id) {
+    if row.read(vote => vote.date > date) { return true }
+  }
+
+  false
+}
+
 // Returns the vote that decided this proposal, after its id.
 pub fn State.vote_on(self, key: ProposalKey) -> (Text, Vote)? {
   claim (result is not none) == @is_decided(key)

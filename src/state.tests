@@ -549,6 +549,25 @@ test "a vote that carries isn't dated before the wording that it acts on" {
   expect broken_by(state, "carol", after => vote_to_approve(edit after, january, 2, noes())) == ""
 }
 
+test "the final vote is the last on a draft" {
+  var state = small_council()
+  match each(0..2) {
+    0 => vote_on_strike(edit state, february, noes())
+    else => {
+      vote_on_strike(edit state, january, noes())
+      state.votes.insert(
+        "lost",
+        vote_on(february, :approval(VersionRef { minutes_of: "{january}", version: 1 }), noes()),
+      )
+    }
+  }
+
+  expect broken_by(state, "carol", after => approve(edit after, january, 1))
+    == "the final vote is the last on a draft"
+  expect broken_by(state, "carol", after => approve(edit after, february, 1)) == ""
+  expect broken_by(state, "carol", after => vote_to_approve(edit after, january, 1, noes())) == ""
+}
+
 test "a correction isn't even voted down until a later meeting" {
   state = approved_council(:correction)
   for (date, rule) in [(january, order_rule), (february, "")] {
