@@ -55,16 +55,17 @@ A list has `items` and `next`, and takes `?limit=` (up to 200) and `?from=` with
 
 **A vote's** `subject` is a `proposal` or an `approval`, as above, or any other business, as in `{"type": "motion", "text": "…"}`. Its `roll` lists members' ids under `for`, `against`, `abstaining` and `absent`. Unless it has just the members seated on the meeting's date, once each, it gets 422, which names a `member` at fault. It carries if more are for than against, and over half of the seated members are present. A tie is lost.
 
-**An approval** that carries gets 409 `amendments_open` while an amendment is open, unless its subject lists that one's id in `lapsing`. That's for amendments that came too late for the meeting. If the vote carries, each is `lapsed`, with the approval as its `vote`: it changes nothing and can't be voted on, and its author may propose it again as a correction. If the vote is lost, they stay open. Either way, it gets 409 `cannot_lapse` unless each is an open amendment to those minutes, is named once, and was sent no earlier than 10:00 UTC on the day before the meeting, when its date began somewhere on Earth. The register doesn't know the hour of a meeting, so it can't stop a clerk from naming one that was sent between that moment and the meeting itself.
+**An approval** that carries gets 409 `out_of_order` if any vote on those minutes, carried or lost, has a later date. It gets 409 `amendments_open` while an amendment is open, unless its subject lists that one's id in `lapsing`. That's for amendments that came too late for the meeting. If the vote carries, each is `lapsed`, with the approval as its `vote`: it changes nothing and can't be voted on, and its author may propose it again as a correction. If the vote is lost, they stay open. Either way, it gets 409 `cannot_lapse` unless each is an open amendment to those minutes, is named once, and was sent no earlier than 10:00 UTC on the day before the meeting, when its date began somewhere on Earth. The register doesn't know the hour of a meeting, so it can't stop a clerk from naming one that was sent between that moment and the meeting itself.
 
 ## How sure it is
 
 **Proved for every route** that saves, including any that's added later (src/rules.stet and src/invariants.stet):
 - Each recorded vote counts every member seated on its date once, and nobody else, and no later change to the seats makes that false. It keeps the date of its meeting.
 - A vote carries just as described above. Minutes are approved only by a vote that carried on their current version, and a vote that carries on a proposal or an approval takes effect.
-- Minutes aren't approved while an amendment is `open`, unless that vote names it as lapsing, and none is open afterward. That goes by the order in which votes are entered, and not by their dates.
+- Minutes aren't approved while an amendment is `open`, unless that vote names it as lapsing, and none is open afterward.
 - A proposal that has had no vote loses its passage only to one that's adopted, and never to a clerk's revision.
 - A vote, carried or lost, names as lapsing only open amendments to its minutes, once each, and never one that was sent before its date began.
+- No vote on a draft, carried or lost, is dated after the vote that approved it.
 - Approved minutes change only by a correction that carried at a meeting dated after the one that approved them. Corrections are proposed and voted on only once minutes are approved, and amendments only before.
 - A proposal quotes a passage of the version that it names. If it's adopted, it makes just its own change, and that passage was in every version from that one until then, with the same id and words. After that, only votes change those minutes.
 - No two passages of a version share an id, and once a passage is reworded or struck, its id never comes back.

@@ -78,6 +78,15 @@ test "an amendment doesn't both lapse and get a vote, if they're entered at once
   })
 }
 
+test "an approval and a later meeting's vote on the draft aren't both saved" {
+  with_server(() => {
+    council = seat_council()
+    meetings = [drafted_meeting("2027-01-04"), add_meeting("2027-02-01")]
+    rolls = [council.ayes(), council.tie()]
+    _ = only_winner(i => vote(meetings[i], on_approval(meetings[0], 1), rolls[i]))
+  })
+}
+
 test "a vote and the end of a seat that it counts aren't both saved" {
   with_server(() => {
     council = seat_council()

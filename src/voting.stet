@@ -91,6 +91,10 @@ fn decide_approval(edit state: State, wanted: VersionRef, decision: Decision, is
   if not is_carried { return }
 
   minutes.approve(wanted.version, decision)
+  if state.has_vote_after(wanted.minutes_of, decision.date) {
+    fail error.conflict("a later meeting has voted on these minutes", code: "out_of_order")
+  }
+
   if state.has_open_proposal(wanted.minutes_of, minutes, except: wanted.lapsing) {
     fail Refusal.amendments_open
   }
@@ -126,6 +130,7 @@ spec fn is_in_order(state: State, subject: Subject, date: Date) -> Bool {
     :approval(it) => minutes.approval is none
       and it.version == minutes.current.number
       and state.versions.row((id, it.version)) is not none
+      and not state.has_vote_after(id, date)
       and state.names_only_late_ones(it, minutes, date)
       and every other: Text {
         if state.is_waiting((id, other), minutes) { it.lapsing.has(other) }

@@ -181,7 +181,7 @@ test "a proposal can't be voted into minutes that it wasn't written for" {
   })
 }
 
-test "an amendment that would empty the minutes holds up approval until any meeting votes it down" {
+test "an amendment that would empty the minutes holds up approval until it's voted down" {
   with_server(() => {
     council = seat_council()
     (january, february) = (drafted_meeting("2027-01-04"), add_meeting("2027-02-01"))
@@ -191,8 +191,10 @@ test "an amendment that would empty the minutes holds up approval until any meet
     expect vote(february, on_approval(january, 3), council.ayes()).text_at("error")
       == "amendments_open"
 
-    expect vote(add_meeting("2027-03-01"), last, council.tie()).status() == 201
-    expect vote(february, on_approval(january, 3), council.ayes()).status() == 201
+    march = add_meeting("2027-03-01")
+    expect vote(march, last, council.tie()).status() == 201
+    expect is_conflict(vote(february, on_approval(january, 3), council.ayes()), "out_of_order")
+    expect vote(march, on_approval(january, 3), council.ayes()).status() == 201
   })
 }
 
