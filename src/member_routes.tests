@@ -1,7 +1,7 @@
-import server/scenarios { anonymous }
+import server/scenarios { anonymous, kill, start }
 import ./council {
-  add_member, clerk, drafted_meeting, member_json, set_terms, since_2020, with_new_token,
-  with_server,
+  add_member, clerk, drafted_meeting, first_quarter, member_json, set_clock, set_terms, since_2020,
+  with_new_token, with_server,
 }
 
 with scenarios
@@ -65,5 +65,55 @@ test "a former member can still read" {
   with_server(() => {
     former = add_member("Ann", `[{"from":"2020-01-01","through":"2020-12-31"}]`)
     expect former.client.get("/meetings/{drafted_meeting("2027-01-04")}/minutes").status() == 200
+  })
+}
+
+test "a member who is renamed keeps their former names, wherever they're shown" {
+  with_server(() => {
+    id = first_quarter().council.ann.id
+    (path, terms) = ("/members/{id}", `[{"from":"2024-01-01"}]`)
+    expect clerk().get(path).json_at("former_names") == "[]"
+
+    for (hour, name) in [(13, "Ann Lee"), (14, "Ann Lee"), (15, "Ann")] {
+      set_clock("2026-03-10T{hour}:00:00Z")
+      updated = clerk().put(path, member_json(name, terms))
+      expect updated.text_at("name") == name and updated.body == clerk().get(path).body
+    }
+
+    ann = clerk().get(path)
+    expect ann.int_at("former_names.size") == 2
+    for at, (name, hour) in [("Ann", 13), ("Ann Lee", 15)] {
+      expect ann.text_at("former_names.{at}.name") == name
+      expect ann.text_at("former_names.{at}.until").starts_with("2026-03-10T{hour}:00:00")
+      expect ann.text_at("former_names.{at}.clerk") == "carol"
+    }
+
+    if each(false, true) {
+      kill()
+      start([])
+    }
+
+    for list in ["/members", "/seats/2026-02-02"] {
+      expect clerk().get(list).json_at("items.0") == ann.body
+    }
+
+    expect clerk().post("{path}/token", "").json_at("former_names") == ann.json_at("former_names")
+  })
+}
+
+test "no request sets or removes a former name" {
+  with_server(() => {
+    ann = add_member("Ann")
+    path = "/members/{ann.id}"
+    renamed = clerk().put(path, member_json("Zed", since_2020))
+    forged = each(
+      `{"name":"Zed","terms":[],"former_names":[]}`,
+      `{"name":"Zed","terms":[],"former_names":[{"name":"Al","until":"2020-01-01T00:00:00Z","clerk":"x"}]}`,
+    )
+
+    expect clerk().put(path, forged).status() == 400
+      and clerk().post("/members", forged).status() == 400
+    reseated = clerk().put(path, member_json("Zed", "[]"))
+    expect reseated.json_at("former_names") == renamed.json_at("former_names")
   })
 }
