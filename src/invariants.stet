@@ -191,6 +191,18 @@ spec fn State.never_lapses_timely_amendment(self) -> Bool {
   }
 }
 
+// Any name that a member had ever had before a change can still be read after it.
+spec fn loses_no_name(before: State, after: State) -> Bool {
+  every id: Text, name: Text {
+    if before.knows_as(id, name) { after.knows_as(id, name) }
+  }
+}
+
+spec fn State.knows_as(self, member_id: Text, name: Text) -> Bool {
+  @members.row(member_id) is some(member)
+    and (member.name == name or any former in member.former_names { former.name == name })
+}
+
 // Returns the subject of the decision's vote, if that's recorded, has its date and carried.
 spec fn State.subject_behind(self, decision: Decision) -> Subject? {
   vote = try @votes.row(decision.vote_id)

@@ -115,6 +115,10 @@ pub State is saved_state.Stored {
     )
     proved require kept_rows
 
+    kept_names =
+      tx.keeps_rule("a member's former names are kept", keeps_former_names(before, after, tx))
+    proved require kept_names
+
     kept_allowance = tx.keeps_rule(
       "a member stores no more than their allowance",
       keeps_to_allowances(before, after, tx),
@@ -169,6 +173,7 @@ pub State is saved_state.Stored {
       }
 
       proved require if before.ends_drafts_at_approval() { after.ends_drafts_at_approval() }
+      proved require loses_no_name(before, after)
       proved require if before.never_lapses_timely_amendment() {
         after.never_lapses_timely_amendment()
       }
@@ -419,6 +424,17 @@ fn dates_no_vote_ahead(before: State, after: State, tx: Tx) -> Bool {
 fn deletes_no_member_or_meeting(before: State, after: State) -> Bool {
   after.members.all_changes(before.members, (_, _, new) => new is not none)
     and after.meetings.all_changes(before.meetings, (_, _, new) => new is not none)
+}
+
+// A change of name adds the old one, and nothing else adds, edits or removes any.
+fn keeps_former_names(before: State, after: State, tx: Tx) -> Bool {
+  after.members.all_changes(before.members, (_, old_member, new_member) => {
+    now = new_member else return false
+    was = old_member else return now.former_names.is_empty()
+    if now.name == was.name { return now.former_names == was.former_names }
+    now.former_names
+      == was.former_names + [FormerName { name: was.name, until: tx.now, clerk: tx.user_id }]
+  })
 }
 
 // Proposals are all that a member can store. A false date would spend another month's allowance.

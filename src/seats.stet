@@ -13,8 +13,12 @@ pub Term is Json { writes_null = true }
 
 pub type Terms = List<Term> where it.size <= 100, "can't have over 100 terms"
 
-// Terms may overlap, as on the day of a re-election. The member still has just one vote.
-pub data Member { name: Name, terms: Terms }
+// A name that stood until this clerk changed it.
+pub data FormerName is Json { name: Name, until: Moment, clerk: Text }
+
+// Terms may overlap, as on the day of a re-election. The member still has just one vote. The oldest
+// of the former names comes first.
+pub data Member { name: Name, terms: Terms, former_names: List<FormerName> = [] }
 
 fn Term.covers(self, date: Date) -> Bool { @from <= date <= (@through else date) }
 

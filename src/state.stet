@@ -7,7 +7,7 @@ import server/saved_state { Tx }
 import server/store
 import ./minutes { Decision, Minutes, Origin, Version }
 import ./proposal { Kind, monthly_allowance, Proposal }
-import ./seats { Member, Name }
+import ./seats { FormerName, Member, Name }
 import ./vote { earliest_zone_offset, Subject, VersionRef, Vote }
 import ./wording { Passage }
 

@@ -593,6 +593,34 @@ test "members and meetings are never deleted, even those that no vote relies on"
   expect broken_by(state, "carol", after => after.meetings.remove("{february}")) == rule
 }
 
+test "a member's former names are kept" {
+  first = FormerName { name: "Ann", until: january.start_of_day(), clerk: "dave" }
+  second = FormerName { name: "Ann Lee", until: february.start_of_day(), clerk: "carol" }
+  was = Member { ..seated_from(january), name: "Ann Lee", former_names: [first] }
+  renamed = Member { ..was, name: "Zed", former_names: [first, second] }
+  var state = small_council()
+  state.members.put("ann", was)
+  expect broken_by(state, "carol", after => after.members.put("ann", renamed)) == ""
+
+  (id, member) = each(
+    ("ann", Member { ..was, name: "Zed" }),
+    ("ann", Member { ..was, former_names: [] }),
+    ("ann", Member { ..was, former_names: [first, second] }),
+    ("ann", Member { ..renamed, former_names: [second] }),
+    ("ann", Member { ..renamed, former_names: [second, first] }),
+    ("ann", Member { ..renamed, former_names: [first, FormerName { ..second, name: "Al" }] }),
+    (
+      "ann",
+      Member { ..renamed, former_names: [first, FormerName { ..second, until: first.until }] },
+    ),
+    ("ann", Member { ..renamed, former_names: [first, FormerName { ..second, clerk: "dave" }] }),
+    ("bo", Member { ..seated_from(february), former_names: [first] }),
+  )
+
+  expect broken_by(state, "carol", after => after.members.put(id, member))
+    == "a member's former names are kept"
+}
+
 const allowance_rule = "a member stores no more than their allowance"
 
 // Before Ann proposes in February, this member has proposed 5,000,000 bytes on this date.
