@@ -6,7 +6,6 @@
 - **"A later meeting" than which?** Here it's one on a later date than the meeting that approved the minutes, which is the stricter reading.
 - **Does every amendment need a vote before the final one?** Here approval waits for each one whose passage is unchanged, and nobody can withdraw one. That includes one that would now leave the minutes empty or too long. An amendment whose passage has since changed is shown as outdated, and doesn't hold up approval.
 - **May a meeting adopt a proposal that was sent after its date?** Here it may, by any length of time, so that what was moved aloud can be entered afterward. The record shows both dates. The alternative is to refuse it, or to allow only a few days.
-- **Should a vote keep the names that its members had?** Here it has only their ids, so a clerk who renames a member changes who seems to have voted, and the earlier name isn't kept. The alternative is to store each name with its dates.
 - **Is 5,000,000 bytes a month the right allowance for a member's proposals?** The spec gives none. It's enough to reword a million bytes of minutes twice.
 - **May the clerk still revise a draft once an amendment is adopted?** Here they may not, so that they can't undo it.
 
@@ -20,6 +19,7 @@
 7. When minutes are approved, each amendment has been voted on, been outdated by an adopted one, or lapsed by name in that vote. One that was sent before that meeting's date began never lapses. Amendments are only to drafts, and corrections only to approved minutes.
 8. No member can fill the store. Their proposals take at most 5,000,000 bytes in a calendar month, in UTC, on all minutes together.
 9. No vote on a draft is dated after the vote that approved it.
+10. No name that a member has had is ever lost.
 
 ## Other rules that a user would notice
 - A term includes its first and last days. A member whose terms overlap still has one vote.

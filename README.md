@@ -36,7 +36,7 @@ Anyone who is signed in may read everything. Amendments and corrections come fro
 | Route | Body, or what it shows |
 |-|-|
 | `POST /members`, `PUT /members/:id` | `name`, and `terms`, each with a `from` date and, if it ends, a `through` date |
-| `GET /members`, `/members/:id`, `/seats/:date` | All members, one, or those seated on a date |
+| `GET /members`, `/members/:id`, `/seats/:date` | All members, one, or those seated on a date. Each has `former_names`, oldest first, with the `name`, the moment `until` which it stood and the `clerk` who changed it |
 | `POST`, `DELETE /members/:id/token` | Issues a token in place of any earlier one, or revokes it |
 | `POST /meetings`, `PUT /meetings/:id` | `date`, `title` |
 | `GET /meetings`, `/meetings/:id` | The latest comes first |
@@ -71,6 +71,7 @@ A list has `items` and `next`, and takes `?limit=` (up to 200) and `?from=` with
 - No two passages of a version share an id, and once a passage is reworded or struck, its id never comes back.
 - Versions are numbered from 1 with no gaps, each was current when it was stored, and the last is the current one. No version, proposal or vote is ever edited or removed, and no member or meeting is removed.
 - A vote isn't entered before its day has begun somewhere, or dated before the meeting whose minutes it's on. If it's on minutes and carries, it isn't dated before the vote that adopted their current wording.
+- No name that a member has had is lost. A change of name adds the old one to their former names, with its time and its clerk, and nothing else adds, edits or removes one.
 - Only clerks change members, tokens, meetings, minutes and votes, and a proposal is saved only for the seated member who sent it.
 - A proposal has the time at which it was saved, and isn't saved if it takes its member past their monthly allowance (NOTES.md). Working out its size and its month is only tested.
 

@@ -135,7 +135,9 @@ pub fn is_conflict(reply: Reply, code: Str) -> Bool {
 }
 
 pub fn set_clock(to: Str) {
-  move_clock((time.parse(to) else panic("that's a time")) - Clock.now())
+  wanted = time.parse(to) else panic("that's a time")
+  move_clock(wanted + 1ms - Clock.now())  // It may stop up to a millisecond short.
+  expect wanted <= Clock.now() <= wanted + 2ms
 }
 
 pub data Quarter { council: Council, january: Text, february: Text, march: Text }

@@ -97,6 +97,21 @@ test "a vote and the end of a seat that it counts aren't both saved" {
   })
 }
 
+test "when a member is renamed twice at once, neither name is lost" {
+  with_server(() => {
+    path = "/members/{add_member("Ann").id}"
+    names = ["Ann Lee", "Zed"]
+    _ = simulate(
+      only: [],
+      () => tasks.map_index(2, i => clerk().put(path, member_json(names[i], "[]"))),
+    )
+    shown = clerk().get(path)
+    expect shown.text_at("former_names.0.name") == "Ann"
+    expect [shown.text_at("former_names.1.name"), shown.text_at("name")].sorted()
+      == ["Ann Lee", "Zed"]
+  })
+}
+
 test "of two proposals at once, only one gets the last of a member's allowance" {
   set_time_limit(120s)
   with_server(() => {

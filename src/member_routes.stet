@@ -7,7 +7,7 @@ import server/auth
 import server/http { Created, Reply, Request, Response, SignedIn, Staff }
 import server/verbs { Verbs }
 import ./paging { Listing, listing, Paging }
-import ./seats { Member, Name, Term, Terms }
+import ./seats { FormerName, Member, Name, Term, Terms }
 import ./state { database, keeps_votes_whole, State }
 
 pub fn add_routes(edit router: http.Router<Text>) {
@@ -21,28 +21,27 @@ pub fn add_routes(edit router: http.Router<Text>) {
 }
 
 data MemberInput is Json { name: Name, terms: Terms }
-data MemberView is Json { id: Text, name: Text, terms: List<Term> }
+data MemberView is Json { id: Text, name: Text, terms: List<Term>, former_names: List<FormerName> }
 
 fn view(id: Str, member: Member) -> MemberView {
-  MemberView { id, name: member.name, terms: member.terms }
+  MemberView { id, name: member.name, terms: member.terms, former_names: member.former_names }
 }
 
-fn save(edit state: State, id: Str, member: Member) {
+fn check_seats(state: State, id: Str, member: Member) {
   if not keeps_votes_whole(state.votes, state.members.get(id), member) {
     fail error.conflict(
       "that would change who was seated for a vote that's already recorded",
       code: "contradicts_vote",
     )
   }
-
-  state.members.put(id, member)
 }
 
 fn add(clerk: Staff<Text>, request: Request, input: MemberInput) -> Response {
   database.write(request, clerk, (state, tx) => {
     id = tx.new_id()
     member = Member { name: input.name, terms: input.terms }
-    save(edit state, id, member)
+    check_seats(state, id, member)
+    state.members.insert(id, member)
     Created(view(id, member)).respond()
   })
 }
@@ -58,10 +57,12 @@ fn show(_: SignedIn<Text>, request: Request, id: Str) -> MemberView {
 }
 
 fn update(clerk: Staff<Text>, request: Request, id: Str, input: MemberInput) -> Response {
-  database.write(request, clerk, (state, _) => {
-    if not state.members.has(id) { fail error.not_found() }
-    member = Member { name: input.name, terms: input.terms }
-    save(edit state, id, member)
+  database.write(request, clerk, (state, tx) => {
+    var member = error.found(state.members.get(id))
+    member.rename(input.name, tx.user_id, tx.now)
+    member.terms = input.terms
+    check_seats(state, id, member)
+    state.members.put(id, member)
     http.json_of(200, view(id, member))
   })
 }

@@ -20,6 +20,13 @@ pub data FormerName is Json { name: Name, until: Moment, clerk: Text }
 // of the former names comes first.
 pub data Member { name: Name, terms: Terms, former_names: List<FormerName> = [] }
 
+// Gives the member this name, and keeps the one that they had if it's different.
+pub fn Member.rename(edit self, name: Name, clerk: Str, now: Moment) {
+  if name == @name { return }
+  @former_names.push(FormerName { name: @name, until: now, clerk })
+  @name = name
+}
+
 fn Term.covers(self, date: Date) -> Bool { @from <= date <= (@through else date) }
 
 pub fn Member.is_seated_on(self, date: Date) -> Bool {
