@@ -1,5 +1,6 @@
 // Takes the longest minutes that are allowed through every stage on the built server, with a
-// council of 1,000, and then reads them back after a kill.
+// council of 1,000, and then reads them back after a kill. It also lapses as many amendments as one
+// request can name.
 import exec
 import json { Json }
 import settings
@@ -10,6 +11,7 @@ pub data Issued is Json { token: Text }
 data Passage is Json { text: Text }
 data Version is Json { version: Int, passages: List<Passage> }
 data Minutes is Json { status: Text, current: Version, original: Version? }
+data Proposal is Json { status: Text }
 data Listing is Json { items: List<Made> }
 
 pub const clerk_token = "a-long-token-for-the-clerk"
@@ -50,6 +52,24 @@ pub fn carry(clerk: web.Client, meeting: Str, take subject: json.Writer, members
 
 pub fn about(kind: Str, meeting: Str) -> json.Writer {
   json.object().put("type", kind).put("minutes_of", meeting)
+}
+
+// Their ids and the roll come to nearly the 256 KiB that a request may have.
+fn lapse_many(clerk: web.Client, members: [Text]) {
+  meeting = add_meeting(clerk, "2025-03-03")
+  path: Url = "/meetings/{meeting}/minutes"
+  _ = clerk.post_json<Minutes>(path, `{"passages":["Opened."]}`)
+  var late = List<Text>()
+  for id in members.first_items(32) {
+    member = signed_in(clerk.post_json<Issued>("/members/{id}/token", "\{}").token)
+    for _ in 0..200 {
+      late.push(member.post_json<Made>("{path}/amendments", replacement(1, "Began.")).id)
+    }
+  }
+
+  carry(clerk, meeting, about("approval", meeting).put("version", 1).put("lapsing", late), members)
+  last = clerk.get_json<Proposal>("{path}/proposals/{late[late.size - 1]}")
+  if last.status != "lapsed" { panic("an amendment didn't lapse") }
 }
 
 fn main() {
@@ -94,5 +114,6 @@ fn main() {
   if draft_read.passages.map(passage => passage.text) != passages { panic("the draft is lost") }
   if member.get_json<Listing>("/meetings/{first}/votes").items.size != 2 { panic("a vote is lost") }
 
+  lapse_many(clerk, members)
   if exec.stop(server, :term, 10s) is not :exited(0) { panic("the server didn't stop cleanly") }
 }
