@@ -69,6 +69,15 @@ pub fn vote(meeting: Str, subject: Str, roll: Roll) -> Reply {
   clerk().post("/meetings/{meeting}/votes", vote_json(subject, roll))
 }
 
+pub fn rectification_json(rolls: [(Text, Roll)] = [], reason: Str = "Misheard") -> Text {
+  true_rolls = rolls.map(((id, roll)) => json.object().put("vote", id).put("roll", roll).finish())
+  "\{\"reason\":{json.quote(reason)},\"rolls\":[{true_rolls.join(",")}]}"
+}
+
+pub fn send_rectification(rolls: [(Text, Roll)] = []) -> Reply {
+  clerk().post("/rectifications", rectification_json(rolls))
+}
+
 pub fn draft(meeting: Str, passages: [Str]) -> Reply {
   clerk().post("/meetings/{meeting}/minutes", json.object().put("passages", passages).finish())
 }

@@ -12,6 +12,7 @@ import ./meeting_routes
 import ./member_routes
 import ./minutes_routes
 import ./proposal_routes
+import ./rectification_routes
 import ./refusals
 import ./state { clerk_role, database }
 import ./vote_routes
@@ -22,6 +23,7 @@ fn add_routes(edit router: http.Router<Text>) {
   minutes_routes.add_routes(edit router)
   proposal_routes.add_routes(edit router)
   vote_routes.add_routes(edit router)
+  rectification_routes.add_routes(edit router)
   router.health("/healthz", () => true)
 }
 

@@ -6,8 +6,8 @@ import server/request_search
 import server/scenarios { Reply }
 import ./council {
   add_meeting, add_member, amend, change, clerk, correct, drafted_meeting, member_json, minutes_of,
-  motion, on_approval, on_approval_lapsing, on_proposal, revise_draft, seat_council, set_terms,
-  status_of, vote, vote_json, with_server, wording_of,
+  motion, on_approval, on_approval_lapsing, on_proposal, revise_draft, seat_council,
+  send_rectification, set_terms, status_of, vote, vote_json, with_server, wording_of,
 }
 import ./roll { Roll }
 
@@ -184,6 +184,8 @@ fn set_up_member(name: Str) -> Customer {
   _ = vote(first, on_approval(first, 2), ayes)
   correction = correct(member, first, change("strike", 2))
   expect vote(second, on_proposal(first, correction), ayes).status() == 201
+  lost = vote(second, motion, Roll { against: [member.id] }).text_at("id")
+  expect send_rectification(rolls: [(lost, Roll { absent: [member.id] })]).status() == 201
 
   Customer {
     people: [member.client],

@@ -48,6 +48,18 @@ pub fn Roll.miscount(self, seated: Set<Text>) -> Miscount? {
   none
 }
 
+// Whether each member is in the same list in both, in whatever order.
+pub fn Roll.is_same_as(self, other: Roll) -> Bool {
+  has_same_ids(@in_favor, other.in_favor)
+    and has_same_ids(@against, other.against)
+    and has_same_ids(@abstaining, other.abstaining)
+    and has_same_ids(@absent, other.absent)
+}
+
+fn has_same_ids(ids: [Text], others: [Text]) -> Bool {
+  ids.size == others.size and Set.of(ids) == Set.of(others)
+}
+
 // A vote needs a quorum of over half of the seated members, and more in favor than against.
 pub fn Roll.carries(self) -> Bool {
   spec present = @in_favor.size + @against.size + @abstaining.size

@@ -16,6 +16,7 @@ pub State is saved_state.Stored {
       token_hashes: _,
       meetings: _,
       votes: _,
+      rectifications: _,
       minutes: _,
       versions: _,
       proposals: _,
@@ -47,6 +48,20 @@ pub State is saved_state.Stored {
       keeps_footing_of_votes(before, after),
     )
     proved require kept_footing
+
+    kept_trail =
+      tx.keeps_rule("a vote changes only by a rectification", changes_votes_openly(before, after))
+    proved require kept_trail
+
+    kept_account = tx.keeps_rule(
+      "a rectification says what was done",
+      records_true_rectifications(before, after, tx),
+    )
+    proved require kept_account
+
+    kept_apart =
+      tx.keeps_rule("a rectification leaves the minutes alone", rectifies_no_minutes(before, after))
+    proved require kept_apart
 
     kept_wording = tx.keeps_rule(
       "amended wording changes only as a vote decided",
@@ -186,6 +201,7 @@ fn leaves_record_alone(before: State, after: State) -> Bool {
     and after.token_hashes.all_changes(before.token_hashes, (_, _, _) => false)
     and after.meetings.all_changes(before.meetings, (_, _, _) => false)
     and after.votes.all_changes(before.votes, (_, _, _) => false)
+    and after.rectifications.all_changes(before.rectifications, (_, _, _) => false)
     and after.minutes.all_changes(before.minutes, (_, _, _) => false)
     and after.versions.all_changes(before.versions, (_, _, _) => false)
 }
@@ -200,9 +216,31 @@ fn is_proposed_by_member(before: State, after: State, tx: Tx) -> Bool {
 }
 
 fn only_adds(before: State, after: State) -> Bool {
-  after.votes.all_old_rows(before.votes, _ => false)
+  after.votes.all_changes(before.votes, (_, old_vote, new_vote) => {
+    was = old_vote else return true
+    new_vote is some(now) and is_same_vote(was, now)
+  })
+    and after.rectifications.all_old_rows(before.rectifications, _ => false)
     and after.versions.all_old_rows(before.versions, _ => false)
     and after.proposals.all_old_rows(before.proposals, _ => false)
+}
+
+// Whether they agree in all that not even a rectification may change.
+fn is_same_vote(was: Vote, now: Vote) -> Bool {
+  now.meeting_id == was.meeting_id
+    and now.date == was.date
+    and now.subject == was.subject
+    and now.roll.carries() == was.roll.carries()
+    and now.entered_by == was.entered_by
+    and now.entered_at == was.entered_at
+}
+
+// Whether this is true of each vote that's new, which it's given after its id.
+inline fn all_entered_votes(before: State, after: State, rule: fn(Text, Vote) -> Bool) -> Bool {
+  after.votes.all_changes(before.votes, (id, was, new) => {
+    vote = new else return true
+    was is not none or rule(id, vote)
+  })
 }
 
 fn stores_versions(before: State, after: State) -> Bool {
@@ -240,6 +278,40 @@ fn keeps_footing_of_votes(before: State, after: State) -> Bool {
     and after.meetings.all_changes(before.meetings, (id, was, _) => {
       was is none or not before.has_votes_on(id)
     })
+}
+
+// A vote that's edited gains the id of a new rectification, which shows the edit.
+fn changes_votes_openly(before: State, after: State) -> Bool {
+  after.votes.all_changes(before.votes, (vote_id, old_vote, new_vote) => {
+    now = new_vote else return false
+    was = old_vote else return now.rectifications.is_empty()
+    id = now.rectifications.last() else return false
+    shows_edit = after.rectifications.read(id, made => {
+      made.rolls.any(it => it.vote == vote_id and it.was == was.roll and it.roll == now.roll)
+    })
+
+    shows_edit == true
+      and not before.rectifications.has(id)
+      and now.rectifications == was.rectifications + [id]
+  })
+}
+
+// It has its own clerk and time, and all that it lists was done along with it.
+fn records_true_rectifications(before: State, after: State, tx: Tx) -> Bool {
+  after.rectifications.all_changes(before.rectifications, (id, _, new) => {
+    made = new else return false
+    made.clerk == tx.user_id and made.at == tx.now and made.rolls.all(it => {
+      before.votes.read(it.vote, vote => vote.roll == it.was) == true
+        and after.votes.read(it.vote, vote => vote.roll == it.roll and vote.rectifications.has(id))
+          == true
+    })
+  })
+}
+
+fn rectifies_no_minutes(before: State, after: State) -> Bool {
+  after.rectifications.all_changes(before.rectifications, (_, _, _) => false)
+    or (after.minutes.all_changes(before.minutes, (_, _, _) => false)
+      and after.versions.all_changes(before.versions, (_, _, _) => false))
 }
 
 fn words_follow_votes(before: State, after: State) -> Bool {
@@ -298,8 +370,7 @@ fn proposal_adopted_by(
 }
 
 fn votes_take_effect(before: State, after: State) -> Bool {
-  after.votes.all_changes(before.votes, (vote_id, _, new) => {
-    vote = new else return true
+  all_entered_votes(before, after, (vote_id, vote) => {
     decision = Decision { vote_id, date: vote.date }
     not vote.roll.carries() or match vote.subject {
       :motion(_) => true
@@ -345,8 +416,7 @@ fn suits_stage_of_minutes(before: State, after: State) -> Bool {
     proposal = new else return true
     kind_in_order(after, key.0) == proposal.kind
   })
-    and after.votes.all_changes(before.votes, (_, _, new) => {
-      vote = new else return true
+    and all_entered_votes(before, after, (_, vote) => {
       match vote.subject {
         :motion(_) => true
         :proposal(it) => before.proposals.get((it.minutes_of, it.id)) is some(proposal)
@@ -385,8 +455,7 @@ fn outdates_only_by_vote(before: State, after: State) -> Bool {
 
 // This covers the votes that are lost too.
 fn lapses_only_late_amendments(before: State, after: State) -> Bool {
-  after.votes.all_changes(before.votes, (_, _, new) => {
-    vote = new else return true
+  all_entered_votes(before, after, (_, vote) => {
     :approval(approval) = vote.subject else return true
     minutes = before.minutes.get(approval.minutes_of) else return false
     before.can_lapse(approval, minutes, vote.date)
@@ -394,8 +463,7 @@ fn lapses_only_late_amendments(before: State, after: State) -> Bool {
 }
 
 fn dates_votes_in_order(before: State, after: State) -> Bool {
-  after.votes.all_changes(before.votes, (_, _, new) => {
-    vote = new else return true
+  all_entered_votes(before, after, (_, vote) => {
     id = vote.subject.minutes_of() else return true
     meeting = after.meetings.get(id) else return false
     minutes = before.minutes.get(id) else return false
@@ -415,10 +483,7 @@ fn dates_approval_last(before: State, after: State) -> Bool {
 
 // A day begins first where the clocks are 14 hours ahead of UTC.
 fn dates_no_vote_ahead(before: State, after: State, tx: Tx) -> Bool {
-  after.votes.all_changes(before.votes, (_, _, new) => {
-    vote = new else return true
-    vote.date <= time.date(tx.now + 14h)
-  })
+  all_entered_votes(before, after, (_, vote) => { vote.date <= time.date(tx.now + 14h) })
 }
 
 fn deletes_no_member_or_meeting(before: State, after: State) -> Bool {

@@ -7,6 +7,7 @@ import server/saved_state { Tx }
 import server/store
 import ./minutes { Decision, Minutes, Origin, Version }
 import ./proposal { Kind, monthly_allowance, Proposal }
+import ./rectification { Rectification }
 import ./seats { FormerName, Member, Name }
 import ./vote { earliest_zone_offset, Subject, VersionRef, Vote }
 import ./wording { Passage }
@@ -19,14 +20,16 @@ pub data Meeting { date: Date, title: Name }
 // The id of the meeting whose minutes it would change, and its own.
 pub type ProposalKey = (Text, Text)
 
+pub type Members = store.Table<Text, Member>
 pub type Votes = store.Table<Text, Vote, store.InMemory, VoteIndexes>
 
 pub type State {
-  pub members: store.Table<Text, Member> = store.Table(),
+  pub members: Members = store.Table(),
   // By member. It's private, so that no route can show a hash, or who has a token.
   token_hashes: store.Table<Text, Text, store.InMemory, TokenIndexes> = store.Table(),
   pub meetings: store.Table<Text, Meeting, store.InMemory, MeetingIndexes> = store.Table(),
   pub votes: Votes = store.Table(),
+  pub rectifications: store.Table<Text, Rectification> = store.Table(),
   pub minutes: store.Table<Text, Minutes> = store.Table(),          // by meeting
   pub versions: store.Table<(Text, Int), Version> = store.Table(),  // by meeting and number
   pub proposals: store.Table<ProposalKey, Proposal, store.InMemory, ProposalIndexes> =
@@ -55,7 +58,7 @@ pub data VoteIndexes {
   proposal: store.Index<ProposalKey>,
 }
 
-VoteIndexes is store.Indexes<Text, Vote> {
+pub VoteIndexes is store.Indexes<Text, Vote> {
   fn add_keys(edit self, _id: Text, vote: Vote) {
     @taken_at.add(vote.meeting_id)
     if vote.subject.minutes_of() is some(meeting_id) { @minutes_of.add(meeting_id) }
@@ -74,7 +77,7 @@ ProposalIndexes is store.Indexes<ProposalKey, Proposal> {
   }
 }
 
-pub fn seated_on(members: store.Table<Text, Member>, date: Date) -> Set<Text> {
+pub fn seated_on(members: Members, date: Date) -> Set<Text> {
   claim every id: Text {
     result.has(id) == (members.row(id) is some(member) and member.is_seated_on(date))
   }

@@ -1,6 +1,7 @@
 // These tests break each rule in `State.rules` on purpose. The routes never do, so nothing else
 // would notice if a rule were weakened or removed.
 import ./minutes { Approval, with_approval, with_wording }
+import ./rectification { RollChange }
 import ./roll { Roll }
 import ./seats { Term }
 import ./vote { Motion, ProposalRef }
@@ -79,11 +80,12 @@ fn broken_by_clerk(make_edit: fn(edit State)) -> Text {
 }
 
 test "only a clerk keeps the record" {
-  broken = broken_by(small_council(), "ann", state => match each(0..5) {
+  broken = broken_by(small_council(), "ann", state => match each(0..6) {
     0 => state.members.insert("bo", seated_from(february))
     1 => state.token_hashes.put("ann", "hash")
     2 => state.meetings.insert("extra", Meeting { date: february, title: "M" })
     3 => state.save_version("{february}", first_draft())
+    4 => state.rectifications.insert("r", by_carol())
     else => state.votes.insert("second", motion_on(february, ayes()))
   })
 
@@ -641,4 +643,106 @@ test "a member stores no more than their allowance, and can't use another month'
 
   backdated = Proposal { ..proposal_by("ann"), proposed_at: january.start_of_day() }
   expect broken_by_proposing(small_council(), january, backdated) == allowance_rule
+}
+
+fn by_carol() -> Rectification {
+  Rectification { reason: "Misheard", clerk: "carol", at: february.start_of_day(), rolls: [] }
+}
+
+fn away() -> Roll { Roll { absent: ["ann"] } }
+fn ann_was_away() -> RollChange { RollChange { vote: "strike", roll: away(), was: noes() } }
+
+// Ann has voted against her own proposal, in the vote "strike".
+fn council_after_rejection() -> State {
+  var state = small_council()
+  vote_on_strike(edit state, february, noes())
+  state
+}
+
+fn edit_vote(edit state: State, id: Str, make_edit: fn(edit Vote)) {
+  expect state.votes.update(id, vote => make_edit(edit vote))
+}
+
+// The rectification "r" has Ann absent from the vote "strike".
+fn mark_away(edit state: State) {
+  state.rectifications.put("r", Rectification { ..by_carol(), rolls: [ann_was_away()] })
+  edit_vote(edit state, "strike", vote => {
+    vote.roll = away()
+    vote.rectifications.push("r")
+  })
+}
+
+// Returns the rule that's broken if a fair rectification is made along with this edit.
+fn broken_by_rectifying(make_edit: fn(edit State)) -> Text {
+  broken_by(council_after_rejection(), "carol", state => {
+    mark_away(edit state)
+    make_edit(edit state)
+  })
+}
+
+test "not even a rectification changes a vote's outcome or its other fields" {
+  expect broken_by_rectifying(_ => {}) == ""
+  broken = broken_by_rectifying(state => edit_vote(edit state, "strike", vote => match each(0..6) {
+    0 => vote.roll = ayes()
+    1 => vote.meeting_id = "{january}"
+    2 => vote.date = january
+    3 => vote.subject = :motion(Motion { text: "Rise" })
+    4 => vote.entered_by = "dave"
+    else => vote.entered_at = february.start_of_day()
+  }))
+
+  expect broken == "what was recorded is never changed"
+}
+
+test "a rectification is never edited or removed" {
+  var state = council_after_rejection()
+  mark_away(edit state)
+  rule = "what was recorded is never changed"
+  expect broken_by(state, "carol", after => after.rectifications.remove("r")) == rule
+  expect broken_by(state, "carol", after => after.rectifications.put("r", by_carol())) == rule
+}
+
+const trail_rule = "a vote changes only by a rectification"
+
+test "a vote changes only by a new rectification, which shows both rolls" {
+  wrong = each(
+    RollChange { ..ann_was_away(), vote: "first" },
+    RollChange { ..ann_was_away(), roll: noes() },
+    RollChange { ..ann_was_away(), was: away() },
+  )
+
+  expect broken_by_rectifying(state => {
+    state.rectifications.put("r", Rectification { ..by_carol(), rolls: [wrong] })
+  }) == trail_rule
+
+  var state = council_after_rejection()
+  state.rectifications.put("r", Rectification { ..by_carol(), rolls: [ann_was_away()] })
+  expect broken_by(state, "carol", after => mark_away(edit after)) == trail_rule
+}
+
+test "a vote lists just the rectifications that named it" {
+  for ids in [List<Text>(), ["other"], ["other", "r"]] {
+    expect broken_by_rectifying(state => {
+      edit_vote(edit state, "strike", vote => { vote.rectifications = ids })
+    }) == trail_rule
+  }
+
+  entered = Vote { ..motion_on(february, ayes()), rectifications: ["r"] }
+  expect broken_by_clerk(state => state.votes.insert("second", entered)) == trail_rule
+}
+
+test "a rectification says what was done" {
+  untrue = each(
+    Rectification { ..by_carol(), clerk: "dave" },
+    Rectification { ..by_carol(), at: january.start_of_day() },
+    Rectification { ..by_carol(), rolls: [ann_was_away()] },
+  )
+
+  expect broken_by_rectifying(state => state.rectifications.insert("other", untrue))
+    == "a rectification says what was done"
+}
+
+test "a rectification leaves the minutes alone" {
+  expect broken_by_rectifying(state => revise(edit state, sign_off()))
+    == "a rectification leaves the minutes alone"
 }

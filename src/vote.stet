@@ -23,7 +23,8 @@ pub VersionRef is Json { omits_defaults = true }
 pub type Subject = motion(Motion) | proposal(ProposalRef) | approval(VersionRef)
 pub Subject is Json { tag = :member("type") }
 
-// `meeting_id` and `date` are those of the meeting at which the vote was taken.
+// `meeting_id` and `date` are those of the meeting at which the vote was taken. `rectifications`
+// has the ids of those that named it, oldest first.
 pub data Vote {
   meeting_id: Text,
   date: Date,
@@ -31,6 +32,7 @@ pub data Vote {
   roll: Roll,
   entered_by: Text,
   entered_at: Moment,
+  rectifications: List<Text> = [],
 }
 
 // Returns the id of the meeting whose minutes this is about.

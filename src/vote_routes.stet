@@ -27,6 +27,7 @@ data VoteView is Json {
   carried: Bool,
   entered_by: Text,
   entered_at: Moment,
+  rectifications: List<Text>,
 }
 
 fn view(id: Str, vote: Vote) -> VoteView {
@@ -39,6 +40,7 @@ fn view(id: Str, vote: Vote) -> VoteView {
     carried: vote.roll.carries(),
     entered_by: vote.entered_by,
     entered_at: vote.entered_at,
+    rectifications: vote.rectifications,
   }
 }
 

@@ -1,0 +1,59 @@
+// The routes for rectifications.
+import error
+import json { Json }
+import server/http { Created, Reply, Request, Response, SignedIn, Staff }
+import server/verbs { Verbs }
+import ./paging { Listing, listing, Paging }
+import ./rectification { Rectification, RectificationRequest, RollChange }
+import ./rectifying
+import ./state { database, State }
+
+const max_rectification_body = 8_000_000
+
+pub fn add_routes(edit router: http.Router<Text>) {
+  router.with(http.Options { max_body: max_rectification_body }, group => {
+    group.write("POST /rectifications", add)
+  })
+
+  router.read("GET /rectifications", list)
+  router.read("GET /rectifications/:id", show)
+}
+
+// A list of rectifications leaves out what each one changed.
+data RectificationView is Json {
+  id: Text,
+  reason: Text,
+  clerk: Text,
+  at: Moment,
+  rolls: List<RollChange>? = none,
+}
+
+fn summary(id: Str, saved: Rectification) -> RectificationView {
+  RectificationView { id, reason: saved.reason, clerk: saved.clerk, at: saved.at }
+}
+
+fn in_full(id: Str, saved: Rectification) -> RectificationView {
+  RectificationView { ..summary(id, saved), rolls: saved.rolls }
+}
+
+fn find(state: State, id: Str) -> RectificationView {
+  error.found(state.rectifications.read(id, saved => in_full(id, saved)))
+}
+
+fn add(clerk: Staff<Text>, request: Request, input: RectificationRequest) -> Response {
+  database.write(request, clerk, (state, tx) => {
+    id = rectifying.rectify(edit state, edit tx, input)
+    Created(find(state, id)).respond()
+  })
+}
+
+fn list(_: SignedIn<Text>, request: Request, wanted: Paging) -> Listing<RectificationView> {
+  database.read(request, state => {
+    oldest_first = state.rectifications.all()
+    listing(oldest_first.page(wanted.from, wanted.limit, (id, saved) => some(summary(id, saved))))
+  })
+}
+
+fn show(_: SignedIn<Text>, request: Request, id: Str) -> RectificationView {
+  database.read(request, state => find(state, id))
+}

@@ -1,0 +1,175 @@
+import json
+import server/scenarios { Reply, kill, start, wait }
+import ./council {
+  add_member, amend, clerk, Councillor, dearer_tea, first_quarter, is_conflict, minutes_of, motion,
+  on_approval, on_proposal, Quarter, rectification_json, reread, send_rectification, vote,
+  with_server,
+}
+import ./roll { Roll }
+
+with scenarios
+
+const since_2024 = `[{"from":"2024-01-01","through":null}]`
+
+// The members are Ann, Bo, Cy, Di and Ed.
+data Board { members: List<Councillor>, january: Text, february: Text, march: Text }
+
+fn board_of_five() -> Board {
+  Quarter { council, january, february, march } = first_quarter()
+  (di, ed) = (add_member("Di", since_2024), add_member("Ed", since_2024))
+  Board { members: [council.ann, council.bo, council.cy, di, ed], january, february, march }
+}
+
+fn Board.ann(self) -> Councillor { @members[0] }
+fn Board.ed(self) -> Councillor { @members[4] }
+
+// Each member has a mark: y is for, n is against, ? is abstaining, and - is absent. Those past the
+// last mark are left out.
+fn Board.roll(self, marks: Str) -> Roll {
+  var roll = Roll {}
+  for at, mark in marks.bytes {
+    id = @members[at].id
+    match mark {
+      'y' => roll.in_favor.push(id)
+      'n' => roll.against.push(id)
+      '?' => roll.abstaining.push(id)
+      else => roll.absent.push(id)
+    }
+  }
+
+  roll
+}
+
+// Enters a vote, and returns its id.
+fn Board.enter(self, meeting: Str, subject: Str, marks: Str) -> Text {
+  vote(meeting, subject, @roll(marks)).text_at("id")
+}
+
+fn shown_vote(id: Str) -> Reply { clerk().get("/votes/{id}") }
+fn rectification_count() -> Int { clerk().get("/rectifications").int_at("items.size") }
+fn give_roll(vote_id: Text, roll: Roll) -> Reply { send_rectification(rolls: [(vote_id, roll)]) }
+
+fn blames(reply: Reply, code: Str, vote_id: Str) -> Bool {
+  is_conflict(reply, code) and reply.text_at("vote") == vote_id
+}
+
+test "a vote on approved minutes gets its true roll, and each earlier one stays readable" {
+  with_server(() => {
+    board = board_of_five()
+    Board { january, february, .. } = board
+    tea = amend(board.ann(), january, dearer_tea())
+    v = board.enter(february, on_proposal(january, tea), "yyyyy")
+    _ = board.enter(february, on_approval(january, 2), "yyyyy")
+    (entered, adopted, approved) = (shown_vote(v), reread(january, tea), minutes_of(january))
+    expect entered.json_at("rectifications") == "[]"
+    expect adopted.text_at("status") == "adopted" and adopted.text_at("vote") == v
+    expect approved.text_at("status") == "approved"
+
+    wait(1h)
+    first = give_roll(v, board.roll("yyyyn"))
+    expect first.status() == 201 and first.text_at("clerk") == "carol"
+    expect first.text_at("reason") == "Misheard"
+      and first.text_at("at").starts_with("2026-03-10T13:")
+    expect first.text_at("rolls.0.vote") == v
+    expect first.json_at("rolls.0.roll") == json.encode(board.roll("yyyyn"))
+    expect first.json_at("rolls.0.was") == json.encode(board.roll("yyyyy"))
+    expect shown_vote(v).json_at("roll") == first.json_at("rolls.0.roll")
+    expect shown_vote(v).json_at("rectifications") == json.encode([first.text_at("id")])
+
+    var reordered = board.roll("yyyyn")
+    reordered.in_favor.reverse()
+    expect blames(give_roll(v, reordered), "no_change", v)
+    second = give_roll(v, board.roll("yyyy?"))
+    expect second.json_at("rolls.0.was") == json.encode(board.roll("yyyyn"))
+
+    if each(false, true) {
+      kill()
+      start([])
+    }
+
+    rectified = shown_vote(v)
+    expect rectified.json_at("roll") == json.encode(board.roll("yyyy?"))
+    expect rectified.json_at("rectifications")
+      == json.encode([first.text_at("id"), second.text_at("id")])
+    for field in ["meeting", "date", "subject", "carried", "entered_by", "entered_at"] {
+      expect rectified.json_at(field) == entered.json_at(field)
+    }
+
+    expect clerk().get("/meetings/{february}/votes").json_at("items.0") == rectified.body
+    for at, made in [first, second] {
+      expect clerk().get("/rectifications").text_at("items.{at}.id") == made.text_at("id")
+      expect clerk().get("/rectifications/{made.text_at("id")}").body == made.body
+    }
+
+    expect reread(january, tea).body == adopted.body and minutes_of(january).body == approved.body
+    expect clerk().get("/meetings/{january}/minutes/versions").int_at("items.size") == 2
+  })
+}
+
+test "a true roll has to add up and keep the outcome, or nothing is saved" {
+  with_server(() => {
+    board = board_of_five()
+    Board { january, february, .. } = board
+    v = board.enter(
+      february,
+      on_proposal(january, amend(board.ann(), january, dearer_tea())),
+      "yyyyy",
+    )
+    lost = board.enter(february, motion, "yynn?")
+    entered = shown_vote(v)
+    for marks in ["yynn?", "yy---"] {
+      expect blames(give_roll(v, board.roll(marks)), "outcome_changed", v)
+    }
+
+    ed = board.ed().id
+    miscounts = [
+      (board.roll("yyyy"), "not_counted", ed),
+      (Roll { ..board.roll("yyyyy"), absent: [ed] }, "counted_twice", ed),
+      (Roll { ..board.roll("yyyyy"), absent: ["nobody"] }, "not_seated", "nobody"),
+    ]
+
+    for (roll, code, member) in miscounts {
+      refused = give_roll(v, roll)
+      expect refused.status() == 422 and refused.text_at("error") == code
+      expect refused.text_at("member") == member and refused.text_at("vote") == v
+    }
+
+    half_right = send_rectification(rolls: [(v, board.roll("yyyyn")), (lost, board.roll("yynny"))])
+    expect blames(half_right, "outcome_changed", lost)
+    expect give_roll("nothing", board.roll("yyyyn")).status() == 404
+    expect rectification_count() == 0 and shown_vote(v).body == entered.body
+  })
+}
+
+test "members page through rectifications, oldest first and without their lists" {
+  with_server(() => {
+    board = board_of_five()
+    m = board.enter(board.february, motion, "yyyyy")
+    made = ["yyyyn", "yyyny", "yyyyy"].map(marks => give_roll(m, board.roll(marks)))
+    var from = ""
+    for at, full in made {
+      page = board.ann().client.get("/rectifications?limit=1&from={from}")
+      var expected = json.object()
+      for field in ["id", "reason", "clerk", "at"] {
+        expected = expected.put(field, full.text_at(field))
+      }
+
+      expect page.json_at("items") == "[{expected.finish()}]"
+      if at < 2 { from = page.text_at("next") } else { expect page.json_at("next") == "null" }
+    }
+  })
+}
+
+test "a reason and a body may reach their limits, and not pass them" {
+  with_server(() => {
+    board = board_of_five()
+    m = board.enter(board.february, motion, "yyyyy")
+    extra = each(0, 1)
+    wordy = rectification_json(rolls: [(m, board.roll("yyyyn"))], reason: "r".repeat(4_000 + extra))
+    expect clerk().post("/rectifications", wordy).status() == if extra == 0 { 201 } else { 400 }
+
+    body = rectification_json(rolls: [(m, board.roll("yyyy?"))])
+    padded = body + " ".repeat(8_000_000 + extra - body.size)
+    expect clerk().post("/rectifications", padded).status() == if extra == 0 { 201 } else { 413 }
+  })
+}
