@@ -69,13 +69,18 @@ pub fn vote(meeting: Str, subject: Str, roll: Roll) -> Reply {
   clerk().post("/meetings/{meeting}/votes", vote_json(subject, roll))
 }
 
-pub fn rectification_json(rolls: [(Text, Roll)] = [], reason: Str = "Misheard") -> Text {
+pub fn rectification_json(
+  rolls: [(Text, Roll)] = [],
+  void: [Text] = [],
+  reason: Str = "Misheard",
+) -> Text {
   true_rolls = rolls.map(((id, roll)) => json.object().put("vote", id).put("roll", roll).finish())
-  "\{\"reason\":{json.quote(reason)},\"rolls\":[{true_rolls.join(",")}]}"
+  lists = "\"rolls\":[{true_rolls.join(",")}],\"void\":{json.encode(void)}"
+  "\{\"reason\":{json.quote(reason)},{lists}}"
 }
 
-pub fn send_rectification(rolls: [(Text, Roll)] = []) -> Reply {
-  clerk().post("/rectifications", rectification_json(rolls))
+pub fn send_rectification(rolls: [(Text, Roll)] = [], void: [Text] = []) -> Reply {
+  clerk().post("/rectifications", rectification_json(rolls, void))
 }
 
 pub fn draft(meeting: Str, passages: [Str]) -> Reply {

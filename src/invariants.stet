@@ -18,10 +18,10 @@ pub proof fn new_state_is_sound() {
   claim State {}.never_lapses_timely_amendment()
 }
 
-// Every vote that was ever recorded agrees with the seats as they're recorded now.
+// Every standing vote, however old, agrees with the seats as they're recorded now.
 spec fn State.accounts_for_every_vote(self) -> Bool {
   every vote_id: Text, member_id: Text {
-    if @votes.row(vote_id) is some(vote) {
+    if @votes.row(vote_id) is some(vote) and not vote.is_void {
       vote.roll.times_counted(member_id)
         == if @members.row(member_id) is some(member) and member.is_seated_on(vote.date) {
           1
@@ -32,10 +32,10 @@ spec fn State.accounts_for_every_vote(self) -> Bool {
   }
 }
 
-// Every vote still has the date of its meeting, and none is on the minutes of a later one.
+// Every standing vote still has the date of its meeting, and none is on the minutes of a later one.
 spec fn State.keeps_votes_at_meetings(self) -> Bool {
   every vote_id: Text {
-    if @votes.row(vote_id) is some(vote) {
+    if @votes.row(vote_id) is some(vote) and not vote.is_void {
       @meetings.row(vote.meeting_id)?.date == vote.date
         and if vote.subject.minutes_of() is some(id) {
           @meetings.row(id) is some(meeting) and meeting.date <= vote.date
@@ -168,10 +168,11 @@ spec fn State.was_voted_out(self, meeting_id: Text, number: Int, passage: Passag
     and @shows(meeting_id, number - 1, passage)
 }
 
-// The only votes on minutes that are dated after their approval are on corrections.
+// The only standing votes on minutes that are dated after their approval are on corrections.
 spec fn State.ends_drafts_at_approval(self) -> Bool {
   every vote_id: Text {
     if @votes.row(vote_id) is some(vote)
+        and not vote.is_void
         and vote.subject.minutes_of() is some(id)
         and @minutes.row(id)?.approval is some(approval)
         and vote.date > approval.decision.date {
@@ -203,10 +204,14 @@ spec fn State.knows_as(self, member_id: Text, name: Text) -> Bool {
     and (member.name == name or any former in member.former_names { former.name == name })
 }
 
-// Returns the subject of the decision's vote, if that's recorded, has its date and carried.
+// Returns the subject of the decision's vote, if that's standing, has its date and carried.
 spec fn State.subject_behind(self, decision: Decision) -> Subject? {
   vote = try @votes.row(decision.vote_id)
-  if vote.date == decision.date and vote.roll.carries() { vote.subject } else { none }
+  if vote.date == decision.date and vote.roll.carries() and not vote.is_void {
+    vote.subject
+  } else {
+    none
+  }
 }
 
 spec fn State.proposal_behind(self, meeting_id: Text, decision: Decision) -> Proposal? {

@@ -9,13 +9,23 @@ pub type Reason = Text
 
 pub data TrueRoll { vote: Text, roll: Roll }
 
-pub data RectificationRequest is Json { reason: Reason, rolls: List<TrueRoll> = [] }
-  where not rolls.is_empty(), "has to name a vote",
-    rolls.size <= max_votes, "can't name over 1,000 votes",
-    are_distinct(rolls.map(entry => entry.vote)), "can't name a vote twice"
+pub data RectificationRequest is Json {
+  reason: Reason,
+  rolls: List<TrueRoll> = [],
+  void: List<Text> = [],
+}
+  where rolls.size + void.size > 0, "has to name a vote",
+    rolls.size + void.size <= max_votes, "can't name over 1,000 votes",
+    are_distinct(rolls.map(entry => entry.vote) + void), "can't name a vote twice"
 
 fn are_distinct(ids: [Text]) -> Bool { Set.of(ids).size == ids.size }
 
 pub data RollChange is Json { vote: Text, roll: Roll, was: Roll }
 
-pub data Rectification { reason: Reason, clerk: Text, at: Moment, rolls: List<RollChange> }
+pub data Rectification {
+  reason: Reason,
+  clerk: Text,
+  at: Moment,
+  rolls: List<RollChange>,
+  void: List<Text>,
+}

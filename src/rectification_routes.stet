@@ -26,6 +26,7 @@ data RectificationView is Json {
   clerk: Text,
   at: Moment,
   rolls: List<RollChange>? = none,
+  void: List<Text>? = none,
 }
 
 fn summary(id: Str, saved: Rectification) -> RectificationView {
@@ -33,7 +34,7 @@ fn summary(id: Str, saved: Rectification) -> RectificationView {
 }
 
 fn in_full(id: Str, saved: Rectification) -> RectificationView {
-  RectificationView { ..summary(id, saved), rolls: saved.rolls }
+  RectificationView { ..summary(id, saved), rolls: saved.rolls, void: saved.void }
 }
 
 fn find(state: State, id: Str) -> RectificationView {

@@ -9,10 +9,40 @@ import ./vote { Vote }
 // Returns the id of the new rectification.
 pub fn rectify(edit state: State, edit tx: Tx, wanted: RectificationRequest) -> Text {
   id = tx.new_id()
+  for vote_id in wanted.void {
+    if not error.found(state.votes.read(vote_id, vote => vote.is_void or state.can_void(vote))) {
+      fail refusals.of_vote(vote_id, :cannot_void)
+    }
+  }
+
+  void_votes(edit state.votes, wanted.void, id)
   rolls = replace_rolls(edit state.votes, state.members, wanted.rolls, id)
-  rectification = Rectification { reason: wanted.reason, clerk: tx.user_id, at: tx.now, rolls }
+  rectification = Rectification {
+    reason: wanted.reason,
+    clerk: tx.user_id,
+    at: tx.now,
+    rolls,
+    void: wanted.void,
+  }
+
   state.rectifications.insert(id, rectification)
   id
+}
+
+// Fails unless there's such a vote, and it isn't void.
+fn standing_vote(votes: Votes, id: Str) -> Vote {
+  vote = error.found(votes.get(id))
+  if vote.is_void { fail refusals.of_vote(id, :already_void) }
+  vote
+}
+
+fn void_votes(edit votes: Votes, ids: [Text], rectification_id: Str) {
+  for id in ids {
+    var vote = standing_vote(votes, id)
+    vote.is_void = true
+    vote.rectifications.push(rectification_id)
+    votes.put(id, vote)
+  }
 }
 
 fn replace_rolls(
@@ -23,7 +53,7 @@ fn replace_rolls(
 ) -> List<RollChange> {
   var changes = List<RollChange>()
   for entry in wanted {
-    var vote = error.found(votes.get(entry.vote))
+    var vote = standing_vote(votes, entry.vote)
     check_roll(vote, entry, seated_on(members, vote.date))
     was = replace(edit vote.roll, entry.roll)
     vote.rectifications.push(rectification_id)

@@ -1,9 +1,9 @@
 import json
 import server/scenarios { Reply, kill, start, wait }
 import ./council {
-  add_member, amend, clerk, Councillor, dearer_tea, first_quarter, is_conflict, minutes_of, motion,
-  on_approval, on_proposal, Quarter, rectification_json, reread, send_rectification, vote,
-  with_server,
+  add_member, amend, change, clerk, correct, on_approval_lapsing, revise_draft, status_of,
+  Councillor, dearer_tea, first_quarter, is_conflict, minutes_of, motion, on_approval, on_proposal,
+  Quarter, rectification_json, reread, send_rectification, vote, with_server,
 }
 import ./roll { Roll }
 
@@ -61,7 +61,7 @@ test "a vote on approved minutes gets its true roll, and each earlier one stays 
     v = board.enter(february, on_proposal(january, tea), "yyyyy")
     _ = board.enter(february, on_approval(january, 2), "yyyyy")
     (entered, adopted, approved) = (shown_vote(v), reread(january, tea), minutes_of(january))
-    expect entered.json_at("rectifications") == "[]"
+    expect entered.json_at("void") == "false" and entered.json_at("rectifications") == "[]"
     expect adopted.text_at("status") == "adopted" and adopted.text_at("vote") == v
     expect approved.text_at("status") == "approved"
 
@@ -70,7 +70,7 @@ test "a vote on approved minutes gets its true roll, and each earlier one stays 
     expect first.status() == 201 and first.text_at("clerk") == "carol"
     expect first.text_at("reason") == "Misheard"
       and first.text_at("at").starts_with("2026-03-10T13:")
-    expect first.text_at("rolls.0.vote") == v
+    expect first.text_at("rolls.0.vote") == v and first.json_at("void") == "[]"
     expect first.json_at("rolls.0.roll") == json.encode(board.roll("yyyyn"))
     expect first.json_at("rolls.0.was") == json.encode(board.roll("yyyyy"))
     expect shown_vote(v).json_at("roll") == first.json_at("rolls.0.roll")
@@ -91,7 +91,7 @@ test "a vote on approved minutes gets its true roll, and each earlier one stays 
     expect rectified.json_at("roll") == json.encode(board.roll("yyyy?"))
     expect rectified.json_at("rectifications")
       == json.encode([first.text_at("id"), second.text_at("id")])
-    for field in ["meeting", "date", "subject", "carried", "entered_by", "entered_at"] {
+    for field in ["meeting", "date", "subject", "carried", "entered_by", "entered_at", "void"] {
       expect rectified.json_at(field) == entered.json_at(field)
     }
 
@@ -171,5 +171,141 @@ test "a reason and a body may reach their limits, and not pass them" {
     body = rectification_json(rolls: [(m, board.roll("yyyy?"))])
     padded = body + " ".repeat(8_000_000 + extra - body.size)
     expect clerk().post("/rectifications", padded).status() == if extra == 0 { 201 } else { 413 }
+  })
+}
+
+fn void_vote(id: Text) -> Reply { send_rectification(void: [id]) }
+
+test "a vote that changed or approved minutes can't be voided" {
+  with_server(() => {
+    board = board_of_five()
+    Board { january, february, .. } = board
+    proposed = amend(board.ann(), january, each(dearer_tea(), change("insert_after", 2, ["Ate."])))
+    v = board.enter(february, on_proposal(january, proposed), "yyyyy")
+    expect blames(void_vote(v), "cannot_void", v)
+    approval = board.enter(february, on_approval(january, 2), "yyyyy")
+    expect blames(void_vote(approval), "cannot_void", approval)
+    expect rectification_count() == 0
+  })
+}
+
+test "once its rejection is void, an amendment is open again and can get its true vote" {
+  with_server(() => {
+    board = board_of_five()
+    Board { january, february, .. } = board
+    tea = amend(board.ann(), january, dearer_tea())
+    v = board.enter(february, on_proposal(january, tea), "nnnnn")
+    made = void_vote(v)
+    expect made.status() == 201 and made.json_at("void") == json.encode([v])
+    expect status_of(january, tea) == "open" and reread(january, tea).body == tea.body
+    ayes = board.roll("yyyyy")
+    expect is_conflict(vote(february, on_approval(january, 1), ayes), "amendments_open")
+    expect is_conflict(revise_draft(january, change("strike", 2)), "amendments_open")
+
+    w = board.enter(february, on_proposal(january, tea), "yyyyy")
+    kill()
+    start([])
+    expect minutes_of(january).int_at("current.version") == 2
+    expect status_of(january, tea) == "adopted" and reread(january, tea).text_at("vote") == w
+    expect is_conflict(vote(february, on_proposal(january, tea), ayes), "already_decided")
+
+    listed = clerk().get("/meetings/{february}/votes")
+    expect listed.int_at("items.size") == 2
+    expect listed.text_at("items.0.id") == v and listed.json_at("items.0.void") == "true"
+    expect listed.json_at("items.0.roll") == json.encode(board.roll("nnnnn"))
+    expect listed.json_at("items.0.rectifications") == json.encode([made.text_at("id")])
+    expect listed.text_at("items.1.id") == w and listed.json_at("items.1.void") == "false"
+    expect blames(void_vote(v), "already_void", v)
+    expect blames(give_roll(v, board.roll("nnnn-")), "already_void", v)
+  })
+}
+
+test "a rejection can't be voided once its passage is reworded or struck" {
+  with_server(() => {
+    board = board_of_five()
+    Board { january, february, .. } = board
+    tea = amend(board.ann(), january, dearer_tea())
+    v = board.enter(february, on_proposal(january, tea), "nnnnn")
+    revision = each(change("replace", 2, ["Paid for tea."]), change("strike", 2))
+    expect revise_draft(january, revision).status() == 201
+    expect blames(void_vote(v), "cannot_void", v)
+  })
+}
+
+test "on approved minutes, a correction's rejection can be voided, and an amendment's can't" {
+  with_server(() => {
+    board = board_of_five()
+    Board { january, february, march, .. } = board
+    tea = amend(board.ann(), january, dearer_tea())
+    v = board.enter(february, on_proposal(january, tea), "nnnnn")
+    lost_approval = board.enter(february, on_approval(january, 1), "nnnnn")
+    _ = board.enter(february, on_approval(january, 1), "yyyyy")
+    expect blames(void_vote(v), "cannot_void", v)
+    expect void_vote(lost_approval).status() == 201
+
+    correction = correct(board.ann(), january, dearer_tea())
+    expect void_vote(board.enter(march, on_proposal(january, correction), "nnnnn")).status() == 201
+    expect status_of(january, correction) == "open"
+  })
+}
+
+test "a late amendment can lapse once its rejection is void" {
+  with_server(() => {
+    board = board_of_five()
+    Board { january, february, march, .. } = board
+    late = amend(board.ann(), january, dearer_tea())
+    expect void_vote(board.enter(march, on_proposal(january, late), "nnnnn")).status() == 201
+    _ = board.enter(february, on_approval_lapsing(january, 1, [late.text_at("id")]), "yyyyy")
+    expect status_of(january, late) == "lapsed"
+  })
+}
+
+fn move_meeting(id: Str, date: Str) -> Reply {
+  clerk().put("/meetings/{id}", json.object().put("date", date).put("title", "Moved").finish())
+}
+
+test "a void vote no longer fixes the order of votes, or a meeting" {
+  with_server(() => {
+    board = board_of_five()
+    Board { january, february, march, .. } = board
+    (approval, ayes) = (on_approval(january, 1), board.roll("yyyyy"))
+    v = board.enter(march, approval, "nnnnn")
+    expect is_conflict(vote(february, approval, ayes), "out_of_order")
+    expect is_conflict(move_meeting(march, "2026-03-03"), "contradicts_vote")
+    expect void_vote(v).status() == 201
+    expect move_meeting(january, "2026-01-06").status() == 200
+    expect vote(february, approval, ayes).status() == 201
+    expect move_meeting(march, "2026-03-03").status() == 200
+    expect shown_vote(v).text_at("date") == "2026-03-02"
+  })
+}
+
+test "a rectification comes from a clerk, has a reason, and names what exists once each" {
+  with_server(() => {
+    board = board_of_five()
+    m = board.enter(board.february, motion, "yyyyy")
+    ann = board.ann().client
+    true_roll = (m, board.roll("yyyyn"))
+    body = json.object().put("reason", "Never moved").put("void", [m]).finish()
+    expect ann.post("/rectifications", body).status() == 403
+    malformed = [
+      rectification_json(void: [m], reason: " "),
+      rectification_json(),
+      rectification_json(void: [m, m]),
+      rectification_json(rolls: [true_roll, true_roll]),
+      rectification_json(rolls: [true_roll], void: [m]),
+    ]
+
+    for bad in malformed { expect clerk().post("/rectifications", bad).status() == 400 }
+    for (count, status) in [(999, 404), (1_000, 400)] {
+      unknown = List.filled_by(count, at => "{at}")
+      expect send_rectification(rolls: [true_roll], void: unknown).status() == status
+    }
+
+    expect send_rectification(void: [m, "nothing"]).status() == 404
+    expect shown_vote(m).json_at("void") == "false" and rectification_count() == 0
+    made = clerk().post("/rectifications", body)
+    expect made.status() == 201 and made.json_at("rolls") == "[]"
+    expect ann.get("/rectifications/{made.text_at("id")}").body == made.body
   })
 }

@@ -12,6 +12,8 @@ pub table VoteFault | message: Literal {
   nobody_seated     | "nobody was seated then"
   outcome_changed   | "that roll would change whether this vote carried"
   no_change         | "that's the roll that this vote already has"
+  cannot_void       | "this vote changed or approved minutes, or its proposal can't be opened again"
+  already_void      | "this vote is void"
 }
 
 pub fn of_vote(vote_id: Str, fault: VoteFault) -> Error {

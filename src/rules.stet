@@ -59,6 +59,10 @@ pub State is saved_state.Stored {
     )
     proved require kept_account
 
+    kept_undoable =
+      tx.keeps_rule("only a vote that can be undone is voided", voids_only_undoable(before, after))
+    proved require kept_undoable
+
     kept_apart =
       tx.keeps_rule("a rectification leaves the minutes alone", rectifies_no_minutes(before, after))
     proved require kept_apart
@@ -265,6 +269,7 @@ fn versions_follow_on(before: State, after: State) -> Bool {
 fn votes_add_up(before: State, after: State) -> Bool {
   after.votes.all_changes(before.votes, (_, _, new) => {
     vote = new else return true
+    if vote.is_void { return true }
     after.meetings.get(vote.meeting_id)?.date == vote.date
       and vote.roll.miscount(seated_on(after.members, vote.date)) is none
   })
@@ -284,13 +289,15 @@ fn keeps_footing_of_votes(before: State, after: State) -> Bool {
 fn changes_votes_openly(before: State, after: State) -> Bool {
   after.votes.all_changes(before.votes, (vote_id, old_vote, new_vote) => {
     now = new_vote else return false
-    was = old_vote else return now.rectifications.is_empty()
+    was = old_vote else return now.rectifications.is_empty() and not now.is_void
     id = now.rectifications.last() else return false
     shows_edit = after.rectifications.read(id, made => {
+      if now.is_void { return made.void.has(vote_id) and now.roll == was.roll }
       made.rolls.any(it => it.vote == vote_id and it.was == was.roll and it.roll == now.roll)
     })
 
     shows_edit == true
+      and not was.is_void
       and not before.rectifications.has(id)
       and now.rectifications == was.rectifications + [id]
   })
@@ -300,11 +307,25 @@ fn changes_votes_openly(before: State, after: State) -> Bool {
 fn records_true_rectifications(before: State, after: State, tx: Tx) -> Bool {
   after.rectifications.all_changes(before.rectifications, (id, _, new) => {
     made = new else return false
-    made.clerk == tx.user_id and made.at == tx.now and made.rolls.all(it => {
-      before.votes.read(it.vote, vote => vote.roll == it.was) == true
-        and after.votes.read(it.vote, vote => vote.roll == it.roll and vote.rectifications.has(id))
-          == true
-    })
+    made.clerk == tx.user_id
+      and made.at == tx.now
+      and made.rolls.all(it => {
+        before.votes.read(it.vote, vote => vote.roll == it.was) == true
+          and after.votes.read(
+            it.vote,
+            vote => vote.roll == it.roll and vote.rectifications.has(id),
+          ) == true
+      })
+      and made.void.all(vote_id => {
+        after.votes.read(vote_id, vote => vote.is_void and vote.rectifications.has(id)) == true
+      })
+  })
+}
+
+fn voids_only_undoable(before: State, after: State) -> Bool {
+  after.votes.all_changes(before.votes, (_, _, new) => {
+    vote = new else return true
+    not vote.is_void or before.can_void(vote)
   })
 }
 

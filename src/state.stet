@@ -1,4 +1,5 @@
-// The stored data. rules.stet has the rules that every change to it has to follow.
+// The stored data. rules.stet has the rules that every change to it has to follow. A vote is
+// called standing if it isn't void.
 part rules, invariants
 
 import error
@@ -54,6 +55,9 @@ MeetingIndexes is store.Indexes<Text, Meeting> {
 
 pub data VoteIndexes {
   taken_at: store.Index<Text>,
+
+  // These leave out the votes that are void.
+  standing_at: store.Index<Text>,
   minutes_of: store.Index<Text>,
   proposal: store.Index<ProposalKey>,
 }
@@ -61,6 +65,9 @@ pub data VoteIndexes {
 pub VoteIndexes is store.Indexes<Text, Vote> {
   fn add_keys(edit self, _id: Text, vote: Vote) {
     @taken_at.add(vote.meeting_id)
+    if vote.is_void { return }
+
+    @standing_at.add(vote.meeting_id)
     if vote.subject.minutes_of() is some(meeting_id) { @minutes_of.add(meeting_id) }
 
     // A proposal is decided only once.
@@ -94,15 +101,17 @@ pub spec fn State.is_seated(self, member_id: Text, date: Date) -> Bool {
   @members.row(member_id) is some(member) and member.is_seated_on(date)
 }
 
-// Whether every recorded vote still adds up if a member's row is replaced. None stands for no row.
+// Whether every standing vote still adds up if a member's row is replaced. None stands for no row.
 pub fn keeps_votes_whole(votes: Votes, was: Member?, now: Member?) -> Bool {
   claim result == every id: Text {
-    if votes.row(id) is some(vote) { has_seat(was, vote.date) == has_seat(now, vote.date) }
+    if votes.row(id) is some(vote) and not vote.is_void {
+      has_seat(was, vote.date) == has_seat(now, vote.date)
+    }
   }
 
   for row in votes.all() {
-    date = row.read(vote => vote.date)
-    if has_seat(was, date) != has_seat(now, date) { return false }
+    (date, is_void) = row.read(vote => (vote.date, vote.is_void))
+    if not is_void and has_seat(was, date) != has_seat(now, date) { return false }
   }
 
   true
@@ -110,23 +119,25 @@ pub fn keeps_votes_whole(votes: Votes, was: Member?, now: Member?) -> Bool {
 
 fn has_seat(member: Member?, date: Date) -> Bool { member is some(it) and it.is_seated_on(date) }
 
-// Whether a vote was taken at this meeting, or about its minutes.
+// Whether a standing vote was taken at this meeting, or about its minutes.
 pub fn State.has_votes_on(self, meeting_id: Str) -> Bool {
   claim result == any vote_id: Text {
     @votes.row(vote_id) is some(vote)
+      and not vote.is_void
       and (vote.meeting_id == meeting_id or vote.subject.minutes_of() == meeting_id)
   }
 
-  @votes.count_by(it => it.taken_at, meeting_id) > 0
+  @votes.count_by(it => it.standing_at, meeting_id) > 0
     or @votes.count_by(it => it.minutes_of, meeting_id) > 0
 }
 
-// Whether a vote on these minutes, carried or lost, has a later date than this.
+// Whether a standing vote on these minutes, carried or lost, has a later date than this.
 pub fn State.has_vote_after(self, meeting_id: Str, date: Date) -> Bool {
   claim result == any vote_id: Text {
     @votes.row(vote_id) is some(vote)
       and vote.subject.minutes_of() == meeting_id
       and vote.date > date
+      and not vote.is_void
   }
 
   for row in @votes.all_with_key(it => it.minutes_of, meeting_id) {
@@ -156,7 +167,7 @@ pub spec fn State.is_decided(self, key: ProposalKey) -> Bool {
 }
 
 pub spec fn is_on(vote: Vote, key: ProposalKey) -> Bool {
-  vote.subject is :proposal(it) and it.minutes_of == key.0 and it.id == key.1
+  not vote.is_void and vote.subject is :proposal(it) and it.minutes_of == key.0 and it.id == key.1
 }
 
 // Whether this is a proposal that has had no vote, and whose passage is still in these minutes.
@@ -266,6 +277,20 @@ pub fn State.awaits_vote_on(self, meeting_id: Str, passage: Passage) -> Bool {
   }
 
   false
+}
+
+// Whether this vote changed no minutes, and any proposal that it rejected could be open again.
+pub fn State.can_void(self, vote: Vote) -> Bool {
+  if vote.subject is :motion(_) { return true }
+  if vote.roll.carries() { return false }
+  :proposal(it) = vote.subject else return true
+  (kind, target) = @proposals.read(
+    (it.minutes_of, it.id),
+    proposal => (proposal.kind, copy proposal.change.target),
+  ) else return false
+  @minutes.read(it.minutes_of, minutes => {
+    minutes.current.passages.has(target) and (kind is :correction or minutes.approval is none)
+  }) == true
 }
 
 // Whether the proposals that are stored for this one's member and month fit in their allowance.

@@ -646,7 +646,13 @@ test "a member stores no more than their allowance, and can't use another month'
 }
 
 fn by_carol() -> Rectification {
-  Rectification { reason: "Misheard", clerk: "carol", at: february.start_of_day(), rolls: [] }
+  Rectification {
+    reason: "Misheard",
+    clerk: "carol",
+    at: february.start_of_day(),
+    rolls: [],
+    void: [],
+  }
 }
 
 fn away() -> Roll { Roll { absent: ["ann"] } }
@@ -734,6 +740,7 @@ test "a vote lists just the rectifications that named it" {
 test "a rectification says what was done" {
   untrue = each(
     Rectification { ..by_carol(), clerk: "dave" },
+    Rectification { ..by_carol(), void: ["first"] },
     Rectification { ..by_carol(), at: january.start_of_day() },
     Rectification { ..by_carol(), rolls: [ann_was_away()] },
   )
@@ -745,4 +752,51 @@ test "a rectification says what was done" {
 test "a rectification leaves the minutes alone" {
   expect broken_by_rectifying(state => revise(edit state, sign_off()))
     == "a rectification leaves the minutes alone"
+}
+
+fn mark_void(edit state: State, id: Text) {
+  state.rectifications.put("v", Rectification { ..by_carol(), void: [id] })
+  edit_vote(edit state, id, vote => {
+    vote.is_void = true
+    vote.rectifications.push("v")
+  })
+}
+
+test "a vote is voided only by a rectification that names it, and then stays as it last stood" {
+  var state = council_after_rejection()
+  expect broken_by(state, "carol", after => mark_void(edit after, "strike")) == ""
+  broken = broken_by(state, "carol", after => {
+    mark_void(edit after, "strike")
+    match each(0..3) {
+      0 => after.rectifications.put("v", by_carol())
+      1 => edit_vote(edit after, "strike", vote => { vote.roll = away() })
+      else => after.votes.insert("second", Vote { ..motion_on(february, ayes()), is_void: true })
+    }
+  })
+
+  expect broken == trail_rule
+  mark_void(edit state, "strike")
+  revived = broken_by(state, "carol", after => {
+    mark_away(edit after)
+    edit_vote(edit after, "strike", vote => { vote.is_void = false })
+  })
+
+  expect revived == trail_rule
+}
+
+test "only a vote that can be undone is voided" {
+  var adopted = small_council()
+  var approved = council_after_rejection()
+  var struck = council_after_rejection()
+  vote_on_strike(edit adopted, february, ayes())
+  approve(edit approved, february, 1)
+  revise(edit struck, strike(0))
+  (state, id) = each(
+    (adopted, "strike"),
+    (approved, "strike"),
+    (approved, "final 2027-02-01"),
+    (struck, "strike"),
+  )
+  expect broken_by(state, "carol", after => mark_void(edit after, id))
+    == "only a vote that can be undone is voided"
 }

@@ -24,7 +24,7 @@ pub type Subject = motion(Motion) | proposal(ProposalRef) | approval(VersionRef)
 pub Subject is Json { tag = :member("type") }
 
 // `meeting_id` and `date` are those of the meeting at which the vote was taken. `rectifications`
-// has the ids of those that named it, oldest first.
+// has the ids of those that named it, oldest first. A void vote counts for nothing.
 pub data Vote {
   meeting_id: Text,
   date: Date,
@@ -32,6 +32,7 @@ pub data Vote {
   roll: Roll,
   entered_by: Text,
   entered_at: Moment,
+  is_void: Bool = false,
   rectifications: List<Text> = [],
 }
 

@@ -27,6 +27,7 @@ data VoteView is Json {
   carried: Bool,
   entered_by: Text,
   entered_at: Moment,
+  void: Bool,
   rectifications: List<Text>,
 }
 
@@ -40,6 +41,7 @@ fn view(id: Str, vote: Vote) -> VoteView {
     carried: vote.roll.carries(),
     entered_by: vote.entered_by,
     entered_at: vote.entered_at,
+    void: vote.is_void,
     rectifications: vote.rectifications,
   }
 }
