@@ -69,18 +69,25 @@ pub fn vote(meeting: Str, subject: Str, roll: Roll) -> Reply {
   clerk().post("/meetings/{meeting}/votes", vote_json(subject, roll))
 }
 
+// Each of the seats is a member's id, and their terms as JSON.
 pub fn rectification_json(
   rolls: [(Text, Roll)] = [],
   void: [Text] = [],
+  seats: [(Text, Str)] = [],
   reason: Str = "Misheard",
 ) -> Text {
   true_rolls = rolls.map(((id, roll)) => json.object().put("vote", id).put("roll", roll).finish())
-  lists = "\"rolls\":[{true_rolls.join(",")}],\"void\":{json.encode(void)}"
-  "\{\"reason\":{json.quote(reason)},{lists}}"
+  true_terms = seats.map(((id, terms)) => "\{\"member\":{json.quote(id)},\"terms\":{terms}}")
+  lists = "\"rolls\":[{true_rolls.join(",")}],\"seats\":[{true_terms.join(",")}]"
+  "\{\"reason\":{json.quote(reason)},\"void\":{json.encode(void)},{lists}}"
 }
 
-pub fn send_rectification(rolls: [(Text, Roll)] = [], void: [Text] = []) -> Reply {
-  clerk().post("/rectifications", rectification_json(rolls, void))
+pub fn send_rectification(
+  rolls: [(Text, Roll)] = [],
+  void: [Text] = [],
+  seats: [(Text, Str)] = [],
+) -> Reply {
+  clerk().post("/rectifications", rectification_json(rolls, void, seats))
 }
 
 pub fn draft(meeting: Str, passages: [Str]) -> Reply {

@@ -187,6 +187,7 @@ fn set_up_member(name: Str) -> Customer {
   lost = vote(second, motion, Roll { against: [member.id] }).text_at("id")
   expect send_rectification(rolls: [(lost, Roll { absent: [member.id] })]).status() == 201
   expect send_rectification(void: [vote(second, motion, ayes).text_at("id")]).status() == 201
+  expect send_rectification(seats: [(member.id, terms)]).status() == 201
 
   Customer {
     people: [member.client],

@@ -4,7 +4,7 @@ import json { Json }
 import server/http { Created, Reply, Request, Response, SignedIn, Staff }
 import server/verbs { Verbs }
 import ./paging { Listing, listing, Paging }
-import ./rectification { Rectification, RectificationRequest, RollChange }
+import ./rectification { Rectification, RectificationRequest, RollChange, SeatChange }
 import ./rectifying
 import ./state { database, State }
 
@@ -27,6 +27,7 @@ data RectificationView is Json {
   at: Moment,
   rolls: List<RollChange>? = none,
   void: List<Text>? = none,
+  seats: List<SeatChange>? = none,
 }
 
 fn summary(id: Str, saved: Rectification) -> RectificationView {
@@ -34,7 +35,12 @@ fn summary(id: Str, saved: Rectification) -> RectificationView {
 }
 
 fn in_full(id: Str, saved: Rectification) -> RectificationView {
-  RectificationView { ..summary(id, saved), rolls: saved.rolls, void: saved.void }
+  RectificationView {
+    ..summary(id, saved),
+    rolls: saved.rolls,
+    void: saved.void,
+    seats: saved.seats,
+  }
 }
 
 fn find(state: State, id: Str) -> RectificationView {

@@ -1,9 +1,11 @@
 // Checking a rectification, and carrying it out.
 import error
 import server/saved_state { Tx }
-import ./rectification { Rectification, RectificationRequest, RollChange, TrueRoll }
+import ./rectification {
+  Rectification, RectificationRequest, RollChange, SeatChange, TrueRoll, TrueTerms,
+}
 import ./refusals
-import ./state { Members, seated_on, State, Votes }
+import ./state { Members, seated_on, State, vote_contradicted_by, Votes }
 import ./vote { Vote }
 
 // Returns the id of the new rectification.
@@ -16,6 +18,7 @@ pub fn rectify(edit state: State, edit tx: Tx, wanted: RectificationRequest) -> 
   }
 
   void_votes(edit state.votes, wanted.void, id)
+  seats = replace_terms(edit state.members, wanted.seats)
   rolls = replace_rolls(edit state.votes, state.members, wanted.rolls, id)
   rectification = Rectification {
     reason: wanted.reason,
@@ -23,6 +26,11 @@ pub fn rectify(edit state: State, edit tx: Tx, wanted: RectificationRequest) -> 
     at: tx.now,
     rolls,
     void: wanted.void,
+    seats,
+  }
+
+  if vote_contradicted_by(state.votes, rectification) is some(vote_id) {
+    fail refusals.of_vote(vote_id, :contradicts_vote)
   }
 
   state.rectifications.insert(id, rectification)
@@ -43,6 +51,18 @@ fn void_votes(edit votes: Votes, ids: [Text], rectification_id: Str) {
     vote.rectifications.push(rectification_id)
     votes.put(id, vote)
   }
+}
+
+fn replace_terms(edit members: Members, wanted: [TrueTerms]) -> List<SeatChange> {
+  var changes = List<SeatChange>()
+  for entry in wanted {
+    var member = error.found(members.get(entry.member))
+    was = replace(edit member.terms, entry.terms)
+    members.put(entry.member, member)
+    changes.push(SeatChange { member: entry.member, terms: entry.terms, was })
+  }
+
+  changes
 }
 
 fn replace_rolls(

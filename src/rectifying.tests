@@ -1,9 +1,10 @@
 import json
 import server/scenarios { Reply, kill, start, wait }
 import ./council {
-  add_member, amend, change, clerk, correct, on_approval_lapsing, revise_draft, status_of,
-  Councillor, dearer_tea, first_quarter, is_conflict, minutes_of, motion, on_approval, on_proposal,
-  Quarter, rectification_json, reread, send_rectification, vote, with_server,
+  add_member, amend, member_json, set_terms, change, clerk, correct, on_approval_lapsing,
+  revise_draft, status_of, Councillor, dearer_tea, first_quarter, is_conflict, minutes_of, motion,
+  on_approval, on_proposal, Quarter, rectification_json, reread, send_rectification, vote,
+  with_server,
 }
 import ./roll { Roll }
 
@@ -71,6 +72,7 @@ test "a vote on approved minutes gets its true roll, and each earlier one stays 
     expect first.text_at("reason") == "Misheard"
       and first.text_at("at").starts_with("2026-03-10T13:")
     expect first.text_at("rolls.0.vote") == v and first.json_at("void") == "[]"
+    expect first.json_at("seats") == "[]"
     expect first.json_at("rolls.0.roll") == json.encode(board.roll("yyyyn"))
     expect first.json_at("rolls.0.was") == json.encode(board.roll("yyyyy"))
     expect shown_vote(v).json_at("roll") == first.json_at("rolls.0.roll")
@@ -292,6 +294,7 @@ test "a rectification comes from a clerk, has a reason, and names what exists on
       rectification_json(void: [m], reason: " "),
       rectification_json(),
       rectification_json(void: [m, m]),
+      rectification_json(seats: [(board.ed().id, since_2024), (board.ed().id, since_2024)]),
       rectification_json(rolls: [true_roll, true_roll]),
       rectification_json(rolls: [true_roll], void: [m]),
     ]
@@ -302,10 +305,89 @@ test "a rectification comes from a clerk, has a reason, and names what exists on
       expect send_rectification(rolls: [true_roll], void: unknown).status() == status
     }
 
+    for (count, status) in [(20, 404), (21, 400)] {
+      unknown = List.filled_by(count, at => ("{at}", since_2024[..]))
+      expect send_rectification(void: [m], seats: unknown).status() == status
+    }
+
     expect send_rectification(void: [m, "nothing"]).status() == 404
     expect shown_vote(m).json_at("void") == "false" and rectification_count() == 0
     made = clerk().post("/rectifications", body)
     expect made.status() == 201 and made.json_at("rolls") == "[]"
     expect ann.get("/rectifications/{made.text_at("id")}").body == made.body
+  })
+}
+
+const through_january = `[{"from":"2024-01-01","through":"2026-01-31"}]`
+
+test "a resignation heard of late is dated truly, along with each vote that it touches" {
+  with_server(() => {
+    board = board_of_five()
+    Board { january, february, march, .. } = board
+    (m, n) = (board.enter(february, motion, "yyyy-"), board.enter(march, motion, "yyyy-"))
+    ed = board.ed()
+    proposed = amend(ed, january, dearer_tea())
+    (m_before, ed_before) = (shown_vote(m), clerk().get("/members/{ed.id}"))
+    expect is_conflict(set_terms(ed, through_january), "contradicts_vote")
+
+    rolls = [(m, board.roll("yyyy"))]
+    expect blames(
+      send_rectification(rolls, seats: [(ed.id, through_january)]),
+      "contradicts_vote",
+      n,
+    )
+    expect shown_vote(m).body == m_before.body
+    expect clerk().get("/members/{ed.id}").body == ed_before.body
+
+    made = send_rectification(rolls, void: [n], seats: [(ed.id, through_january)])
+    expect made.status() == 201 and made.text_at("seats.0.member") == ed.id
+    expect made.json_at("seats.0.terms") == through_january
+      and made.json_at("seats.0.was") == since_2024
+    expect clerk().get("/seats/2026-02-02").int_at("items.size") == 4
+    expect shown_vote(n).text_at("roll.absent.0") == ed.id
+      and shown_vote(n).json_at("carried") == "true"
+    expect vote(march, motion, board.roll("yyyy")).status() == 201
+
+    expect ed.client.get("/members/{ed.id}").body
+      == ed_before.body.replace(since_2024, through_january)
+    expect reread(january, proposed).body == proposed.body
+    expect is_conflict(set_terms(ed, since_2024), "contradicts_vote")
+  })
+}
+
+test "a member who was left out joins a vote, unless that costs it its quorum" {
+  with_server(() => {
+    var board = board_of_five()
+    m = board.enter(board.february, motion, "yyy--")
+    fay = add_member("Fay", "[]")
+    board.members.push(fay)
+    seats: List<(Text, Str)> = [(fay.id, `[{"from":"2026-01-01"}]`)]
+    expect blames(send_rectification(seats: seats), "contradicts_vote", m)
+    expect send_rectification([(m, board.roll("yyy?-"))], seats: seats).text_at("member") == fay.id
+    expect blames(
+      send_rectification([(m, board.roll("yyy---"))], seats: seats),
+      "outcome_changed",
+      m,
+    )
+    expect send_rectification([(m, board.roll("yyy--?"))], seats: seats).status() == 201
+  })
+}
+
+test "a vote isn't left standing with nobody seated" {
+  with_server(() => {
+    board = board_of_five()
+    m = board.enter(board.february, motion, "nnnnn")
+    seats = board.members.map(member => (copy member.id, through_january[..]))
+    expect blames(send_rectification([(m, Roll {})], seats: seats), "nobody_seated", m)
+    expect send_rectification(void: [m], seats: seats).status() == 201
+  })
+}
+
+test "the routes for members change seats across a void vote" {
+  with_server(() => {
+    board = board_of_five()
+    expect void_vote(board.enter(board.february, motion, "yyyyy")).status() == 201
+    expect set_terms(board.ed(), through_january).status() == 200
+    expect clerk().post("/members", member_json("Fay", since_2024)).status() == 201
   })
 }

@@ -14,6 +14,7 @@ pub table VoteFault | message: Literal {
   no_change         | "that's the roll that this vote already has"
   cannot_void       | "this vote changed or approved minutes, or its proposal can't be opened again"
   already_void      | "this vote is void"
+  contradicts_vote  | "those seats would leave this vote not adding up"
 }
 
 pub fn of_vote(vote_id: Str, fault: VoteFault) -> Error {

@@ -275,14 +275,26 @@ fn votes_add_up(before: State, after: State) -> Bool {
   })
 }
 
+// Only a rectification changes seats across a vote, and it has to void that one or replace its
+// roll.
 fn keeps_footing_of_votes(before: State, after: State) -> Bool {
-  after.members.all_changes(
-    before.members,
-    (_, was, now) => keeps_votes_whole(before.votes, was, now),
-  )
+  after.members.all_changes(before.members, (id, was, now) => {
+    rectifies_seat(before, after, id) or keeps_votes_whole(before.votes, was, now)
+  })
+    and after.rectifications.all_changes(before.rectifications, (_, _, new) => {
+      new is some(made) and vote_contradicted_by(after.votes, made) is none
+    })
     and after.meetings.all_changes(before.meetings, (id, was, _) => {
       was is none or not before.has_votes_on(id)
     })
+}
+
+// Whether a new rectification names this member.
+fn rectifies_seat(before: State, after: State, member_id: Str) -> Bool {
+  not after.rectifications.all_changes(before.rectifications, (_, _, new) => {
+    made = new else return true
+    made.seats.all(it => it.member != member_id)
+  })
 }
 
 // A vote that's edited gains the id of a new rectification, which shows the edit.
@@ -309,17 +321,27 @@ fn records_true_rectifications(before: State, after: State, tx: Tx) -> Bool {
     made = new else return false
     made.clerk == tx.user_id
       and made.at == tx.now
-      and made.rolls.all(it => {
-        before.votes.read(it.vote, vote => vote.roll == it.was) == true
-          and after.votes.read(
-            it.vote,
-            vote => vote.roll == it.roll and vote.rectifications.has(id),
-          ) == true
-      })
+      and made.rolls.all(it => replaces_roll(before, after, it, id))
       and made.void.all(vote_id => {
         after.votes.read(vote_id, vote => vote.is_void and vote.rectifications.has(id)) == true
       })
+      and made.seats.all(it => replaces_terms(before, after, it))
   })
+}
+
+fn replaces_roll(before: State, after: State, change: RollChange, rectification_id: Str) -> Bool {
+  has_new_roll = after.votes.read(change.vote, vote => {
+    vote.roll == change.roll and vote.rectifications.has(rectification_id)
+  })
+
+  has_new_roll == true
+    and before.votes.read(change.vote, vote => vote.roll == change.was) == true
+    and change.roll != change.was
+}
+
+fn replaces_terms(before: State, after: State, change: SeatChange) -> Bool {
+  before.members.get(change.member)?.terms == change.was
+    and after.members.get(change.member)?.terms == change.terms
 }
 
 fn voids_only_undoable(before: State, after: State) -> Bool {

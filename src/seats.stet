@@ -29,10 +29,12 @@ pub fn Member.rename(edit self, name: Name, clerk: Str, now: Moment) {
 
 fn Term.covers(self, date: Date) -> Bool { @from <= date <= (@through else date) }
 
+pub fn any_covers(terms: [Term], date: Date) -> Bool { terms.any(term => term.covers(date)) }
+
 pub fn Member.is_seated_on(self, date: Date) -> Bool {
   claim result == any term in @terms {
     not (date < term.from) and not (term.through is some(last) and last < date)
   }
 
-  @terms.any(term => term.covers(date))
+  any_covers(@terms, date)
 }

@@ -8,7 +8,7 @@ import server/saved_state { Tx }
 import server/store
 import ./minutes { Decision, Minutes, Origin, Version }
 import ./proposal { Kind, monthly_allowance, Proposal }
-import ./rectification { Rectification }
+import ./rectification { Rectification, RollChange, SeatChange }
 import ./seats { FormerName, Member, Name }
 import ./vote { earliest_zone_offset, Subject, VersionRef, Vote }
 import ./wording { Passage }
@@ -115,6 +115,29 @@ pub fn keeps_votes_whole(votes: Votes, was: Member?, now: Member?) -> Bool {
   }
 
   true
+}
+
+// Returns the id of a standing vote whose seats this changes, without giving it a roll.
+pub fn vote_contradicted_by(votes: Votes, made: Rectification) -> Text? {
+  claim (result is none) == every id: Text { not contradicts(votes, made, id) }
+  claim if result is some(id) { contradicts(votes, made, id) }
+
+  if made.seats.is_empty() { return none }
+  recounted = Set.of(made.rolls.map(it => it.vote))
+  for row in votes.all() {
+    (date, is_void) = row.read(vote => (vote.date, vote.is_void))
+    if is_void or recounted.has(row.key()) { continue }
+    if made.seats.any(it => it.affects(date)) { return row.key() }
+  }
+
+  none
+}
+
+spec fn contradicts(votes: Votes, made: Rectification, vote_id: Text) -> Bool {
+  votes.row(vote_id) is some(vote)
+    and not vote.is_void
+    and every it in made.rolls { it.vote != vote_id }
+    and any it in made.seats { it.affects(vote.date) }
 }
 
 fn has_seat(member: Member?, date: Date) -> Bool { member is some(it) and it.is_seated_on(date) }

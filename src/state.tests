@@ -1,7 +1,6 @@
 // These tests break each rule in `State.rules` on purpose. The routes never do, so nothing else
 // would notice if a rule were weakened or removed.
 import ./minutes { Approval, with_approval, with_wording }
-import ./rectification { RollChange }
 import ./roll { Roll }
 import ./seats { Term }
 import ./vote { Motion, ProposalRef }
@@ -652,6 +651,7 @@ fn by_carol() -> Rectification {
     at: february.start_of_day(),
     rolls: [],
     void: [],
+    seats: [],
   }
 }
 
@@ -799,4 +799,28 @@ test "only a vote that can be undone is voided" {
   )
   expect broken_by(state, "carol", after => mark_void(edit after, id))
     == "only a vote that can be undone is voided"
+}
+
+fn ann_joined_late() -> SeatChange {
+  SeatChange { member: "ann", terms: seated_from(february).terms, was: seated_from(january).terms }
+}
+
+// Seats Ann from February, with a rectification that lists these, and may void January's vote.
+fn broken_by_reseating(changes: [SeatChange], voids_vote: Bool) -> Text {
+  broken_by_clerk(state => {
+    state.members.put("ann", seated_from(february))
+    state.rectifications.insert("s", Rectification { ..by_carol(), seats: changes })
+    if voids_vote { mark_void(edit state, "first") }
+  })
+}
+
+test "seats change across a vote only by a rectification that shows how, and mends the vote" {
+  fair = ann_joined_late()
+  expect broken_by_reseating([fair], voids_vote: true) == ""
+  rule = "the seats and the meeting behind a vote stay fixed"
+  expect broken_by_reseating([fair], voids_vote: false) == rule
+  expect broken_by_reseating([], voids_vote: true) == rule
+  for untrue in [SeatChange { ..fair, terms: [] }, SeatChange { ..fair, was: [] }] {
+    expect broken_by_reseating([untrue], voids_vote: true) == "a rectification says what was done"
+  }
 }
