@@ -17,6 +17,9 @@ import ./refusals
 import ./state { clerk_role, database }
 import ./vote_routes
 
+// This has room for a rectification that voids 1,000 of the largest votes.
+const max_change_bytes = 512 << 20
+
 fn add_routes(edit router: http.Router<Text>) {
   member_routes.add_routes(edit router)
   meeting_routes.add_routes(edit router)
@@ -36,7 +39,7 @@ fn main() {
 
   // Check the settings first, since opening the data may upgrade it, and that can't be undone.
   http_config.validate(host)
-  with saved_state.Store = database.open() {
+  with saved_state.Store = database.open(saved_state.Options { max_change_bytes }) {
     cores.each(config.core_count(port), _ => {
       http.serve(
         host,

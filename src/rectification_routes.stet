@@ -8,10 +8,9 @@ import ./rectification { Rectification, RectificationRequest, RollChange, SeatCh
 import ./rectifying
 import ./state { database, State }
 
-const max_rectification_body = 8_000_000
-
 pub fn add_routes(edit router: http.Router<Text>) {
-  router.with(http.Options { max_body: max_rectification_body }, group => {
+  // One request may rewrite 1,000 votes of 256 KiB each, which the usual limits would stop.
+  router.with(http.Options { max_body: 8_000_000, cpu: 30s, memory: 2 << 30 }, group => {
     group.write("POST /rectifications", add)
   })
 

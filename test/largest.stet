@@ -1,6 +1,6 @@
 // Takes the longest minutes that are allowed through every stage on the built server, with a
 // council of 1,000, and then reads them back after a kill. It also lapses as many amendments as one
-// request can name.
+// request can name, and makes the largest rectification.
 import exec
 import json { Json }
 import settings
@@ -12,6 +12,19 @@ data Passage is Json { text: Text }
 data Version is Json { version: Int, passages: List<Passage> }
 data Minutes is Json { status: Text, current: Version, original: Version? }
 data Proposal is Json { status: Text }
+data Roll is Json { against: List<Text> }
+data TrueRoll is Json { vote: Text, roll: Roll }
+data Term is Json { from: Text }
+data TrueTerms is Json { member: Text, terms: List<Term> }
+data Vote is Json { roll: Roll, void: Bool }
+
+data Rectification is Json {
+  reason: Text,
+  rolls: List<TrueRoll>,
+  void: List<Text>,
+  seats: List<TrueTerms>,
+}
+
 data Listing is Json { items: List<Made> }
 
 pub const clerk_token = "a-long-token-for-the-clerk"
@@ -72,6 +85,22 @@ fn lapse_many(clerk: web.Client, members: [Text]) {
   if last.status != "lapsed" { panic("an amendment didn't lapse") }
 }
 
+// It names 1,000 votes and 20 members, and its rolls come to nearly the 8 MB that it may have.
+fn largest_rectification(clerk: web.Client, members: [Text]) -> Rectification {
+  path: Url = "/meetings/{add_meeting(clerk, "2025-04-07")}/votes"
+  motion = json.object().put("type", "motion").put("text", "Rise")
+  all_absent = json.object().put("absent", members)
+  body = json.object().object("subject", motion).object("roll", all_absent).finish()
+  votes = List.filled_by(1_000, _ => clerk.post_json<Made>(path, body).id)
+  terms = List.filled(100, Term { from: "2021-01-01" })
+  Rectification {
+    reason: "r".repeat(4_000),
+    rolls: votes[..225].map(vote => TrueRoll { vote, roll: Roll { against: members } }),
+    void: votes[225..],
+    seats: members.first_items(20).map(member => TrueTerms { member, terms }),
+  }
+}
+
 fn main() {
   var server = start()
   clerk = signed_in(clerk_token)
@@ -105,6 +134,9 @@ fn main() {
     member.post_json<Made>("/meetings/{first}/minutes/corrections", replacement(5_002, corrected))
   carry(clerk, second, about("proposal", first).put("id", correction.id), members)
 
+  wanted = largest_rectification(clerk, members)
+  rectification = clerk.post_json<Made>("/rectifications", json.encode(wanted))
+
   _ = exec.stop(server, :kill, 0s)
   server = start()
   minutes = member.get_json<Minutes>("/meetings/{first}/minutes")
@@ -113,6 +145,16 @@ fn main() {
   draft_read = member.get_json<Version>("/meetings/{first}/minutes/versions/1")
   if draft_read.passages.map(passage => passage.text) != passages { panic("the draft is lost") }
   if member.get_json<Listing>("/meetings/{first}/votes").items.size != 2 { panic("a vote is lost") }
+
+  if member.get_json<Rectification>("/rectifications/{rectification.id}") != wanted {
+    panic("the rectification is lost")
+  }
+
+  if member.get_json<Vote>("/votes/{wanted.rolls[0].vote}").roll.against != members {
+    panic("a true roll is lost")
+  }
+
+  if not member.get_json<Vote>("/votes/{wanted.void[0]}").void { panic("a vote isn't void") }
 
   lapse_many(clerk, members)
   if exec.stop(server, :term, 10s) is not :exited(0) { panic("the server didn't stop cleanly") }
