@@ -16,6 +16,7 @@ pub proof fn new_state_is_sound() {
   claim State {}.silences_no_proposal()
   claim State {}.ends_drafts_at_approval()
   claim State {}.never_lapses_timely_amendment()
+  claim State {}.explains_every_void()
 }
 
 // Every standing vote, however old, agrees with the seats as they're recorded now.
@@ -202,6 +203,43 @@ spec fn loses_no_name(before: State, after: State) -> Bool {
 spec fn State.knows_as(self, member_id: Text, name: Text) -> Bool {
   @members.row(member_id) is some(member)
     and (member.name == name or any former in member.former_names { former.name == name })
+}
+
+// Any roll that a vote had ever had before a change can still be read after it, either on the vote
+// or on a rectification that the vote lists.
+spec fn loses_no_roll(before: State, after: State) -> Bool {
+  every vote_id: Text, roll: Roll {
+    if before.shows_roll(vote_id, roll) { after.shows_roll(vote_id, roll) }
+  }
+}
+
+spec fn State.shows_roll(self, vote_id: Text, roll: Roll) -> Bool {
+  @votes.row(vote_id) is some(vote)
+    and (vote.roll == roll or any id: Text {
+      vote.rectifications.has(id)
+        and @rectifications.row(id) is some(made)
+        and any it in made.rolls { it.vote == vote_id and it.was == roll }
+    })
+}
+
+// A vote that was shown as carried or as lost always will be.
+spec fn keeps_every_outcome(before: State, after: State) -> Bool {
+  every id: Text {
+    if before.votes.row(id) is some(was) {
+      after.votes.row(id) is some(now) and now.roll.carries() == was.roll.carries()
+    }
+  }
+}
+
+// A void vote's last rectification is the one that voided it, and so says who did, when and why.
+spec fn State.explains_every_void(self) -> Bool {
+  every vote_id: Text {
+    if @votes.row(vote_id) is some(vote) and vote.is_void {
+      vote.rectifications.last() is some(id)
+        and @rectifications.row(id) is some(made)
+        and made.void.has(vote_id)
+    }
+  }
 }
 
 // Returns the subject of the decision's vote, if that's standing, has its date and carried.

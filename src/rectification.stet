@@ -25,7 +25,11 @@ pub data RectificationRequest is Json {
     seats.size <= max_members, "can't name over 20 members",
     are_distinct(seats.map(entry => entry.member)), "can't name a member twice"
 
-fn are_distinct(ids: [Text]) -> Bool { Set.of(ids).size == ids.size }
+fn are_distinct(ids: [Text]) -> Bool {
+  claim result == ids.all_distinct(id => id)
+
+  Set.of(ids).size == ids.size
+}
 
 pub data RollChange is Json { vote: Text, roll: Roll, was: Roll }
 pub data SeatChange is Json { member: Text, terms: Terms, was: Terms }

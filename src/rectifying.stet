@@ -1,15 +1,26 @@
 // Checking a rectification, and carrying it out.
 import error
+import time { Date }
 import server/saved_state { Tx }
 import ./rectification {
   Rectification, RectificationRequest, RollChange, SeatChange, TrueRoll, TrueTerms,
 }
 import ./refusals
-import ./state { Members, seated_on, State, vote_contradicted_by, Votes }
+import ./roll { Roll }
+import ./state { is_same_vote, Members, seated_on, State, vote_contradicted_by, Votes }
 import ./vote { Vote }
 
 // Returns the id of the new rectification.
 pub fn rectify(edit state: State, edit tx: Tx, wanted: RectificationRequest) -> Text {
+  claim if succeeds {
+    state.rectifications.row(result) is some(saved)
+      and saved.reason == wanted.reason
+      and saved.void == wanted.void
+      and has_rolls_as_sent(saved.rolls, wanted.rolls)
+      and has_terms_as_sent(saved.seats, wanted.seats)
+  }
+
+  proof names_each_once(wanted)
   id = tx.new_id()
   for vote_id in wanted.void {
     if not error.found(state.votes.read(vote_id, vote => vote.is_void or state.can_void(vote))) {
@@ -37,6 +48,14 @@ pub fn rectify(edit state: State, edit tx: Tx, wanted: RectificationRequest) -> 
   id
 }
 
+proof fn names_each_once(wanted: RectificationRequest) {
+  claim wanted.rolls.all_distinct(it => it.vote)
+  claim wanted.seats.all_distinct(it => it.member)
+
+  spec named = wanted.rolls.map(entry => entry.vote) + wanted.void
+  prove every at in 0..wanted.rolls.size { named[at] == wanted.rolls[at].vote }
+}
+
 // Fails unless there's such a vote, and it isn't void.
 fn standing_vote(votes: Votes, id: Str) -> Vote {
   vote = error.found(votes.get(id))
@@ -45,7 +64,11 @@ fn standing_vote(votes: Votes, id: Str) -> Vote {
 }
 
 fn void_votes(edit votes: Votes, ids: [Text], rectification_id: Str) {
-  for id in ids {
+  claim if succeeds { has_voided(old votes, votes, ids, rectification_id) }
+
+  for at, id in ids {
+    invariant has_voided(old votes, votes, ids[..at], rectification_id)
+
     var vote = standing_vote(votes, id)
     vote.is_void = true
     vote.rectifications.push(rectification_id)
@@ -54,8 +77,15 @@ fn void_votes(edit votes: Votes, ids: [Text], rectification_id: Str) {
 }
 
 fn replace_terms(edit members: Members, wanted: [TrueTerms]) -> List<SeatChange> {
+  proved require wanted.all_distinct(it => it.member)
+  claim if succeeds { has_terms_as_sent(result, wanted) }
+  claim if succeeds { has_replaced_terms(old members, members, result) }
+
   var changes = List<SeatChange>()
-  for entry in wanted {
+  for at, entry in wanted {
+    invariant has_terms_as_sent(changes, wanted[..at])
+    invariant has_replaced_terms(old members, members, changes)
+
     var member = error.found(members.get(entry.member))
     was = replace(edit member.terms, entry.terms)
     members.put(entry.member, member)
@@ -71,8 +101,17 @@ fn replace_rolls(
   wanted: [TrueRoll],
   rectification_id: Str,
 ) -> List<RollChange> {
+  proved require wanted.all_distinct(it => it.vote)
+  claim if succeeds { has_rolls_as_sent(result, wanted) }
+  claim if succeeds {
+    has_replaced_rolls(old votes, votes, members, result, rectification_id)
+  }
+
   var changes = List<RollChange>()
-  for entry in wanted {
+  for at, entry in wanted {
+    invariant has_rolls_as_sent(changes, wanted[..at])
+    invariant has_replaced_rolls(old votes, votes, members, changes, rectification_id)
+
     var vote = standing_vote(votes, entry.vote)
     check_roll(vote, entry, seated_on(members, vote.date))
     was = replace(edit vote.roll, entry.roll)
@@ -90,4 +129,80 @@ fn check_roll(vote: Vote, wanted: TrueRoll, seated: Set<Text>) {
   if roll.miscount(seated) is some(miscount) { fail refusals.of_miscount(miscount, vote_id: id) }
   if roll.carries() != vote.roll.carries() { fail refusals.of_vote(id, :outcome_changed) }
   if roll.is_same_as(vote.roll) { fail refusals.of_vote(id, :no_change) }
+}
+
+spec fn has_rolls_as_sent(changes: [RollChange], wanted: [TrueRoll]) -> Bool {
+  changes.size == wanted.size and every at in 0..wanted.size {
+    changes[at].vote == wanted[at].vote and changes[at].roll == wanted[at].roll
+  }
+}
+
+spec fn has_terms_as_sent(changes: [SeatChange], wanted: [TrueTerms]) -> Bool {
+  changes.size == wanted.size and every at in 0..wanted.size {
+    changes[at].member == wanted[at].member and changes[at].terms == wanted[at].terms
+  }
+}
+
+// These three say exactly what each step does to its table, which the rules' proofs rely on.
+spec fn has_voided(before: Votes, after: Votes, ids: [Text], rectification_id: Text) -> Bool {
+  every id: Text {
+    if ids.has(id) {
+      before.row(id) is some(was)
+        and after.row(id) is some(now)
+        and is_rectified(was, now, rectification_id)
+        and now.is_void
+        and now.roll == was.roll
+    } else {
+      after.row(id) == before.row(id)
+    }
+  }
+}
+
+spec fn has_replaced_terms(before: Members, after: Members, changes: [SeatChange]) -> Bool {
+  every id: Text {
+    after.row(id) == before.row(id) or any it in changes { it.member == id }
+  }
+    and every it in changes {
+      before.row(it.member) is some(was)
+        and after.row(it.member) is some(now)
+        and was.terms == it.was
+        and now.terms == it.terms
+        and now.name == was.name
+        and now.former_names == was.former_names
+    }
+}
+
+spec fn has_replaced_rolls(
+  before: Votes,
+  after: Votes,
+  members: Members,
+  changes: [RollChange],
+  rectification_id: Text,
+) -> Bool {
+  every id: Text {
+    after.row(id) == before.row(id) or any it in changes { it.vote == id }
+  }
+    and every it in changes {
+      before.row(it.vote) is some(was)
+        and after.row(it.vote) is some(now)
+        and is_rectified(was, now, rectification_id)
+        and not now.is_void
+        and was.roll == it.was
+        and now.roll == it.roll
+        and it.roll != it.was
+        and adds_up(it.roll, members, was.date)
+    }
+}
+
+spec fn is_rectified(was: Vote, now: Vote, rectification_id: Text) -> Bool {
+  is_same_vote(was, now)
+    and not was.is_void
+    and now.rectifications == was.rectifications + [rectification_id]
+}
+
+spec fn adds_up(roll: Roll, members: Members, date: Date) -> Bool {
+  every id: Text {
+    roll.times_counted(id)
+      == if members.row(id) is some(member) and member.is_seated_on(date) { 1 } else { 0 }
+  }
 }

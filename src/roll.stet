@@ -50,6 +50,13 @@ pub fn Roll.miscount(self, seated: Set<Text>) -> Miscount? {
 
 // Whether each member is in the same list in both, in whatever order.
 pub fn Roll.is_same_as(self, other: Roll) -> Bool {
+  claim result == every id: Text {
+    @in_favor.has(id) == other.in_favor.has(id)
+      and @against.has(id) == other.against.has(id)
+      and @abstaining.has(id) == other.abstaining.has(id)
+      and @absent.has(id) == other.absent.has(id)
+  }
+
   has_same_ids(@in_favor, other.in_favor)
     and has_same_ids(@against, other.against)
     and has_same_ids(@abstaining, other.abstaining)
@@ -57,7 +64,9 @@ pub fn Roll.is_same_as(self, other: Roll) -> Bool {
 }
 
 fn has_same_ids(ids: [Text], others: [Text]) -> Bool {
-  ids.size == others.size and Set.of(ids) == Set.of(others)
+  claim result == every id: Text { ids.has(id) == others.has(id) }
+
+  Set.of(ids) == Set.of(others)
 }
 
 // A vote needs a quorum of over half of the seated members, and more in favor than against.

@@ -193,6 +193,9 @@ pub State is saved_state.Stored {
 
       proved require if before.ends_drafts_at_approval() { after.ends_drafts_at_approval() }
       proved require loses_no_name(before, after)
+      proved require loses_no_roll(before, after)
+      proved require keeps_every_outcome(before, after)
+      proved require if before.explains_every_void() { after.explains_every_void() }
       proved require if before.never_lapses_timely_amendment() {
         after.never_lapses_timely_amendment()
       }
@@ -230,7 +233,7 @@ fn only_adds(before: State, after: State) -> Bool {
 }
 
 // Whether they agree in all that not even a rectification may change.
-fn is_same_vote(was: Vote, now: Vote) -> Bool {
+pub fn is_same_vote(was: Vote, now: Vote) -> Bool {
   now.meeting_id == was.meeting_id
     and now.date == was.date
     and now.subject == was.subject
@@ -266,11 +269,12 @@ fn versions_follow_on(before: State, after: State) -> Bool {
     })
 }
 
+// A vote takes its meeting's date as it's entered, and other rules then keep both as they are.
 fn votes_add_up(before: State, after: State) -> Bool {
-  after.votes.all_changes(before.votes, (_, _, new) => {
+  after.votes.all_changes(before.votes, (_, was, new) => {
     vote = new else return true
     if vote.is_void { return true }
-    after.meetings.get(vote.meeting_id)?.date == vote.date
+    (was is not none or after.meetings.get(vote.meeting_id)?.date == vote.date)
       and vote.roll.miscount(seated_on(after.members, vote.date)) is none
   })
 }

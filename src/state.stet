@@ -9,6 +9,7 @@ import server/store
 import ./minutes { Decision, Minutes, Origin, Version }
 import ./proposal { Kind, monthly_allowance, Proposal }
 import ./rectification { Rectification, RollChange, SeatChange }
+import ./roll { Roll }
 import ./seats { FormerName, Member, Name }
 import ./vote { earliest_zone_offset, Subject, VersionRef, Vote }
 import ./wording { Passage }
