@@ -5,9 +5,9 @@ import server/access_test { Customer }
 import server/request_search
 import server/scenarios { Reply }
 import ./council {
-  add_meeting, add_member, amend, change, clerk, correct, drafted_meeting, member_json, minutes_of,
-  motion, on_approval, on_approval_lapsing, on_proposal, revise_draft, seat_council,
-  send_rectification, set_terms, status_of, vote, vote_json, with_server, wording_of,
+  add_meeting, add_member, rectification_json, amend, change, clerk, correct, drafted_meeting,
+  member_json, minutes_of, motion, on_approval, on_approval_lapsing, on_proposal, revise_draft,
+  seat_council, send_rectification, set_terms, status_of, vote, vote_json, with_server, wording_of,
 }
 import ./roll { Roll }
 
@@ -141,6 +141,72 @@ test "whatever fails, a vote and its amendment are saved together, and only once
     expect sender.post(path, body).status() == 201
     expect clerk().get(path).int_at("items.size") == 1
     expect wording_of(meeting) == ["Opened.", "Paid $50.", "Closed.", "Signed."]
+  })
+}
+
+test "a rejection isn't voided as its passage is struck or its minutes are approved" {
+  with_server(() => {
+    council = seat_council()
+    meeting = drafted_meeting("2027-01-04")
+    proposed = amend(council.ann, meeting, change("strike", 1))
+    rejection = vote(meeting, on_proposal(meeting, proposed), council.tie()).text_at("id")
+    is_approval = each(true, false)
+    winner = only_winner(i => {
+      if i == 0 { return send_rectification(void: [rejection]) }
+      if is_approval {
+        return vote(meeting, on_approval(meeting, 1), council.ayes())
+      }
+
+      revise_draft(meeting, change("strike", 1))
+    })
+
+    expect status_of(meeting, proposed) == if winner == 0 { "open" } else { "rejected" }
+  })
+}
+
+test "a vote and a rectification that ends a seat that it counts aren't both saved" {
+  with_server(() => {
+    council = seat_council()
+    meeting = add_meeting("2027-01-04")
+    _ = only_winner(i => {
+      if i == 0 { return vote(meeting, motion, council.ayes()) }
+      send_rectification(seats: [(council.ann.id, "[]")])
+    })
+  })
+}
+
+test "when a vote is given two rolls at once, none of its three is lost" {
+  with_server(() => {
+    council = seat_council()
+    id = vote(add_meeting("2027-01-04"), motion, council.tie()).text_at("id")
+    rolls = [council.all_against(), Roll { absent: council.all_against().against }]
+    replies =
+      simulate(only: [], () => tasks.map_index(2, i => send_rectification([(id, rolls[i])])))
+    [first, second] = replies.sorted_by(reply => reply.text_at("id")) else panic("two were sent")
+    expect first.json_at("rolls.0.was") == json.encode(council.tie())
+    expect second.json_at("rolls.0.was") == first.json_at("rolls.0.roll")
+    expect clerk().get("/votes/{id}").json_at("roll") == second.json_at("rolls.0.roll")
+  })
+}
+
+test "whatever fails, a rectification is saved whole, and only once" {
+  with_server(() => {
+    council = seat_council()
+    meeting = add_meeting("2027-01-04")
+    votes = List.filled_by(2, _ => vote(meeting, motion, council.ayes()).text_at("id"))
+    without_cy = Roll { ..council.ayes(), against: [] }
+    body = rectification_json([(votes[0], without_cy)], [votes[1]], [(council.cy.id, "[]")])
+    sender = clerk().with_header("idempotency-key", "k")
+
+    reply = simulate(() => sender.post("/rectifications", body))
+    saved = clerk().get("/rectifications").int_at("items.size")
+    if reply.end is :status(201) { expect saved == 1 }
+    expect clerk().get("/votes/{votes[0]}").int_at("roll.against.size") == 1 - saved
+    expect clerk().get("/votes/{votes[1]}").json_at("void") == "{saved == 1}"
+    expect clerk().get("/seats/2027-01-04").int_at("items.size") == 3 - saved
+
+    expect sender.post("/rectifications", body).status() == 201
+    expect clerk().get("/rectifications").int_at("items.size") == 1
   })
 }
 

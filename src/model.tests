@@ -5,8 +5,8 @@ import json
 import server/scenarios { Reply, kill, start }
 import ./council {
   add_meeting, amend, change, clerk, correct, Council, drafted_meeting, minutes_of,
-  on_approval_lapsing, on_proposal, revise_draft, seat_council, set_clock, status_of, texts_at,
-  vote, with_server,
+  on_approval_lapsing, on_proposal, revise_draft, seat_council, add_member, send_rectification,
+  set_clock, status_of, texts_at, vote, with_server,
 }
 import ./roll { Roll }
 
@@ -18,6 +18,9 @@ type Tally = majority | with_abstention | unanimous | tied | no_quorum | miscoun
 // Which proposals an approval names as lapsing. A pick is named as well as those that are open.
 type Naming = nothing | all_open | latest_open | one_more(Pick)
 
+// What a rectification of Di's seat does about the votes that it touches.
+type Mending = recount_all | void_all | void_latest | miss_latest
+
 const dates: List<Text> = ["2026-12-07", "2027-01-04", "2027-02-01", "2027-03-01"]
 
 type Step =
@@ -28,6 +31,11 @@ type Step =
   | propose_and_decide(Edit, Pick, Month)
   // of the current version, or for a high pick the one before
   | approve(Pick, Month, Tally, Naming)
+  | recount(Pick, Tally)
+  | void(Pick)
+  | propose_and_reject(Edit, Pick, Month)
+  // of Di, from this month on
+  | reseat(Month, Mending)
   | crash
 
 type Steps = List<Step> where it.size <= 24
@@ -42,17 +50,30 @@ data Proposed {
   result: Text? = none,
 }
 
+// `proposal` is its position, or none for an approval.
+data Entered {
+  id: Text,
+  month: Month,
+  proposal: Int?,
+  tally: Tally,
+  has_di: Bool,
+  is_void: Bool = false,
+  rectifications: List<Text> = [],
+}
+
 data Model {
   history: List<List<Text>> = [["Opened.", "Paid $50.", "Closed."]],
   proposals: List<Proposed> = [],
   last_adopted_in: Int? = none,
   approved_in: Int? = none,
   approved_version: Int = 0,
-  vote_months: List<Int> = [],
+  votes: List<Entered> = [],
+  rectifications: List<Reply> = [],
+  di_from: Int = dates.size,
   text_count: Int = 0,
 }
 
-data World { council: Council, meetings: List<Text> }
+data World { council: Council, di: Text, meetings: List<Text> }
 
 fn Model.now(self) -> List<Text> { @history[@history.size - 1] }
 
@@ -84,9 +105,10 @@ fn Model.status(self, proposed: Proposed) -> Text {
 
 fn Tally.wins(self) -> Bool { self is :majority | :with_abstention | :unanimous }
 
-fn World.vote(self, month: Month, subject: Str, tally: Tally) -> Reply {
+// Di always abstains, which changes none of these outcomes.
+fn World.roll(self, tally: Tally, has_di: Bool) -> Roll {
   (ann, bo, cy) = (@council.ann.id, @council.bo.id, @council.cy.id)
-  roll = match tally {
+  var roll = match tally {
     :majority => Roll { in_favor: [ann, bo], against: [cy] }
     :with_abstention => Roll { in_favor: [ann], abstaining: [bo], absent: [cy] }
     :unanimous => Roll { in_favor: [ann, bo, cy] }
@@ -95,7 +117,22 @@ fn World.vote(self, month: Month, subject: Str, tally: Tally) -> Reply {
     :miscounted => Roll { in_favor: [ann, bo], absent: [bo] }
   }
 
-  vote(@meetings[month], subject, roll)
+  if has_di { roll.abstaining.push(@di) }
+  roll
+}
+
+fn Model.vote(self, world: World, month: Month, subject: Str, tally: Tally) -> Reply {
+  vote(world.meetings[month], subject, world.roll(tally, month >= @di_from))
+}
+
+fn Model.record(edit self, reply: Reply, month: Month, proposal: Int?, tally: Tally) {
+  @votes.push(Entered {
+    id: reply.text_at("id"),
+    month,
+    proposal,
+    tally,
+    has_di: month >= @di_from,
+  })
 }
 
 fn World.change_at(self, at: Int, how: Edit, new_text: Str) -> Text {
@@ -147,7 +184,7 @@ fn Model.decide(edit self, world: World, pick: Pick, month: Month, tally: Tally)
   if @proposals.is_empty() { return }
   at = @proposals.size - 1 - pick % @proposals.size
   proposed = @proposals[at]
-  reply = world.vote(month, on_proposal(world.meetings[1], proposed.reply), tally)
+  reply = @vote(world, month, on_proposal(world.meetings[1], proposed.reply), tally)
 
   texts = @edited(proposed.how, proposed.old_text, proposed.new_text)
   is_in_season = if @approved_in is some(then) {
@@ -160,7 +197,7 @@ fn Model.decide(edit self, world: World, pick: Pick, month: Month, tally: Tally)
   may_vote = tally is not :miscounted and proposed.result is none and is_in_season
   if not agrees(reply, may_vote and (can_apply or not tally.wins())) { return }
 
-  @vote_months.push(month)
+  @record(reply, month, at, tally)
   @proposals[at].result = if tally.wins() { "adopted" } else { "rejected" }
   if tally.wins() and texts is some(it) {
     @history.push(it)
@@ -180,9 +217,9 @@ fn Model.approve(edit self, world: World, pick: Pick, month: Month, tally: Tally
   }
 
   ids = named.map(at => @proposals[at].reply.text_at("id"))
-  reply = world.vote(month, on_approval_lapsing(world.meetings[1], version, ids), tally)
+  reply = @vote(world, month, on_approval_lapsing(world.meetings[1], version, ids), tally)
   is_ready = version == @history.size
-    and @vote_months.all(other => other <= month)
+    and @votes.all(other => other.is_void or other.month <= month)
     and open.all(at => named.has(at))
   can_lapse = named.all(at => {
     open.has(at) and named.count(other => other == at) == 1 and @proposals[at].sent_in >= month
@@ -191,12 +228,80 @@ fn Model.approve(edit self, world: World, pick: Pick, month: Month, tally: Tally
   may_vote = tally is not :miscounted and @approved_in is none and month >= 1 and can_lapse
   if not agrees(reply, may_vote and (is_ready or not tally.wins())) { return }
 
-  @vote_months.push(month)
+  @record(reply, month, none, tally)
   if tally.wins() {
     @approved_in = month
     @approved_version = @history.size
     for at in named { @proposals[at].result = "lapsed" }
   }
+}
+
+fn Model.can_void(self, entered: Entered) -> Bool {
+  if entered.is_void or entered.tally.wins() { return false }
+  proposed = @proposals[entered.proposal else return true]
+  @now().has(proposed.old_text) and (proposed.is_correction or @approved_in is none)
+}
+
+// The votes are given by their positions.
+fn Model.rectify(edit self, world: World, rolls: [(Int, Tally)], void: [Int], new_seat: Month?) {
+  di_from: Int = new_seat else @di_from
+  terms = if new_seat is some(month) { "[\{\"from\":\"{dates[month]}\"}]" } else { "" }
+  seats: List<(Text, Str)> = if new_seat is none { [] } else { [(world.di, terms)] }
+  true_rolls =
+    rolls.map(((at, tally)) => (copy @votes[at].id, world.roll(tally, @votes[at].month >= di_from)))
+  reply = send_rectification(true_rolls, void.map(at => @votes[at].id), seats)
+
+  var votes = copy @votes
+  for at in void { votes[at].is_void = true }
+  for (at, tally) in rolls {
+    votes[at].tally = tally
+    votes[at].has_di = votes[at].month >= di_from
+  }
+
+  can_recount = rolls.all(((at, tally)) => {
+    was = @votes[at]
+    is_different = tally != was.tally or votes[at].has_di != was.has_di
+    is_different
+      and not was.is_void
+      and tally is not :miscounted
+      and tally.wins() == was.tally.wins()
+  })
+
+  adds_up = votes.all(it => it.is_void or it.has_di == (it.month >= di_from))
+  if not agrees(reply, can_recount and adds_up and void.all(at => @can_void(@votes[at]))) { return }
+
+  for entry, (at, _) in rolls {
+    was = world.roll(@votes[at].tally, @votes[at].has_di)
+    expect reply.json_at("rolls.{entry}.was") == json.encode(was)
+  }
+
+  for at in rolls.map(entry => entry.0) + void {
+    votes[at].rectifications.push(reply.text_at("id"))
+  }
+
+  @votes = votes
+  @di_from = di_from
+  @rectifications.push(reply)
+}
+
+// `pick` counts back from the latest vote.
+fn Model.vote_at(self, pick: Pick) -> Int? {
+  if @votes.is_empty() { none } else { @votes.size - 1 - pick % @votes.size }
+}
+
+fn Model.reseat(edit self, world: World, from: Month, mending: Mending) {
+  touched = List.filled_by(@votes.size, at => Int(at)).filter(at => {
+    not @votes[at].is_void and @votes[at].has_di != (@votes[at].month >= from)
+  })
+
+  recounted = match mending {
+    :recount_all => touched.size
+    :void_all => 0
+    :void_latest | :miss_latest => max(touched.size - 1, 0)
+  }
+
+  rolls = touched[..recounted].map(at => (at, @votes[at].tally))
+  @rectify(world, rolls, if mending is :miss_latest { [] } else { touched[recounted..] }, from)
 }
 
 data ShownPassage is json.Json { text: Text }
@@ -229,7 +334,19 @@ fn Model.compare(self, world: World) {
   }
 
   recorded = world.meetings.sum(id => clerk().get("/meetings/{id}/votes").int_at("items.size"))
-  expect recorded == @vote_months.size
+  expect recorded == @votes.size
+  for entered in @votes {
+    seen = clerk().get("/votes/{entered.id}")
+    expect seen.json_at("roll") == json.encode(world.roll(entered.tally, entered.has_di))
+    expect seen.json_at("carried") == "{entered.tally.wins()}"
+    expect seen.json_at("void") == "{entered.is_void}"
+    expect seen.json_at("rectifications") == json.encode(entered.rectifications)
+  }
+
+  expect clerk().get("/rectifications").int_at("items.size") == @rectifications.size
+  for made in @rectifications {
+    expect clerk().get("/rectifications/{made.text_at("id")}").body == made.body
+  }
 }
 
 test "the server agrees with a plain model of the minutes" (steps: Steps) with scenarios {
@@ -242,7 +359,7 @@ test "the server agrees with a plain model of the minutes" (steps: Steps) with s
       add_meeting(dates[3]),
     ]
 
-    world = World { council: seat_council(), meetings }
+    world = World { council: seat_council(), di: add_member("Di", "[]").id, meetings }
     var model = Model {}
     for step in steps {
       match step {
@@ -255,6 +372,15 @@ test "the server agrees with a plain model of the minutes" (steps: Steps) with s
           model.decide(world, 0, month, :majority)
         }
         :approve(pick, month, tally, naming) => model.approve(world, pick, month, tally, naming)
+        :recount(pick, tally) => if model.vote_at(pick) is some(at) {
+          model.rectify(world, [(at, tally)], [], none)
+        }
+        :void(pick) => if model.vote_at(pick) is some(at) { model.rectify(world, [], [at], none) }
+        :propose_and_reject(how, pick, month) => {
+          model.propose(world, how, pick, model.approved_in is not none, 3)
+          model.decide(world, 0, month, :tied)
+        }
+        :reseat(month, mending) => model.reseat(world, month, mending)
         :crash => {
           kill()
           start([])
