@@ -1,6 +1,6 @@
 # Minutes Amendment Register
 
-An HTTP service that keeps the minutes of one council or board. Clerks keep the seats, draft the minutes and enter the votes. Members propose amendments, a final vote approves the minutes, and after that only a correction adopted at a later meeting changes them. Every version and every vote is kept.
+An HTTP service that keeps the minutes of one council or board. Clerks keep the seats, draft the minutes and enter the votes. Members propose amendments, a final vote approves the minutes, and after that only a correction adopted at a later meeting changes them. A clerk can put right a vote that was wrongly entered, in the open. Every version and every vote is kept.
 
 ## Running it
 
@@ -47,7 +47,9 @@ Anyone who is signed in may read everything. Amendments and corrections come fro
 | `GET …/minutes/versions`, `…/versions/:number` | Each version, with the clerk or the vote that made it |
 | `GET …/minutes/proposals`, `…/proposals/:id` | Amendments and corrections, each `open`, `outdated`, `adopted`, `rejected` or `lapsed` |
 | `POST /meetings/:id/votes` | `subject` and `roll`, of a vote taken at this meeting |
-| `GET /meetings/:id/votes`, `/votes/:id` | Each vote's roll, and whether it `carried` |
+| `GET /meetings/:id/votes`, `/votes/:id` | Each vote's roll, whether it `carried`, whether it's `void`, and the ids of the `rectifications` that named it, oldest first |
+| `POST /rectifications` | `reason`, and any of `rolls`, `void` and `seats` |
+| `GET /rectifications`, `/rectifications/:id` | Each one's `reason`, `clerk` and moment `at`, oldest first. Read alone, it has its three lists too, and each entry of `rolls` and `seats` has what it replaced as `was` |
 
 A list has `items` and `next`, and takes `?limit=` (up to 200) and `?from=` with the last page's `next`. A refusal has an `error` code and a `message`. A write that repeats an `Idempotency-Key` header within a day isn't done twice.
 
@@ -57,34 +59,44 @@ A list has `items` and `next`, and takes `?limit=` (up to 200) and `?from=` with
 
 **An approval** that carries gets 409 `out_of_order` if any vote on those minutes, carried or lost, has a later date. It gets 409 `amendments_open` while an amendment is open, unless its subject lists that one's id in `lapsing`. That's for amendments that came too late for the meeting. If the vote carries, each is `lapsed`, with the approval as its `vote`: it changes nothing and can't be voted on, and its author may propose it again as a correction. If the vote is lost, they stay open. Either way, it gets 409 `cannot_lapse` unless each is an open amendment to those minutes, is named once, and was sent no earlier than 10:00 UTC on the day before the meeting, when its date began somewhere on Earth. The register doesn't know the hour of a meeting, so it can't stop a clerk from naming one that was sent between that moment and the meeting itself.
 
+**A rectification** names up to 1,000 votes and 20 members, once each, and is done whole or not at all. Each 409 or 422 below names a `vote` at fault.
+- `rolls` has entries of a `vote` id and its true `roll`. That's checked as on entry, against the seats as the rectification leaves them. It gets 409 `outcome_changed` if it would change whether the vote carried, and `no_change` if each member is in the same list as now.
+- `void` has the ids of votes that shouldn't have been entered. A void vote stays readable but counts for nothing, so its proposal is `open` again. Naming it again gets 409 `already_void`.
+- `seats` has entries of a `member` id and their true `terms`. It gets 409 `contradicts_vote` unless every vote that isn't void still adds up, so send those votes' rolls, or void them, in the same request.
+
+**A vote that changed or approved minutes can't be undone.** Voiding it gets 409 `cannot_void`. So does voiding a lost vote on a proposal whose passage has been reworded or struck, or on an amendment once its minutes are approved. Any other lost vote can be voided, and so can any vote on a motion.
+
 ## How sure it is
 
 **Proved for every route** that saves, including any that's added later (src/rules.stet and src/invariants.stet):
-- Each recorded vote counts every member seated on its date once, and nobody else, and no later change to the seats makes that false. It keeps the date of its meeting.
+- Each vote that isn't void counts every member seated on its date once, and nobody else, and no later change to the seats makes that false. It keeps the date of its meeting.
+- A vote's roll is replaced, or the vote voided, only by a rectification that it then lists, and that has the clerk and the time of the change. Every roll that it has had is still stored, on the vote or on one of those. A void vote never changes again, and nothing else about any vote changes, including whether it carried.
+- All that a rectification lists was done with it, and it changes no wording, version or approval. No vote that made a version or approved minutes is void. Just which other votes can be voided is only tested.
 - A vote carries just as described above. Minutes are approved only by a vote that carried on their current version, and a vote that carries on a proposal or an approval takes effect.
 - Minutes aren't approved while an amendment is `open`, unless that vote names it as lapsing, and none is open afterward.
-- A proposal that has had no vote loses its passage only to one that's adopted, and never to a clerk's revision.
+- A proposal that has had no vote, or only void ones, loses its passage only to one that's adopted, and never to a clerk's revision.
 - A vote, carried or lost, names as lapsing only open amendments to its minutes, once each, and never one that was sent before its date began.
-- No vote on a draft, carried or lost, is dated after the vote that approved it.
+- No vote on a draft, carried or lost, is dated after the vote that approved it, unless it's void.
 - Approved minutes change only by a correction that carried at a meeting dated after the one that approved them. Corrections are proposed and voted on only once minutes are approved, and amendments only before.
 - A proposal quotes a passage of the version that it names. If it's adopted, it makes just its own change, and that passage was in every version from that one until then, with the same id and words. After that, only votes change those minutes.
 - No two passages of a version share an id, and once a passage is reworded or struck, its id never comes back.
-- Versions are numbered from 1 with no gaps, each was current when it was stored, and the last is the current one. No version, proposal or vote is ever edited or removed, and no member or meeting is removed.
-- A vote isn't entered before its day has begun somewhere, or dated before the meeting whose minutes it's on. If it's on minutes and carries, it isn't dated before the vote that adopted their current wording.
+- Versions are numbered from 1 with no gaps, each was current when it was stored, and the last is the current one. No version, proposal or rectification is ever edited or removed, and no vote, member or meeting is removed.
+- A vote isn't entered before its day has begun somewhere, or with a date before the meeting whose minutes it's on. If it's on minutes and carries, it isn't dated before the vote that adopted their current wording.
 - No name that a member has had is lost. A change of name adds the old one to their former names, with its time and its clerk, and nothing else adds, edits or removes one.
-- Only clerks change members, tokens, meetings, minutes and votes, and a proposal is saved only for the seated member who sent it.
+- Only clerks change members, tokens, meetings, minutes and votes, or make rectifications, and a proposal is saved only for the seated member who sent it.
 - A proposal has the time at which it was saved, and isn't saved if it takes its member past their monthly allowance (NOTES.md). Working out its size and its month is only tested.
 
 **Proved of the functions that the routes call.** That a route passes on what it was sent, and sends back the answer, is only tested.
 - `voting.enter` doesn't refuse a vote that's dated today or earlier, counts the one or more members who were seated, and would be in order if it carried. That includes an approval that names each open amendment as lapsing, if they all came too late. It saves the vote's subject and roll as given.
+- `rectifying.rectify` saves the reason and the three lists as given.
 - A proposal has the kind, action, passage and wording that were asked for.
 - The view of the minutes has their `status`, their current passages and, once they're corrected, those of the approved version as `original`.
-- A proposal's view is `adopted` or `rejected` just as its vote went. With no vote, it's `lapsed` if the vote that approved the minutes named it, and shows that vote. Any other is `open` if its passage is unchanged, and otherwise `outdated`.
+- A proposal's view is `adopted` or `rejected` just as its vote went, leaving out any that's void. With no such vote, it's `lapsed` if the vote that approved the minutes named it, and shows that vote. Any other is `open` if its passage is unchanged, and otherwise `outdated`.
 
 **Where the proofs stop.** They trust the library's store, and say nothing of a request that panics or runs out of time, memory or disk. What they say of the whole history assumes a register that began empty, and has only been changed under these rules. Data from before a rule was added isn't checked against it.
 
-**Checked as it runs:** each write is also tested against the named rules in src/rules.stet, and saves nothing if it breaks one. That a proposal gets only one vote is checked on every write, and isn't proved.
+**Checked as it runs:** each write is also tested against the named rules in src/rules.stet, and saves nothing if it breaks one. That a proposal has only one vote that isn't void is checked on every write, and isn't proved.
 
 **Checked by the compiler:** only src/state.stet and its parts can read the tokens' hashes, and the only other module that may look one up is src/access.stet. No walk over a table copies its rows with `value`, `values`, `to_list` or `to_map`.
 
-**Only tested:** that other valid requests are accepted and saved as sent, what other replies show, who may read, telling clerks and members by their tokens, that a token isn't saved, logged or usable once revoked, that no reply tells another member whether it still works, that a vote with nobody seated is refused, and the size limits. The tests include a plain model, races, crashes and disk faults, a bad change for each rule to refuse, and on the built server, the longest minutes and an approval that lapses 6,400 amendments. slow/long_history.stet, which is run by hand, changes the seats after 40,000 votes of a council of 1,000.
+**Only tested:** that a valid rectification is accepted, and which refusal any other gets, that other valid requests are accepted and saved as sent, what other replies show, who may read, telling clerks and members by their tokens, that a token isn't saved, logged or usable once revoked, that no reply tells another member whether it still works, that a vote with nobody seated is refused, and the size limits. The tests include a plain model, races, crashes and disk faults, a bad change for each rule to refuse, and on the built server, the longest minutes, the largest rectification and an approval that lapses 6,400 amendments. slow/long_history.stet, which is run by hand, changes the seats after 40,000 votes of a council of 1,000.
