@@ -279,6 +279,10 @@ fn Model.rectify(edit self, world: World, rolls: [(Int, Tally)], void: [Int], ne
     votes[at].rectifications.push(reply.text_at("id"))
   }
 
+  for at in void {
+    if votes[at].proposal is some(rejected) { @proposals[rejected].result = none }
+  }
+
   @votes = votes
   @di_from = di_from
   @rectifications.push(reply)
