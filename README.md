@@ -99,4 +99,4 @@ A list has `items` and `next`, and takes `?limit=` (up to 200) and `?from=` with
 
 **Checked by the compiler:** only src/state.stet and its parts can read the tokens' hashes, and the only other module that may look one up is src/access.stet. No walk over a table copies its rows with `value`, `values`, `to_list` or `to_map`.
 
-**Only tested:** that a valid rectification is accepted, and which refusal any other gets, that other valid requests are accepted and saved as sent, what other replies show, who may read, telling clerks and members by their tokens, that a token isn't saved, logged or usable once revoked, that no reply tells another member whether it still works, that a vote with nobody seated is refused, and the size limits. The tests include a plain model, races, crashes and disk faults, a bad change for each rule to refuse, and on the built server, the longest minutes, the largest rectification and an approval that lapses 6,400 amendments. slow/long_history.stet, which is run by hand, changes the seats after 40,000 votes of a council of 1,000.
+**Only tested:** that a valid rectification is accepted, and which refusal any other gets, that other valid requests are accepted and saved as sent, what other replies show, who may read, telling clerks and members by their tokens, that a token isn't saved, logged or usable once revoked, that no reply tells another member whether it still works, that a vote with nobody seated is refused, and the size limits. The tests include a plain model, races, crashes and disk faults, a bad change for each rule to refuse, and on the built server, the longest minutes, the largest rectification and an approval that lapses 6,400 amendments. slow/long_history.stet, which is run by hand, changes and rectifies the seats after 40,000 votes of a council of 1,000.

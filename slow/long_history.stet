@@ -14,6 +14,7 @@ import /test/largest {
 const council_size = 1_000
 
 data Term is Json { from: Text }
+data TrueTerms is Json { member: Text, terms: List<Term> }
 
 fn add_member(clerk: web.Client, from: Str) -> Text {
   terms: List<Term> = [Term { from }]
@@ -29,6 +30,19 @@ fn seats_after_many_votes(clerk: web.Client, members: [Text]) -> Bool {
 
   _ = add_member(clerk, "2026-01-01") catch e {
     Log.line("a member couldn't be added: {e}")
+    return false
+  }
+
+  true
+}
+
+// Returns whether a rectification can give 20 members 100 terms each.
+fn rectifies_seats(clerk: web.Client, members: [Text]) -> Bool {
+  terms = List.filled(99, Term { from: "2030-01-01" }) + [Term { from: "2021-01-01" }]
+  seats = members.first_items(20).map(member => TrueTerms { member, terms })
+  body = json.object().put("reason", "Misdated").put("seats", seats).finish()
+  _ = clerk.post_json<Made>("/rectifications", body) catch e {
+    Log.line("the seats couldn't be rectified: {e}")
     return false
   }
 
@@ -65,7 +79,7 @@ fn main() -> u8 {
   server = start()
   clerk = signed_in(clerk_token)
   members = List.filled_by(council_size, _ => add_member(clerk, "2020-01-01"))
-  can_seat = seats_after_many_votes(clerk, members)
+  can_seat = seats_after_many_votes(clerk, members) and rectifies_seats(clerk, members)
   can_approve = approves_after_many_amendments(clerk, members)
   _ = exec.stop(server, :kill, 0s)
   if can_seat and can_approve { 0 } else { 1 }
