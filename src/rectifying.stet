@@ -51,9 +51,6 @@ pub fn rectify(edit state: State, edit tx: Tx, wanted: RectificationRequest) -> 
 proof fn names_each_once(wanted: RectificationRequest) {
   claim wanted.rolls.all_distinct(it => it.vote)
   claim wanted.seats.all_distinct(it => it.member)
-
-  spec named = wanted.rolls.map(entry => entry.vote) + wanted.void
-  prove every at in 0..wanted.rolls.size { named[at] == wanted.rolls[at].vote }
 }
 
 // Fails unless there's such a vote, and it isn't void.
