@@ -1,7 +1,7 @@
 # Notes
 
 ## Open questions about the spec
-None.
+- Should a respelling reach minutes that a clerk can't revise? Its ticket makes no exception, but doesn't lift rules 2 and 7 either, or the rule that only votes change an amended draft. So for now it's refused on approved minutes, once an amendment has been adopted, and if it would reword the passage of an open amendment. In the first two cases, a name still takes a proposal and a vote for each passage.
 
 ## Rules that must always hold
 1. A vote that isn't void counts each member who was seated on its date exactly once, and nobody else.
@@ -16,6 +16,8 @@ None.
 10. No name that a member has had is ever lost.
 11. Nothing about a vote changes unseen. Only a rectification replaces its roll or voids it, and every roll that it has had stays readable, with who replaced or voided it, when and why.
 12. A rectification never changes any wording, version or approval, or whether a vote carried.
+13. A respelling changes no words but its matches, and only in that meeting's minutes.
+14. A respelling is done whole, in exactly one new version, or it's refused and saves nothing.
 
 ## Other rules that a user would notice
 - A term includes its first and last days. A member whose terms overlap still has one vote.
@@ -28,6 +30,7 @@ None.
 - Nobody can withdraw an amendment. An open one holds up approval even if it would now leave the minutes empty or too long.
 - A meeting may adopt a proposal that was sent after its date, by any length of time. The record shows both dates.
 - The clerk can't revise a draft once an amendment is adopted. A revision that's refused for that, or for any other reason, gets that refusal and not `amendments_open`.
+- A respelling gets the first of these refusals that applies: `no_change`, `bad_length`, `already_approved`, `already_amended`, `amendments_open`.
 - "A later meeting", for a correction, is one on a later date than the meeting that approved the minutes.
 - Minutes may be amended and approved at their own meeting or a later one. A vote that carries can't be dated before the one that adopted the current wording, though one that's lost can.
 - A meeting's date and title are fixed by any vote that's taken at it, or on its minutes, and isn't void.
