@@ -107,13 +107,19 @@ fn revise(clerk: Staff<Text>, request: Request, meeting: Str, input: ChangeReque
     var minutes = error.found(state.minutes.get(meeting))
     change = minutes.change_for(input) catch e { fail refusals.of(e) }
     minutes.revise(change, tx.user_id, tx.now) catch e { fail refusals.of(e) }
-    if change.action is :replace | :strike and state.awaits_vote_on(meeting, change.target) {
-      fail refusals.of(:amendments_open)
-    }
-
-    state.save_version(meeting, minutes)
+    save_revised(edit state, meeting, minutes)
     Created(find(state, meeting)).respond()
   })
+}
+
+// Saves a clerk's new version, unless that would outdate an open amendment.
+fn save_revised(edit state: State, meeting: Str, take revised: Minutes) {
+  lost = error.found(state.minutes.read(meeting, stored => {
+    wording.lost_ids(stored.current.passages, revised.current.passages)
+  }))
+
+  if state.awaits_vote_on(meeting, lost) { fail refusals.of(:amendments_open) }
+  state.save_version(meeting, revised)
 }
 
 fn show(_: SignedIn<Text>, request: Request, meeting: Str) -> MinutesView {

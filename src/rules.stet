@@ -495,8 +495,7 @@ fn outdates_only_by_vote(before: State, after: State) -> Bool {
     was = old_minutes else return true
     now = new_minutes else return false
     if now.current.origin is :adopted(_) { return true }
-    kept = Set.of(now.current.passages)
-    was.current.passages.all(passage => kept.has(passage) or not before.awaits_vote_on(id, passage))
+    not before.awaits_vote_on(id, wording.lost_ids(was.current.passages, now.current.passages))
   })
 }
 

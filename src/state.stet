@@ -280,23 +280,24 @@ pub fn State.has_open_proposal(self, meeting_id: Str, minutes: Minutes, except: 
   false
 }
 
-// Whether a proposal on these minutes names this passage, and has had no vote.
-pub fn State.awaits_vote_on(self, meeting_id: Str, passage: Passage) -> Bool {
+// Whether a proposal on these minutes names one of these passages, and has had no vote.
+pub fn State.awaits_vote_on(self, meeting_id: Str, passage_ids: Set<Int>) -> Bool {
   claim result == any id: Text {
     @proposals.row((meeting_id, id)) is some(proposal)
-      and proposal.change.target == passage
+      and passage_ids.has(proposal.change.target.id)
       and not @is_decided((meeting_id, id))
   }
 
+  if passage_ids.is_empty() { return false }
   for row in @proposals.all().under(meeting_id) {
     invariant every id: Text {
       if @proposals.row((meeting_id, id)) is some(seen)
           and not _rest.rows_left().has((meeting_id, id)) {
-        @is_decided((meeting_id, id)) or seen.change.target != passage
+        @is_decided((meeting_id, id)) or not passage_ids.has(seen.change.target.id)
       }
     }
 
-    names_it = row.read(proposal => proposal.change.target == passage)
+    names_it = row.read(proposal => passage_ids.has(proposal.change.target.id))
     if names_it and not @has_had_vote(row.key()) { return true }
   }
 

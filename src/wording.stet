@@ -34,6 +34,21 @@ pub spec fn has_ids_up_to(passages: [Passage], last_id: Int) -> Bool {
     and every passage in passages { passage.id <= last_id }
 }
 
+// Returns the ids of the passages that have been reworded or struck.
+pub fn lost_ids(before: [Passage], after: [Passage]) -> Set<Int> {
+  claim every id: Int {
+    result.has(id) == any passage in before { passage.id == id and not after.has(passage) }
+  }
+
+  kept = Set.of(after)
+  var lost = Set<Int>()
+  for passage in before {
+    if not kept.has(passage) { lost.add(passage.id) }
+  }
+
+  lost
+}
+
 // Minutes can't be empty, since an amendment needs a passage to refer to.
 pub fn fits(passages: [Passage]) -> Bool {
   1 <= passages.size <= max_passages and passages.sum(passage => passage.text.size) <= max_bytes
