@@ -109,6 +109,14 @@ pub fn revise_draft(meeting: Str, body: Str) -> Reply {
   clerk().post("/meetings/{meeting}/minutes/revisions", body)
 }
 
+pub fn respelling_json(from: Str, to: Str) -> Text {
+  json.object().put("from", from).put("to", to).finish()
+}
+
+pub fn send_respelling(meeting: Str, from: Str, to: Str) -> Reply {
+  clerk().post("/meetings/{meeting}/minutes/respellings", respelling_json(from, to))
+}
+
 pub fn minutes_of(meeting: Str) -> Reply { clerk().get("/meetings/{meeting}/minutes") }
 pub fn wording_of(meeting: Str) -> List<Text> { texts_at(minutes_of(meeting), "current") }
 
@@ -163,8 +171,12 @@ pub fn set_clock(to: Str) {
 
 pub data Quarter { council: Council, january: Text, february: Text, march: Text }
 
-// Sets the clock to 2026-03-10, when three meetings have been held, and January's has a draft.
 pub fn first_quarter() -> Quarter {
+  quarter_with_draft(["Opened at 7.", "Paid $50 for tea.", "Closed at 9."])
+}
+
+// Sets the clock to 2026-03-10, when three meetings have been held, and January's has a draft.
+pub fn quarter_with_draft(passages: [Str]) -> Quarter {
   set_clock("2026-03-10T12:00:00Z")
   terms = `[{"from":"2024-01-01"}]`
   council = Council {
@@ -174,7 +186,7 @@ pub fn first_quarter() -> Quarter {
   }
 
   january = add_meeting("2026-01-05")
-  expect draft(january, ["Opened at 7.", "Paid $50 for tea.", "Closed at 9."]).status() == 201
+  expect draft(january, passages).status() == 201
   Quarter {
     council,
     january,

@@ -7,7 +7,8 @@ import server/scenarios { Reply }
 import ./council {
   add_meeting, add_member, rectification_json, amend, change, clerk, correct, drafted_meeting,
   member_json, minutes_of, motion, on_approval, on_approval_lapsing, on_proposal, revise_draft,
-  seat_council, send_rectification, set_terms, status_of, vote, vote_json, with_server, wording_of,
+  seat_council, send_rectification, send_respelling, set_terms, status_of, vote, vote_json,
+  with_server, wording_of,
 }
 import ./roll { Roll }
 
@@ -245,6 +246,7 @@ fn set_up_member(name: Str) -> Customer {
   (first, second) = (drafted_meeting("{year}-01-04"), drafted_meeting("{year}-02-01"))
   _ = revise_draft(second, change("insert_after", 3, ["Signed."]))
   _ = revise_draft(second, change("strike", 2))
+  expect send_respelling(second, "Signed", "Sealed").status() == 201
   _ = amend(member, second, change("strike", 1))
   _ = vote(first, on_proposal(first, amend(member, first, change("strike", 1))), ayes)
   _ = vote(first, on_approval(first, 2), ayes)

@@ -2,7 +2,8 @@
 import time { Date }
 import server/store
 import ./proposal { Kind, Proposal }
-import ./wording { Change, ChangeRequest, numbered, Passage, PassageText }
+import ./respelling { Respelling }
+import ./wording { Change, ChangeRequest, numbered, Passage, PassageText, Respelled }
 
 pub table Refusal     | message: Literal {
   bad_length          | "minutes have 1 to 5,000 passages, and at most 1,000,000 bytes of text"
@@ -63,9 +64,22 @@ pub fn Minutes.change_for(self, request: ChangeRequest) -> Change {
 }
 
 pub fn Minutes.revise(edit self, change: Change, clerk: Str, now: Moment) {
+  @check_clerk_may_change()
+  @apply(change, :clerk(clerk), now)
+}
+
+pub fn Minutes.respell(edit self, respelling: Respelling, clerk: Str, now: Moment) {
+  Respelled { passages, last_id } =
+    wording.respelled(@current.passages, respelling, @last_passage_id) else fail Refusal.bad_length
+  if passages == @current.passages { fail Refusal.no_change }
+  @check_clerk_may_change()
+  @current = Version { number: @current.number + 1, passages, origin: :clerk(clerk), saved_at: now }
+  @last_passage_id = last_id
+}
+
+fn Minutes.check_clerk_may_change(self) {
   @check_is_draft()
   if @current.origin is :adopted(_) { fail Refusal.already_amended }
-  @apply(change, :clerk(clerk), now)
 }
 
 pub fn Minutes.propose(

@@ -7,6 +7,7 @@ import server/verbs { Verbs }
 import ./minutes { Approval, Minutes, Version }
 import ./paging { Listing, listing, Paging }
 import ./refusals
+import ./respelling { Respelling }
 import ./state { database, State }
 import ./wording { ChangeRequest, Passage, PassageText }
 
@@ -19,6 +20,7 @@ pub fn add_routes(edit router: http.Router<Text>) {
   })
 
   router.write("POST /meetings/:meeting/minutes/revisions", revise)
+  router.write("POST /meetings/:meeting/minutes/respellings", respell)
   router.read("GET /meetings/:meeting/minutes", show)
   router.read("GET /meetings/:meeting/minutes/versions", list_versions)
   router.read("GET /meetings/:meeting/minutes/versions/:number", show_version)
@@ -110,6 +112,25 @@ fn revise(clerk: Staff<Text>, request: Request, meeting: Str, input: ChangeReque
     save_revised(edit state, meeting, minutes)
     Created(find(state, meeting)).respond()
   })
+}
+
+fn respell(clerk: Staff<Text>, request: Request, meeting: Str, input: Respelling) -> Response {
+  database.write(request, clerk, (state, tx) => {
+    save_respelled(edit state, meeting, input, tx.user_id, tx.now)
+    Created(find(state, meeting)).respond()
+  })
+}
+
+fn save_respelled(
+  edit state: State,
+  meeting: Str,
+  respelling: Respelling,
+  clerk: Str,
+  now: Moment,
+) {
+  var minutes = error.found(state.minutes.get(meeting))
+  minutes.respell(respelling, clerk, now) catch e { fail refusals.of_respelling(e) }
+  save_revised(edit state, meeting, minutes)
 }
 
 // Saves a clerk's new version, unless that would outdate an open amendment.

@@ -7,6 +7,17 @@ import ./roll { Miscount }
 
 pub fn of(refusal: Refusal) -> Error { error.conflict("{refusal.message}", code: "{refusal}") }
 
+// Two of the usual messages would mislead here.
+pub fn of_respelling(refusal: Refusal) -> Error {
+  message: Literal = match refusal {
+    :no_change => "nothing in these minutes matches that"
+    :bad_length => "a passage has at most 20,000 bytes of text, and minutes 1,000,000"
+    else => refusal.message
+  }
+
+  error.conflict("{message}", code: "{refusal}")
+}
+
 // Why a rectification can't be made to a vote.
 pub table VoteFault | message: Literal {
   nobody_seated     | "nobody was seated then"

@@ -1,5 +1,6 @@
 // The wording of a set of minutes, as a list of passages, and changes to it.
 import json { Json }
+import ./respelling { Respelling }
 
 const max_passages = 5_000
 const max_bytes = 1_000_000
@@ -107,4 +108,27 @@ pub spec fn Change.turns(self, before: [Passage], after: [Passage]) -> Bool {
     and after[..head.size] == head
     and after[head.size + @wording.size..] == tail
     and every i in 0..@wording.size { after[head.size + i].text == @wording[i] }
+}
+
+// `last_id` is the last that has now been given out.
+pub data Respelled { passages: List<Passage>, last_id: Int }
+
+// Returns none if a passage or the whole would be too long. Those that change get the ids that
+// follow `last_id`.
+pub fn respelled(passages: [Passage], respelling: Respelling, last_id: Int) -> Respelled? {
+  var after = List<Passage>(), id = last_id, bytes = 0
+  for passage in passages {
+    text = try PassageText.of(respelling.applied_to(passage.text))
+    bytes += text.size
+    if bytes > max_bytes { return none }  // Going on could build 100 MB.
+
+    if text == passage.text {
+      after.push(passage)
+    } else {
+      id += 1
+      after.push(Passage { id, text })
+    }
+  }
+
+  Respelled { passages: after, last_id: id }
 }
