@@ -5,10 +5,10 @@ import server/access_test { Customer }
 import server/request_search
 import server/scenarios { Reply }
 import ./council {
-  add_meeting, add_member, rectification_json, amend, change, clerk, correct, drafted_meeting,
-  member_json, minutes_of, motion, on_approval, on_approval_lapsing, on_proposal, revise_draft,
-  seat_council, send_rectification, send_respelling, set_terms, status_of, vote, vote_json,
-  with_server, wording_of,
+  add_meeting, add_member, draft, rectification_json, amend, change, clerk, correct,
+  drafted_meeting, member_json, minutes_of, motion, on_approval, on_approval_lapsing, on_proposal,
+  respelling_json, revise_draft, seat_council, send_rectification, send_respelling, set_terms,
+  status_of, vote, vote_json, with_server, wording_of,
 }
 import ./roll { Roll }
 
@@ -208,6 +208,52 @@ test "whatever fails, a rectification is saved whole, and only once" {
 
     expect sender.post("/rectifications", body).status() == 201
     expect clerk().get("/rectifications").int_at("items.size") == 1
+  })
+}
+
+test "a respelling isn't saved along with a rival, an amendment or the final vote" {
+  with_server(() => {
+    council = seat_council()
+    meeting = drafted_meeting("2027-01-04")
+    rival = each(0..3)
+    winner = only_winner(i => {
+      if i == 0 { return send_respelling(meeting, "Paid", "Spent") }
+      match rival {
+        0 => send_respelling(meeting, "Paid", "Owed")
+        1 => amend(council.ann, meeting, change("strike", 2))
+        else => vote(meeting, on_approval(meeting, 1), council.ayes())
+      }
+    })
+
+    expect (wording_of(meeting)[1] == "Spent $50.") == (winner == 0)
+  })
+}
+
+test "when two words of a passage are respelled at once, neither change is lost" {
+  with_server(() => {
+    meeting = drafted_meeting("2027-01-04")
+    (from, to) = (["Paid", "50"], ["Spent", "60"])
+    _ = simulate(only: [], () => tasks.map_index(2, i => send_respelling(meeting, from[i], to[i])))
+    expect wording_of(meeting) == ["Opened.", "Spent $60.", "Closed."]
+    expect minutes_of(meeting).int_at("current.version") == 3
+  })
+}
+
+test "whatever fails, a respelling is saved whole, and only once" {
+  with_server(() => {
+    meeting = add_meeting("2027-01-04")
+    _ = draft(meeting, ["Lee came.", "Lee left."])
+    (path, body) = ("/meetings/{meeting}/minutes", respelling_json("Lee", "Jo Lee"))
+    sender = clerk().with_header("idempotency-key", "k")
+
+    reply = simulate(() => sender.post("{path}/respellings", body))
+    versions = clerk().get("{path}/versions").int_at("items.size")
+    if reply.end is :status(201) { expect versions == 2 }
+    name = if versions == 1 { "Lee" } else { "Jo Lee" }
+    expect wording_of(meeting) == ["{name} came.", "{name} left."]
+
+    expect sender.post("{path}/respellings", body).int_at("current.version") == 2
+    expect wording_of(meeting) == ["Jo Lee came.", "Jo Lee left."]
   })
 }
 

@@ -6,7 +6,7 @@ import server/scenarios { Reply, kill, start }
 import ./council {
   add_meeting, amend, change, clerk, correct, Council, drafted_meeting, minutes_of,
   on_approval_lapsing, on_proposal, revise_draft, seat_council, add_member, send_rectification,
-  set_clock, status_of, texts_at, vote, with_server,
+  send_respelling, set_clock, status_of, texts_at, vote, with_server,
 }
 import ./roll { Roll }
 
@@ -25,6 +25,8 @@ const dates: List<Text> = ["2026-12-07", "2027-01-04", "2027-02-01", "2027-03-01
 
 type Step =
   | revise(Edit, Pick)
+  // of the first word of this passage, or else of a part of that word
+  | respell(Pick, Bool)
   // with whether it's a correction, and the meeting day it's sent on
   | propose(Edit, Pick, Bool, Month)
   | decide(Pick, Month, Tally)
@@ -157,6 +159,21 @@ fn Model.revise(edit self, world: World, how: Edit, pick: Pick) {
     @history.push(it)
   }
 }
+
+// The word is only ever at the start of a passage, and its new spelling hasn't been used before.
+fn Model.respell(edit self, world: World, pick: Pick, is_whole_word: Bool) {
+  before = @now()
+  word = first_word(before[pick % before.size])
+  (from, to) = (if is_whole_word { word } else { word[1..] }, @new_text().replace(" ", ""))
+  reply = send_respelling(world.meetings[1], from, to)
+  texts = before.map(text => if first_word(text) == from { to + text[from.size..] } else { text })
+  is_clerks = @approved_in is none and @last_adopted_in is none
+  is_contested =
+    @proposals.any(proposed => @status(proposed) == "open" and not texts.has(proposed.old_text))
+  if agrees(reply, is_clerks and not is_contested and texts != before) { @history.push(texts) }
+}
+
+fn first_word(text: Str) -> Str { text.cut(' ').0.trim_suffix(".") }
 
 fn Model.propose(
   edit self,
@@ -368,6 +385,7 @@ test "the server agrees with a plain model of the minutes" (steps: Steps) with s
     for step in steps {
       match step {
         :revise(how, pick) => model.revise(world, how, pick)
+        :respell(pick, is_whole_word) => model.respell(world, pick, is_whole_word)
         :propose(how, pick, is_correction, month) =>
           model.propose(world, how, pick, is_correction, month)
         :decide(pick, month, tally) => model.decide(world, pick, month, tally)
