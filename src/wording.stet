@@ -116,8 +116,23 @@ pub data Respelled { passages: List<Passage>, last_id: Int }
 // Returns none if a passage or the whole would be too long. Those that change get the ids that
 // follow `last_id`.
 pub fn respelled(passages: [Passage], respelling: Respelling, last_id: Int) -> Respelled? {
+  // Only the passages that change have new ids, and they don't clash.
+  claim if result is some(made) {
+    last_id <= made.last_id and every passage in made.passages {
+      passages.has(passage) or last_id < passage.id <= made.last_id
+    }
+  }
+
+  claim if result is some(made) and has_ids_up_to(passages, last_id) {
+    has_ids_up_to(made.passages, made.last_id)
+  }
+
   var after = List<Passage>(), id = last_id, bytes = 0
-  for passage in passages {
+  for at, passage in passages {
+    invariant after.size == at and last_id <= id
+    invariant every i in 0..at { after[i] == passages[i] or last_id < after[i].id <= id }
+    invariant if has_ids_up_to(passages, last_id) { has_ids_up_to(after, id) }
+
     text = try PassageText.of(respelling.applied_to(passage.text))
     bytes += text.size
     if bytes > max_bytes { return none }  // Going on could build 100 MB.
