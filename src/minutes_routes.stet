@@ -4,7 +4,7 @@ import json { Json }
 import time { Date }
 import server/http { Created, Reply, Request, Response, SignedIn, Staff }
 import server/verbs { Verbs }
-import ./minutes { Approval, Minutes, Version }
+import ./minutes { Approval, Minutes, Origin, Version }
 import ./paging { Listing, listing, Paging }
 import ./refusals
 import ./respelling { Respelling }
@@ -128,6 +128,17 @@ fn save_respelled(
   clerk: Str,
   now: Moment,
 ) {
+  claim if fails { identical(state, old state) }
+  claim if succeeds {
+    (old state).minutes.row(meeting) is some(was)
+      and state.minutes.row(meeting) is some(saved)
+      and wording.respells(respelling, was.current.passages, saved.current.passages)
+      and saved.current.number == was.current.number + 1
+      and saved.current.origin == Origin.clerk(clerk)
+      and saved.approval == was.approval
+      and state.only_adds_version(old state, meeting, saved.current)
+  }
+
   var minutes = error.found(state.minutes.get(meeting))
   minutes.respell(respelling, clerk, now) catch e { fail refusals.of_respelling(e) }
   save_revised(edit state, meeting, minutes)

@@ -329,6 +329,16 @@ pub fn State.save_version(edit self, meeting_id: Str, take minutes: Minutes) {
   @minutes.put(meeting_id, minutes)
 }
 
+// Whether this differs from `before` only in these minutes, and in having this version of them.
+pub spec fn State.only_adds_version(self, before: State, meeting_id: Text, added: Version) -> Bool {
+  key = (meeting_id, added.number)
+  identical(self, State { ..before, minutes: @minutes, versions: @versions })
+    and @minutes.differs_only_at(before.minutes, meeting_id)
+    and @versions.differs_only_at(before.versions, key)
+    and before.versions.row(key) is none
+    and @versions.row(key) == added
+}
+
 // Returns the id of the member whose token has this hash.
 pub fn State.token_holder(self, hash: Str) -> Text? {
   claim every id: Text { (result == id) == (@token_hashes.row(id) == hash) }

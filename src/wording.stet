@@ -116,6 +116,8 @@ pub data Respelled { passages: List<Passage>, last_id: Int }
 // Returns none if a passage or the whole would be too long. Those that change get the ids that
 // follow `last_id`.
 pub fn respelled(passages: [Passage], respelling: Respelling, last_id: Int) -> Respelled? {
+  claim if result is some(made) { respells(respelling, passages, made.passages) }
+
   // Only the passages that change have new ids, and they don't clash.
   claim if result is some(made) {
     last_id <= made.last_id and every passage in made.passages {
@@ -129,7 +131,7 @@ pub fn respelled(passages: [Passage], respelling: Respelling, last_id: Int) -> R
 
   var after = List<Passage>(), id = last_id, bytes = 0
   for at, passage in passages {
-    invariant after.size == at and last_id <= id
+    invariant respells(respelling, passages[..at], after) and last_id <= id
     invariant every i in 0..at { after[i] == passages[i] or last_id < after[i].id <= id }
     invariant if has_ids_up_to(passages, last_id) { has_ids_up_to(after, id) }
 
@@ -146,4 +148,13 @@ pub fn respelled(passages: [Passage], respelling: Respelling, last_id: Int) -> R
   }
 
   Respelled { passages: after, last_id: id }
+}
+
+// Whether `after` is `before` with each match respelled, and no other change. A passage whose words
+// are the same has the same id.
+pub spec fn respells(respelling: Respelling, before: [Passage], after: [Passage]) -> Bool {
+  after.size == before.size and every at in 0..before.size {
+    after[at].text == respelling.spelled_from(before[at].text, 0)
+      and (after[at].text != before[at].text or after[at] == before[at])
+  }
 }
