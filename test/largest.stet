@@ -1,6 +1,6 @@
 // Takes the longest minutes that are allowed through every stage on the built server, with a
 // council of 1,000, and then reads them back after a kill. It also lapses as many amendments as one
-// request can name, and makes the largest rectification.
+// request can name, and makes the largest rectification and the largest respellings.
 import exec
 import json { Json }
 import settings
@@ -85,6 +85,27 @@ fn lapse_many(clerk: web.Client, members: [Text]) {
   if last.status != "lapsed" { panic("an amendment didn't lapse") }
 }
 
+// Drafts minutes that have this many copies of a passage, and expects each to become `expected`.
+fn respell_all(clerk: web.Client, count: Size, text: Str, from: Str, to: Str, expected: Str) {
+  path: Url = "/meetings/{add_meeting(clerk, "2025-05-05")}/minutes"
+  draft = json.object().put("passages", List.filled(count, text)).finish()
+  _ = clerk.post_json<Minutes>(path, draft)
+  respelling = json.object().put("from", from).put("to", to).finish()
+  passages = clerk.post_json<Minutes>("{path}/respellings", respelling).current.passages
+  if passages.size != count or passages.any(passage => passage.text != expected) {
+    panic("a respelling went wrong")
+  }
+}
+
+fn respell_longest(clerk: web.Client) {
+  // Each of the 1,000,000 bytes is a match.
+  respell_all(clerk, 5_000, "\u{1}".repeat(200), "\u{1}", "\u{2}", "\u{2}".repeat(200))
+
+  // The longest name is at nearly every offset, but stands by itself only at a passage's end.
+  (run, from, to) = ("a".repeat(19_599), "a".repeat(400), "b".repeat(400))
+  respell_all(clerk, 50, "{run} {from}", from, to, "{run} {to}")
+}
+
 // It names 1,000 votes and 20 members, and its rolls come to nearly the 8 MB that it may have.
 fn largest_rectification(clerk: web.Client, members: [Text]) -> Rectification {
   path: Url = "/meetings/{add_meeting(clerk, "2025-04-07")}/votes"
@@ -157,5 +178,6 @@ fn main() {
   if not member.get_json<Vote>("/votes/{wanted.void[0]}").void { panic("a vote isn't void") }
 
   lapse_many(clerk, members)
+  respell_longest(clerk)
   if exec.stop(server, :term, 10s) is not :exited(0) { panic("the server didn't stop cleanly") }
 }
