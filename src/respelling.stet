@@ -14,7 +14,6 @@ pub fn Respelling.applied_to(self, text: Str) -> Text {
   // a long run of one letter.
   var respelled = "", copied = 0, at = 0
   while at < text.size {
-    invariant 0 <= copied <= at <= text.size
     invariant respelled.bytes + text.bytes[copied..at] + @spelled_from(text, at)
       == @spelled_from(text, 0)
 

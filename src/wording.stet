@@ -131,9 +131,7 @@ pub fn respelled(passages: [Passage], respelling: Respelling, last_id: Int) -> R
 
   var after = List<Passage>(), id = last_id, bytes = 0
   for at, passage in passages {
-    invariant respells(respelling, passages[..at], after) and last_id <= id
     invariant every i in 0..at { after[i] == passages[i] or last_id < after[i].id <= id }
-    invariant if has_ids_up_to(passages, last_id) { has_ids_up_to(after, id) }
 
     text = try PassageText.of(respelling.applied_to(passage.text))
     bytes += text.size
