@@ -42,6 +42,7 @@ Anyone who is signed in may read everything. Amendments and corrections come fro
 | `GET /meetings`, `/meetings/:id` | The latest comes first |
 | `POST /meetings/:id/minutes` | `passages`, a list of texts |
 | `POST …/minutes/revisions` | A clerk's change to a draft, which applies at once |
+| `POST …/minutes/respellings` | `from` and `to`, to respell a name throughout a draft |
 | `POST …/minutes/amendments`, `…/minutes/corrections` | A member's proposed change to a draft, or to approved minutes |
 | `GET …/minutes` | `status` (`draft`, `approved` or `corrected`), `approval`, `current` and, once corrected, `original` |
 | `GET …/minutes/versions`, `…/versions/:number` | Each version, with the clerk or the vote that made it |
@@ -54,6 +55,8 @@ Anyone who is signed in may read everything. Amendments and corrections come fro
 A list has `items` and `next`, and takes `?limit=` (up to 200) and `?from=` with the last page's `next`. A refusal has an `error` code and a `message`. A write that repeats an `Idempotency-Key` header within a day isn't done twice.
 
 **A change** has an `action` (`replace`, `strike`, `insert_before` or `insert_after`), the id of a `passage`, and unless it's a strike, `wording`, a list of new passages. A passage keeps its id when it moves, and gets a new one when it's reworded. So a change whose passage has been reworded or struck is refused with 409 `outdated`, both when it's sent and when a vote would adopt it. Its author can propose it again against the new wording. A clerk can't bring that about: a revision that replaces or strikes a passage gets 409 `amendments_open` while an open amendment names it, though inserting beside it is allowed.
+
+**A respelling** puts `to` in place of each match of `from`, in one new version with the clerk's name on it. Each has 1 to 400 bytes and isn't blank, and the two differ. A match is exact, in case and accents too, and has no letter, combining mark or decimal digit just before or after it in the old wording. Each passage is searched once, from its start, and one with no match keeps its id. It gets 409 `no_change` if nothing matches, and `bad_length` if a passage or the minutes would become too long. As with a revision, it gets 409 `already_approved` on approved minutes, `already_amended` once an amendment has been adopted, and `amendments_open` if it would reword a passage that an open amendment names.
 
 **A vote's** `subject` is a `proposal` or an `approval`, as above, or any other business, as in `{"type": "motion", "text": "…"}`. Its `roll` lists members' ids under `for`, `against`, `abstaining` and `absent`. Unless it has just the members seated on the meeting's date, once each, it gets 422, which names a `member` at fault. It carries if more are for than against, and over half of the seated members are present. A tie is lost.
 
@@ -74,7 +77,7 @@ A list has `items` and `next`, and takes `?limit=` (up to 200) and `?from=` with
 - All that a rectification lists was done with it, and it changes no wording, version or approval. No vote that made a version or approved minutes is void. Just which other votes can be voided is only tested.
 - A vote carries just as described above. Minutes are approved only by a vote that carried on their current version, and a vote that carries on a proposal or an approval takes effect.
 - Minutes aren't approved while an amendment is `open`, unless that vote names it as lapsing, and none is open afterward.
-- A proposal that has had no vote, or only void ones, loses its passage only to one that's adopted, and never to a clerk's revision.
+- A proposal that has had no vote, or only void ones, loses its passage only to one that's adopted, and never to a clerk's revision or respelling.
 - A vote, carried or lost, names as lapsing only open amendments to its minutes, once each, and never one that was sent before its date began.
 - No vote on a draft, carried or lost, is dated after the vote that approved it, unless it's void.
 - Approved minutes change only by a correction that carried at a meeting dated after the one that approved them. Corrections are proposed and voted on only once minutes are approved, and amendments only before.
@@ -89,6 +92,8 @@ A list has `items` and `next`, and takes `?limit=` (up to 200) and `?from=` with
 **Proved of the functions that the routes call.** That a route passes on what it was sent, and sends back the answer, is only tested.
 - `voting.enter` doesn't refuse a vote that's dated today or earlier, counts the one or more members who were seated, and would be in order if it carried. That includes an approval that names each open amendment as lapsing, if they all came too late. It saves the vote's subject and roll as given.
 - `rectifying.rectify` saves the reason and the three lists as given.
+- A respelling that's saved replaces each match and changes no other words. The passages keep their order, and one whose words are the same keeps its id. Which characters count as letters, marks and digits is only tested.
+- It adds exactly one version, with the clerk's name, to just that meeting's minutes, and changes nothing else in the register. One that's refused changes nothing.
 - A proposal has the kind, action, passage and wording that were asked for.
 - The view of the minutes has their `status`, their current passages and, once they're corrected, those of the approved version as `original`.
 - A proposal's view is `adopted` or `rejected` just as its vote went, leaving out any that's void. With no such vote, it's `lapsed` if the vote that approved the minutes named it, and shows that vote. Any other is `open` if its passage is unchanged, and otherwise `outdated`.
@@ -99,4 +104,4 @@ A list has `items` and `next`, and takes `?limit=` (up to 200) and `?from=` with
 
 **Checked by the compiler:** only src/state.stet and its parts can read the tokens' hashes, and the only other module that may look one up is src/access.stet. No walk over a table copies its rows with `value`, `values`, `to_list` or `to_map`.
 
-**Only tested:** that a valid rectification is accepted, and which refusal any other gets, that other valid requests are accepted and saved as sent, what other replies show, who may read, telling clerks and members by their tokens, that a token isn't saved, logged or usable once revoked, that no reply tells another member whether it still works, that a vote with nobody seated is refused, and the size limits. The tests include a plain model, races, crashes and disk faults, a bad change for each rule to refuse, and on the built server, the longest minutes, the largest rectification and an approval that lapses 6,400 amendments. slow/long_history.stet, which is run by hand, changes and rectifies the seats after 40,000 votes of a council of 1,000.
+**Only tested:** that a valid rectification or respelling is accepted, and which refusal any other gets, that other valid requests are accepted and saved as sent, what other replies show, who may read, telling clerks and members by their tokens, that a token isn't saved, logged or usable once revoked, that no reply tells another member whether it still works, that a vote with nobody seated is refused, and the size limits. The tests include a plain model, races, crashes and disk faults, a bad change for each rule to refuse, and on the built server, the longest minutes and their respelling, the largest rectification and an approval that lapses 6,400 amendments. slow/long_history.stet, which is run by hand, changes and rectifies the seats after 40,000 votes of a council of 1,000.
