@@ -71,34 +71,47 @@ A list has `items` and `next`, and takes `?limit=` (up to 200) and `?from=` with
 
 ## How sure it is
 
-**Proved for every route** that saves, including any that's added later (src/rules.stet and src/invariants.stet):
-- Each vote that isn't void counts every member seated on its date once, and nobody else, and no later change to the seats makes that false. It keeps the date of its meeting.
-- A vote's roll is replaced, or the vote voided, only by a rectification that it then lists, and that has the clerk and the time of the change. Every roll that it has had is still stored, on the vote or on one of those. A void vote never changes again, and nothing else about any vote changes, including whether it carried.
-- All that a rectification lists was done with it, and it changes no wording, version or approval. No vote that made a version or approved minutes is void. Just which other votes can be voided is only tested.
-- A vote carries just as described above. Minutes are approved only by a vote that carried on their current version, and a vote that carries on a proposal or an approval takes effect.
-- Minutes aren't approved while an amendment is `open`, unless that vote names it as lapsing, and none is open afterward.
-- A proposal that has had no vote, or only void ones, loses its passage only to one that's adopted, and never to a clerk's revision or respelling.
-- A vote, carried or lost, names as lapsing only open amendments to its minutes, once each, and never one that was sent before its date began.
+**Proved for every route** that saves, including any that's added later (src/rules.stet and src/invariants.stet).
+
+Votes:
+- Each vote that isn't void has its meeting's date, and counts every member seated on that date once, and nobody else. No later change to the seats makes that false.
+- A vote carries just as described above, and one that carries on a proposal or an approval takes effect.
+- A vote isn't entered before its date has begun somewhere on Earth. A vote on a meeting's minutes isn't dated before that meeting, and if it carries, it isn't dated before the vote that adopted the wording that it acts on.
 - No vote on a draft, carried or lost, is dated after the vote that approved it, unless it's void.
+
+Rectifications:
+- Only a rectification replaces a vote's roll or voids the vote. The vote then lists that rectification, which says who made it and when. Every earlier roll is kept.
+- Nothing else about a vote ever changes, including whether it carried, and a void vote never changes again.
+- A rectification does all that it lists, and changes no wording, version or approval.
+- A vote that changed or approved minutes is never void. Just which other votes can be voided is only tested.
+
+Amendments, approval and corrections:
+- A proposal quotes a passage of the version that it was written against. It's adopted only if that passage has stood unchanged ever since, and it makes just its own change. From then on, only votes change those minutes.
+- While a proposal waits for its vote, only another proposal's adoption can reword or strike its passage. A clerk's revision or respelling can't.
+- Minutes are approved only by a vote that carried on their current version. That vote has to name each open amendment as lapsing, so none is left open.
+- An approval, carried or lost, names as lapsing only open amendments to those minutes, once each. None was sent before 10:00 UTC on the day before the meeting at which that vote is entered.
 - Approved minutes change only by a correction that carried at a meeting dated after the one that approved them. Corrections are proposed and voted on only once minutes are approved, and amendments only before.
-- A proposal quotes a passage of the version that it names. If it's adopted, it makes just its own change, and that passage was in every version from that one until then, with the same id and words. After that, only votes change those minutes.
+
+The record:
+- Every version is stored. They're numbered from 1 with no gaps, and the last is the current one.
+- No version, proposal or rectification is ever edited or removed, and no vote, member or meeting is removed.
 - No two passages of a version share an id, and once a passage is reworded or struck, its id never comes back.
-- Versions are numbered from 1 with no gaps, each was current when it was stored, and the last is the current one. No version, proposal or rectification is ever edited or removed, and no vote, member or meeting is removed.
-- A vote isn't entered before its day has begun somewhere, or with a date before the meeting whose minutes it's on. If it's on minutes and carries, it isn't dated before the vote that adopted their current wording.
 - No name that a member has had is lost. A change of name adds the old one to their former names, with its time and its clerk, and nothing else adds, edits or removes one.
-- Only clerks change members, tokens, meetings, minutes and votes, or make rectifications, and a proposal is saved only for the seated member who sent it.
+
+Who may write:
+- Only clerks change members, tokens, meetings, minutes and votes, or make rectifications. A proposal is saved only in the name of the seated member whose token sent it.
 - A proposal has the time at which it was saved, and isn't saved if it takes its member past their monthly allowance (NOTES.md). Working out its size and its month is only tested.
 
 **Proved of the functions that the routes call.** That a route passes on what it was sent, and sends back the answer, is only tested.
-- `voting.enter` doesn't refuse a vote that's dated today or earlier, counts the one or more members who were seated, and would be in order if it carried. That includes an approval that names each open amendment as lapsing, if they all came too late. It saves the vote's subject and roll as given.
-- `rectifying.rectify` saves the reason and the three lists as given.
-- A respelling that's saved replaces each match and changes no other words. The passages keep their order, and one whose words are the same keeps its id. Which characters count as letters, marks and digits is only tested.
-- It adds exactly one version, with the clerk's name, to just that meeting's minutes, and changes nothing else in the register. One that's refused changes nothing.
+- A proper vote is accepted. That's one that's dated today or earlier, counts the one or more members who were seated, and could take effect if it carried. It may be an approval that lapses every open amendment, if they all came too late.
+- A vote is saved with the subject and roll that were given, and a rectification with the reason and the three lists.
 - A proposal has the kind, action, passage and wording that were asked for.
-- The view of the minutes has their `status`, their current passages and, once they're corrected, those of the approved version as `original`.
-- A proposal's view is `adopted` or `rejected` just as its vote went, leaving out any that's void. With no such vote, it's `lapsed` if the vote that approved the minutes named it, and shows that vote. Any other is `open` if its passage is unchanged, and otherwise `outdated`.
+- A respelling that's saved replaces each match and changes no other words. The passages keep their order, and one whose words are the same keeps its id. Which characters count as letters, marks and digits is only tested.
+- A respelling adds exactly one version, with the clerk's name, to just that meeting's minutes, and changes nothing else in the register. One that's refused changes nothing.
+- Minutes are shown with their true `status` and current passages. Once they're corrected, `original` has the passages that were approved.
+- A proposal is shown as `adopted` or `rejected` just as its vote went, leaving out any vote that's void. With no such vote, it's shown as `lapsed`, with the approval as its vote, if that named it. Otherwise it's `open` if its passage is unchanged, and `outdated` if not.
 
-**Where the proofs stop.** They trust the library's store, and say nothing of a request that panics or runs out of time, memory or disk. What they say of the whole history assumes a register that began empty, and has only been changed under these rules. Data from before a rule was added isn't checked against it.
+**Where the proofs stop.** Which meeting took a vote, and how each member voted, rest on the clerk's word. In particular, a vote may be dated before the proposal or the clerk's version that it's on was written. The proofs trust the library's store, and say nothing of a request that panics or runs out of time, memory or disk. What they say of the whole history assumes a register that began empty, and has only been changed under these rules. Data from before a rule was added isn't checked against it.
 
 **Checked as it runs:** each write is also tested against the named rules in src/rules.stet, and saves nothing if it breaks one. That a proposal has only one vote that isn't void is checked on every write, and isn't proved.
 
