@@ -39,9 +39,12 @@ pub fn set_terms(member: Councillor, terms: Str) -> Reply {
 }
 
 // Returns the new meeting's id.
-pub fn add_meeting(date: Str) -> Text {
-  body = json.object().put("date", date).put("title", "Regular meeting").finish()
-  clerk().post("/meetings", body).text_at("id")
+pub fn add_meeting(date: Str, title: Str = "Regular meeting") -> Text {
+  clerk().post("/meetings", meeting_json(date, title)).text_at("id")
+}
+
+pub fn meeting_json(date: Str, title: Str) -> Text {
+  json.object().put("date", date).put("title", title).finish()
 }
 
 pub data Council { ann: Councillor, bo: Councillor, cy: Councillor }
@@ -185,14 +188,24 @@ pub fn quarter_with_draft(passages: [Str]) -> Quarter {
     cy: add_member("Cy", terms),
   }
 
-  january = add_meeting("2026-01-05")
+  january = add_meeting("2026-01-05", "January")
   expect draft(january, passages).status() == 201
   Quarter {
     council,
     january,
-    february: add_meeting("2026-02-02"),
-    march: add_meeting("2026-03-02"),
+    february: add_meeting("2026-02-02", "February"),
+    march: add_meeting("2026-03-02", "March"),
   }
 }
 
+pub data Spring { council: Council, january: Text, february: Text, march: Text, april: Text }
+
+// Goes on from the first quarter to 2026-04-10, when a fourth meeting has been held.
+pub fn spring() -> Spring {
+  Quarter { council, january, february, march } = first_quarter()
+  set_clock("2026-04-10T12:00:00Z")
+  Spring { council, january, february, march, april: add_meeting("2026-04-06", "April") }
+}
+
+pub fn later_opening() -> Text { change("replace", 1, ["Opened at 8."]) }
 pub fn dearer_tea() -> Text { change("replace", 2, ["Paid $60 for tea."]) }
