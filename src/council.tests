@@ -77,11 +77,13 @@ pub fn rectification_json(
   rolls: [(Text, Roll)] = [],
   void: [Text] = [],
   seats: [(Text, Str)] = [],
+  disputed: [Text] = [],
   reason: Str = "Misheard",
 ) -> Text {
   true_rolls = rolls.map(((id, roll)) => json.object().put("vote", id).put("roll", roll).finish())
   true_terms = seats.map(((id, terms)) => "\{\"member\":{json.quote(id)},\"terms\":{terms}}")
-  lists = "\"rolls\":[{true_rolls.join(",")}],\"seats\":[{true_terms.join(",")}]"
+  var lists = "\"rolls\":[{true_rolls.join(",")}],\"seats\":[{true_terms.join(",")}]"
+  if not disputed.is_empty() { lists.add(",\"disputed\":{json.encode(disputed)}") }
   "\{\"reason\":{json.quote(reason)},\"void\":{json.encode(void)},{lists}}"
 }
 
@@ -89,8 +91,9 @@ pub fn send_rectification(
   rolls: [(Text, Roll)] = [],
   void: [Text] = [],
   seats: [(Text, Str)] = [],
+  disputed: [Text] = [],
 ) -> Reply {
-  clerk().post("/rectifications", rectification_json(rolls, void, seats))
+  clerk().post("/rectifications", rectification_json(rolls, void, seats, disputed))
 }
 
 pub fn draft(meeting: Str, passages: [Str]) -> Reply {

@@ -19,7 +19,7 @@ type Tally = majority | with_abstention | unanimous | tied | no_quorum | miscoun
 type Naming = nothing | all_open | latest_open | one_more(Pick)
 
 // What a rectification of Di's seat does about the votes that it touches.
-type Mending = recount_all | void_all | void_latest | miss_latest
+type Mending = recount_all | void_all | void_latest | dispute_latest | miss_latest
 
 const dates: List<Text> = ["2026-12-07", "2027-01-04", "2027-02-01", "2027-03-01"]
 
@@ -35,6 +35,7 @@ type Step =
   | approve(Pick, Month, Tally, Naming)
   | recount(Pick, Tally)
   | void(Pick)
+  | dispute(Pick)
   | propose_and_reject(Edit, Pick, Month)
   // of Di, from this month on
   | reseat(Month, Mending)
@@ -60,6 +61,7 @@ data Entered {
   tally: Tally,
   has_di: Bool,
   is_void: Bool = false,
+  is_disputed: Bool = false,
   rectifications: List<Text> = [],
 }
 
@@ -260,16 +262,24 @@ fn Model.can_void(self, entered: Entered) -> Bool {
 }
 
 // The votes are given by their positions.
-fn Model.rectify(edit self, world: World, rolls: [(Int, Tally)], void: [Int], new_seat: Month?) {
+fn Model.rectify(
+  edit self,
+  world: World,
+  rolls: [(Int, Tally)] = [],
+  void: [Int] = [],
+  disputed: [Int] = [],
+  new_seat: Month? = none,
+) {
   di_from: Int = new_seat else @di_from
   terms = if new_seat is some(month) { "[\{\"from\":\"{dates[month]}\"}]" } else { "" }
   seats: List<(Text, Str)> = if new_seat is none { [] } else { [(world.di, terms)] }
   true_rolls =
     rolls.map(((at, tally)) => (copy @votes[at].id, world.roll(tally, @votes[at].month >= di_from)))
-  reply = send_rectification(true_rolls, void.map(at => @votes[at].id), seats)
+  reply = send_rectification(true_rolls, @ids_at(void), seats, @ids_at(disputed))
 
   var votes = copy @votes
   for at in void { votes[at].is_void = true }
+  for at in disputed { votes[at].is_disputed = true }
   for (at, tally) in rolls {
     votes[at].tally = tally
     votes[at].has_di = votes[at].month >= di_from
@@ -285,14 +295,16 @@ fn Model.rectify(edit self, world: World, rolls: [(Int, Tally)], void: [Int], ne
   })
 
   adds_up = votes.all(it => it.is_void or it.has_di == (it.month >= di_from))
-  if not agrees(reply, can_recount and adds_up and void.all(at => @can_void(@votes[at]))) { return }
+  can_mark = void.all(at => @can_void(@votes[at])) and disputed.all(at => not @votes[at].is_void)
+  if not agrees(reply, can_recount and adds_up and can_mark) { return }
 
+  expect reply.json_at("disputed") == json.encode(@ids_at(disputed))
   for entry, (at, _) in rolls {
     was = world.roll(@votes[at].tally, @votes[at].has_di)
     expect reply.json_at("rolls.{entry}.was") == json.encode(was)
   }
 
-  for at in rolls.map(entry => entry.0) + void {
+  for at in rolls.map(entry => entry.0) + void + disputed {
     votes[at].rectifications.push(reply.text_at("id"))
   }
 
@@ -304,6 +316,8 @@ fn Model.rectify(edit self, world: World, rolls: [(Int, Tally)], void: [Int], ne
   @di_from = di_from
   @rectifications.push(reply)
 }
+
+fn Model.ids_at(self, positions: [Int]) -> List<Text> { positions.map(at => @votes[at].id) }
 
 // `pick` counts back from the latest vote.
 fn Model.vote_at(self, pick: Pick) -> Int? {
@@ -318,11 +332,15 @@ fn Model.reseat(edit self, world: World, from: Month, mending: Mending) {
   recounted = match mending {
     :recount_all => touched.size
     :void_all => 0
-    :void_latest | :miss_latest => max(touched.size - 1, 0)
+    :void_latest | :dispute_latest | :miss_latest => max(touched.size - 1, 0)
   }
 
   rolls = touched[..recounted].map(at => (at, @votes[at].tally))
-  @rectify(world, rolls, if mending is :miss_latest { [] } else { touched[recounted..] }, from)
+  match mending {
+    :miss_latest => @rectify(world, rolls, new_seat: from)
+    :dispute_latest => @rectify(world, rolls, disputed: touched[recounted..], new_seat: from)
+    else => @rectify(world, rolls, void: touched[recounted..], new_seat: from)
+  }
 }
 
 data ShownPassage is json.Json { text: Text }
@@ -345,6 +363,9 @@ fn Model.compare(self, world: World) {
     expect texts_at(shown, "original") == @history[@approved_version - 1]
   }
 
+  disputed = @votes.filter(entered => entered.is_disputed and not entered.is_void)
+  expect shown.json_at("disputed_votes") == json.encode(disputed.map(entered => entered.id))
+
   for at, texts in @history {
     body = clerk().get("/meetings/{meeting}/minutes/versions/{at + 1}").body
     expect json.decode<ShownVersion>(body).passages.map(passage => passage.text) == texts
@@ -361,6 +382,7 @@ fn Model.compare(self, world: World) {
     expect seen.json_at("roll") == json.encode(world.roll(entered.tally, entered.has_di))
     expect seen.json_at("carried") == "{entered.tally.wins()}"
     expect seen.json_at("void") == "{entered.is_void}"
+    expect seen.json_at("disputed") == "{entered.is_disputed}"
     expect seen.json_at("rectifications") == json.encode(entered.rectifications)
   }
 
@@ -395,9 +417,12 @@ test "the server agrees with a plain model of the minutes" (steps: Steps) with s
         }
         :approve(pick, month, tally, naming) => model.approve(world, pick, month, tally, naming)
         :recount(pick, tally) => if model.vote_at(pick) is some(at) {
-          model.rectify(world, [(at, tally)], [], none)
+          model.rectify(world, rolls: [(at, tally)])
         }
-        :void(pick) => if model.vote_at(pick) is some(at) { model.rectify(world, [], [at], none) }
+        :void(pick) => if model.vote_at(pick) is some(at) { model.rectify(world, void: [at]) }
+        :dispute(pick) => if model.vote_at(pick) is some(at) {
+          model.rectify(world, disputed: [at])
+        }
         :propose_and_reject(how, pick, month) => {
           model.propose(world, how, pick, model.approved_in is not none, 3)
           model.decide(world, 0, month, :tied)
