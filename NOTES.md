@@ -14,14 +14,16 @@
 8. No member can fill the store. Their proposals take at most 5,000,000 bytes in a calendar month, in UTC, on all minutes together.
 9. No vote on a draft is dated after the vote that approved it, unless it's void.
 10. No name that a member has had is ever lost.
-11. Nothing about a vote changes unseen. Only a rectification replaces its roll or voids it, and every roll that it has had stays readable, with who replaced or voided it, when and why.
+11. Nothing about a vote changes unseen. Only a rectification replaces its roll, voids it or disputes it, and every roll that it has had stays readable, with who replaced, voided or disputed it, when and why.
 12. A rectification never changes any wording, version or approval, or whether a vote carried.
 13. A respelling changes no words but its matches, and only in that meeting's minutes.
 14. A respelling is done whole, in exactly one new version, or it's refused and saves nothing.
+15. A dispute is never lost, and changes no roll, outcome, wording or approval.
 
 ## Other rules that a user would notice
 - A term includes its first and last days. A member whose terms overlap still has one vote.
 - Only a rectification changes seats across a vote that isn't void. So a member who was left out of a vote is first added with no terms, and then seated by one.
+- One rectification can't both dispute a vote and replace its roll, since it names each vote once. A disputed vote still has to add up when seats change.
 - A rectification may give a member the terms that they already have. One that would leave a vote with nobody seated has to void it.
 - A vote that should have come before another may be refused until that one is void, or for good if it can't be voided. So enter an approval before any later meeting's vote on that draft.
 - "Today", for who may propose, is the date in UTC. A vote can be entered once its meeting's date has begun anywhere on Earth, and at any time after.

@@ -1,6 +1,6 @@
 # Minutes Amendment Register
 
-An HTTP service that keeps the minutes of one council or board. Clerks keep the seats, draft the minutes and enter the votes. Members propose amendments, a final vote approves the minutes, and after that only a correction adopted at a later meeting changes them. A clerk can put right a vote that was wrongly entered, in the open. Every version and every vote is kept.
+An HTTP service that keeps the minutes of one council or board. Clerks keep the seats, draft the minutes and enter the votes. Members propose amendments, a final vote approves the minutes, and after that only a correction adopted at a later meeting changes them. A clerk can put right a vote that was wrongly entered, or mark it as disputed, in the open. Every version and every vote is kept.
 
 ## Running it
 
@@ -44,13 +44,13 @@ Anyone who is signed in may read everything. Amendments and corrections come fro
 | `POST …/minutes/revisions` | A clerk's change to a draft, which applies at once |
 | `POST …/minutes/respellings` | `from` and `to`, to respell a name throughout a draft |
 | `POST …/minutes/amendments`, `…/minutes/corrections` | A member's proposed change to a draft, or to approved minutes |
-| `GET …/minutes` | `status` (`draft`, `approved` or `corrected`), `approval`, `current` and, once corrected, `original` |
+| `GET …/minutes` | `status` (`draft`, `approved` or `corrected`), `approval`, `disputed_votes`, `current` and, once corrected, `original` |
 | `GET …/minutes/versions`, `…/versions/:number` | Each version, with the clerk or the vote that made it |
 | `GET …/minutes/proposals`, `…/proposals/:id` | Amendments and corrections, each `open`, `outdated`, `adopted`, `rejected` or `lapsed` |
 | `POST /meetings/:id/votes` | `subject` and `roll`, of a vote taken at this meeting |
-| `GET /meetings/:id/votes`, `/votes/:id` | Each vote's roll, whether it `carried`, whether it's `void`, and the ids of the `rectifications` that named it, oldest first |
-| `POST /rectifications` | `reason`, and any of `rolls`, `void` and `seats` |
-| `GET /rectifications`, `/rectifications/:id` | Each one's `reason`, `clerk` and moment `at`, oldest first. Read alone, it has its three lists too, and each entry of `rolls` and `seats` has what it replaced as `was` |
+| `GET /meetings/:id/votes`, `/votes/:id` | Each vote's roll, whether it `carried`, whether it's `void`, whether it's `disputed`, and the ids of the `rectifications` that named it, oldest first |
+| `POST /rectifications` | `reason`, and any of `rolls`, `void`, `disputed` and `seats` |
+| `GET /rectifications`, `/rectifications/:id` | Each one's `reason`, `clerk` and moment `at`, oldest first. Read alone, it has its four lists too, and each entry of `rolls` and `seats` has what it replaced as `was` |
 
 A list has `items` and `next`, and takes `?limit=` (up to 200) and `?from=` with the last page's `next`. A refusal has an `error` code and a `message`. A write that repeats an `Idempotency-Key` header within a day isn't done twice.
 
@@ -65,9 +65,10 @@ A list has `items` and `next`, and takes `?limit=` (up to 200) and `?from=` with
 **A rectification** names up to 1,000 votes and 20 members, once each, and is done whole or not at all. Each 409 or 422 below names a `vote` at fault.
 - `rolls` has entries of a `vote` id and its true `roll`. That's checked as on entry, against the seats as the rectification leaves them. It gets 409 `outcome_changed` if it would change whether the vote carried, and `no_change` if each member is in the same list as now.
 - `void` has the ids of votes that shouldn't have been entered. A void vote stays readable but counts for nothing, so its proposal is `open` again. Naming it again gets 409 `already_void`.
+- `disputed` has the ids of any votes that aren't void, even ones that can't be voided or are already disputed. It only warns readers. The vote keeps its roll and its effect, can still be rectified, and is shown as `disputed` for good. Minutes list the disputed votes on them that aren't void in `disputed_votes`, in the order of entry.
 - `seats` has entries of a `member` id and their true `terms`. It gets 409 `contradicts_vote` unless every vote that isn't void still adds up, so send those votes' rolls, or void them, in the same request.
 
-**A vote that changed or approved minutes can't be undone.** Voiding it gets 409 `cannot_void`. So does voiding a lost vote on a proposal whose passage has been reworded or struck, or on an amendment once its minutes are approved. Any other lost vote can be voided, and so can any vote on a motion.
+**A vote that changed or approved minutes can't be undone.** Voiding it gets 409 `cannot_void`. So does voiding a lost vote on a proposal whose passage has been reworded or struck, or on an amendment once its minutes are approved. Any other lost vote can be voided, and so can any vote on a motion. One that's wrong and has to stand can be disputed.
 
 ## How sure it is
 
@@ -104,7 +105,7 @@ Who may write:
 
 **Proved of the functions that the routes call.** That a route passes on what it was sent, and sends back the answer, is only tested.
 - A proper vote is accepted. That's one that's dated today or earlier, counts the one or more members who were seated, and could take effect if it carried. It may be an approval that lapses every open amendment, if they all came too late.
-- A vote is saved with the subject and roll that were given, and a rectification with the reason and the three lists.
+- A vote is saved with the subject and roll that were given, and a rectification with the reason and the four lists.
 - A proposal has the kind, action, passage and wording that were asked for.
 - A respelling that's saved replaces each match and changes no other words. The passages keep their order, and one whose words are the same keeps its id. Which characters count as letters, marks and digits is only tested.
 - A respelling adds exactly one version, with the clerk's name, to just that meeting's minutes, and changes nothing else in the register. One that's refused changes nothing.

@@ -2,8 +2,8 @@
 import json
 import server/scenarios { Reply, kill, start }
 import ./council {
-  amend, clerk, correct, is_conflict, later_opening, minutes_of, motion, on_approval, on_proposal,
-  send_rectification, Spring, spring, status_of, vote, with_server,
+  amend, clerk, correct, draft, is_conflict, later_opening, minutes_of, motion, on_approval,
+  on_proposal, send_rectification, Spring, spring, status_of, vote, with_server,
 }
 
 with scenarios
@@ -73,5 +73,22 @@ test "a disputed rejection stands until it's void, and then the minutes no longe
     expect shown_vote(v).json_at("disputed") == "true"
     again = dispute([v])
     expect is_conflict(again, "already_void") and again.text_at("vote") == v
+  })
+}
+
+test "minutes list just their own disputed votes, in the order of entry" {
+  with_server(() => {
+    Spring { council, january, february, march, .. } = spring()
+    _ = draft(february, ["Opened."])
+    [first, other, second] = [(march, january), (march, february), (february, january)].map(
+      ((meeting, of)) => vote(meeting, on_approval(of, 1), council.all_against()).text_at("id")
+    ) else panic("three were entered")
+
+    expect dispute([second]).status() == 201 and dispute([other, first]).status() == 201
+    expect lists_disputed(january, [first, second]) and lists_disputed(february, [other])
+
+    expect send_rectification(rolls: [(first, council.tie())]).status() == 201
+    expect shown_vote(first).json_at("disputed") == "true"
+    expect lists_disputed(january, [first, second])
   })
 }

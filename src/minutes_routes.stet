@@ -42,6 +42,7 @@ data MinutesView is Json {
   meeting: Text,
   status: Status,
   approval: ApprovalView? = none,
+  disputed_votes: List<Text>,
   current: VersionView,
   original: VersionView? = none,  // as approved, once they've been corrected
 }
@@ -64,6 +65,7 @@ spec fn shows_in_full(view: VersionView, version: Version) -> Bool {
 
 fn find(state: State, meeting: Str) -> MinutesView {
   claim succeeds == (state.minutes.row(meeting) is not none)
+  claim if succeeds { result.disputed_votes == state.disputed_votes_on(meeting) }
   claim if succeeds and state.minutes.row(meeting) is some(stored) {
     shows_in_full(result.current, stored.current) and match stored.approval {
       none => result.status is :draft and result.original is none
@@ -77,7 +79,13 @@ fn find(state: State, meeting: Str) -> MinutesView {
   }
 
   minutes = error.found(state.minutes.get(meeting))
-  var view = MinutesView { meeting, status: :draft, current: in_full(minutes.current) }
+  var view = MinutesView {
+    meeting,
+    status: :draft,
+    disputed_votes: state.disputed_votes_on(meeting),
+    current: in_full(minutes.current),
+  }
+
   Approval { version, decision } = minutes.approval else return view
   view.status = :approved
   view.approval = ApprovalView { version, vote: decision.vote_id, date: decision.date }

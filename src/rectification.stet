@@ -17,11 +17,12 @@ pub data RectificationRequest is Json {
   reason: Reason,
   rolls: List<TrueRoll> = [],
   void: List<Text> = [],
+  disputed: List<Text> = [],
   seats: List<TrueTerms> = [],
 }
-  where rolls.size + void.size + seats.size > 0, "has to name a vote or a member",
-    rolls.size + void.size <= max_votes, "can't name over 1,000 votes",
-    are_distinct(rolls.map(entry => entry.vote) + void), "can't name a vote twice",
+  where rolls.size + void.size + disputed.size + seats.size > 0, "has to name a vote or a member",
+    rolls.size + void.size + disputed.size <= max_votes, "can't name over 1,000 votes",
+    are_distinct(rolls.map(entry => entry.vote) + void + disputed), "can't name a vote twice",
     seats.size <= max_members, "can't name over 20 members",
     are_distinct(seats.map(entry => entry.member)), "can't name a member twice"
 
@@ -45,5 +46,6 @@ pub data Rectification {
   at: Moment,
   rolls: List<RollChange>,
   void: List<Text>,
+  disputed: List<Text> = [],
   seats: List<SeatChange>,
 }

@@ -26,6 +26,7 @@ data RectificationView is Json {
   at: Moment,
   rolls: List<RollChange>? = none,
   void: List<Text>? = none,
+  disputed: List<Text>? = none,
   seats: List<SeatChange>? = none,
 }
 
@@ -38,6 +39,7 @@ fn in_full(id: Str, saved: Rectification) -> RectificationView {
     ..summary(id, saved),
     rolls: saved.rolls,
     void: saved.void,
+    disputed: saved.disputed,
     seats: saved.seats,
   }
 }

@@ -16,6 +16,7 @@ pub fn rectify(edit state: State, edit tx: Tx, wanted: RectificationRequest) -> 
     state.rectifications.row(result) is some(saved)
       and saved.reason == wanted.reason
       and saved.void == wanted.void
+      and saved.disputed == wanted.disputed
       and has_rolls_as_sent(saved.rolls, wanted.rolls)
       and has_terms_as_sent(saved.seats, wanted.seats)
   }
@@ -29,6 +30,7 @@ pub fn rectify(edit state: State, edit tx: Tx, wanted: RectificationRequest) -> 
   }
 
   void_votes(edit state.votes, wanted.void, id)
+  dispute_votes(edit state.votes, wanted.disputed, id)
   seats = replace_terms(edit state.members, wanted.seats)
   rolls = replace_rolls(edit state.votes, state.members, wanted.rolls, id)
   rectification = Rectification {
@@ -37,6 +39,7 @@ pub fn rectify(edit state: State, edit tx: Tx, wanted: RectificationRequest) -> 
     at: tx.now,
     rolls,
     void: wanted.void,
+    disputed: wanted.disputed,
     seats,
   }
 
@@ -50,6 +53,11 @@ pub fn rectify(edit state: State, edit tx: Tx, wanted: RectificationRequest) -> 
 
 proof fn names_each_once(wanted: RectificationRequest) {
   claim wanted.rolls.all_distinct(it => it.vote)
+  claim wanted.disputed.all_distinct(id => id)
+  claim every id in wanted.disputed {
+    every it in wanted.rolls { it.vote != id }
+  }
+
   claim wanted.seats.all_distinct(it => it.member)
 }
 
@@ -68,6 +76,20 @@ fn void_votes(edit votes: Votes, ids: [Text], rectification_id: Str) {
 
     var vote = standing_vote(votes, id)
     vote.is_void = true
+    vote.rectifications.push(rectification_id)
+    votes.put(id, vote)
+  }
+}
+
+fn dispute_votes(edit votes: Votes, ids: [Text], rectification_id: Str) {
+  proved require ids.all_distinct(id => id)
+  claim if succeeds { has_disputed(old votes, votes, ids, rectification_id) }
+
+  for at, id in ids {
+    invariant has_disputed(old votes, votes, ids[..at], rectification_id)
+
+    var vote = standing_vote(votes, id)
+    vote.is_disputed = true
     vote.rectifications.push(rectification_id)
     votes.put(id, vote)
   }
@@ -140,7 +162,7 @@ spec fn has_terms_as_sent(changes: [SeatChange], wanted: [TrueTerms]) -> Bool {
   }
 }
 
-// These three say exactly what each step does to its table, which the rules' proofs rely on.
+// These four say exactly what each step does to its table, which the rules' proofs rely on.
 spec fn has_voided(before: Votes, after: Votes, ids: [Text], rectification_id: Text) -> Bool {
   every id: Text {
     if ids.has(id) {
@@ -148,6 +170,22 @@ spec fn has_voided(before: Votes, after: Votes, ids: [Text], rectification_id: T
         and after.row(id) is some(now)
         and is_rectified(was, now, rectification_id)
         and now.is_void
+        and now.is_disputed == was.is_disputed
+        and now.roll == was.roll
+    } else {
+      after.row(id) == before.row(id)
+    }
+  }
+}
+
+spec fn has_disputed(before: Votes, after: Votes, ids: [Text], rectification_id: Text) -> Bool {
+  every id: Text {
+    if ids.has(id) {
+      before.row(id) is some(was)
+        and after.row(id) is some(now)
+        and is_rectified(was, now, rectification_id)
+        and not now.is_void
+        and now.is_disputed
         and now.roll == was.roll
     } else {
       after.row(id) == before.row(id)
@@ -184,6 +222,7 @@ spec fn has_replaced_rolls(
         and after.row(it.vote) is some(now)
         and is_rectified(was, now, rectification_id)
         and not now.is_void
+        and now.is_disputed == was.is_disputed
         and was.roll == it.was
         and now.roll == it.roll
         and it.roll != it.was

@@ -297,12 +297,15 @@ test "a rectification comes from a clerk, has a reason, and names what exists on
       rectification_json(seats: [(board.ed().id, since_2024), (board.ed().id, since_2024)]),
       rectification_json(rolls: [true_roll, true_roll]),
       rectification_json(rolls: [true_roll], void: [m]),
+      rectification_json(disputed: [m, m]),
+      rectification_json(rolls: [true_roll], disputed: [m]),
     ]
 
     for bad in malformed { expect clerk().post("/rectifications", bad).status() == 400 }
     for (count, status) in [(999, 404), (1_000, 400)] {
       unknown = List.filled_by(count, at => "{at}")
       expect send_rectification(rolls: [true_roll], void: unknown).status() == status
+      expect send_rectification(void: [m], disputed: unknown).status() == status
     }
 
     for (count, status) in [(20, 404), (21, 400)] {

@@ -305,9 +305,15 @@ fn rectifies_seat(before: State, after: State, member_id: Str) -> Bool {
 fn changes_votes_openly(before: State, after: State) -> Bool {
   after.votes.all_changes(before.votes, (vote_id, old_vote, new_vote) => {
     now = new_vote else return false
-    was = old_vote else return now.rectifications.is_empty() and not now.is_void
+    was = old_vote
+      else return now.rectifications.is_empty() and not (now.is_void or now.is_disputed)
     id = now.rectifications.last() else return false
     shows_edit = after.rectifications.read(id, made => {
+      if made.disputed.has(vote_id) {
+        return now.is_disputed and not now.is_void and now.roll == was.roll
+      }
+
+      if now.is_disputed != was.is_disputed { return false }
       if now.is_void { return made.void.has(vote_id) and now.roll == was.roll }
       made.rolls.any(it => it.vote == vote_id and it.was == was.roll and it.roll == now.roll)
     })
@@ -328,6 +334,9 @@ fn records_true_rectifications(before: State, after: State, tx: Tx) -> Bool {
       and made.rolls.all(it => replaces_roll(before, after, it, id))
       and made.void.all(vote_id => {
         after.votes.read(vote_id, vote => vote.is_void and vote.rectifications.has(id)) == true
+      })
+      and made.disputed.all(vote_id => {
+        after.votes.read(vote_id, vote => vote.is_disputed and vote.rectifications.has(id)) == true
       })
       and made.seats.all(it => replaces_terms(before, after, it))
   })

@@ -60,6 +60,7 @@ pub data VoteIndexes {
   // These leave out the votes that are void.
   standing_at: store.Index<Text>,
   minutes_of: store.Index<Text>,
+  disputed_on: store.Index<Text>,
   proposal: store.Index<ProposalKey>,
 }
 
@@ -69,7 +70,10 @@ pub VoteIndexes is store.Indexes<Text, Vote> {
     if vote.is_void { return }
 
     @standing_at.add(vote.meeting_id)
-    if vote.subject.minutes_of() is some(meeting_id) { @minutes_of.add(meeting_id) }
+    if vote.subject.minutes_of() is some(meeting_id) {
+      @minutes_of.add(meeting_id)
+      if vote.is_disputed { @disputed_on.add(meeting_id) }
+    }
 
     // A proposal is decided only once.
     if vote.subject is :proposal(it) { @proposal.add_unique((it.minutes_of, it.id)) }
@@ -169,6 +173,19 @@ pub fn State.has_vote_after(self, meeting_id: Str, date: Date) -> Bool {
   }
 
   false
+}
+
+// Returns the ids of the standing votes on these minutes that are disputed, in the order of entry.
+pub fn State.disputed_votes_on(self, meeting_id: Str) -> List<Text> {
+  claim every vote_id: Text {
+    result.has(vote_id)
+      == (@votes.row(vote_id) is some(vote)
+        and vote.subject.minutes_of() == meeting_id
+        and vote.is_disputed
+        and not vote.is_void)
+  }
+
+  @votes.all_with_key(it => it.disputed_on, meeting_id).keys()
 }
 
 // Returns the vote that decided this proposal, after its id.

@@ -741,6 +741,8 @@ test "a rectification says what was done" {
   untrue = each(
     Rectification { ..by_carol(), clerk: "dave" },
     Rectification { ..by_carol(), void: ["first"] },
+    Rectification { ..by_carol(), disputed: ["first"] },
+    Rectification { ..by_carol(), disputed: ["strike"] },
     Rectification { ..by_carol(), at: january.start_of_day() },
     Rectification { ..by_carol(), rolls: [ann_was_away()] },
   )
@@ -799,6 +801,44 @@ test "only a vote that can be undone is voided" {
   )
   expect broken_by(state, "carol", after => mark_void(edit after, id))
     == "only a vote that can be undone is voided"
+}
+
+fn mark_disputed(edit state: State, id: Text) {
+  state.rectifications.put("d", Rectification { ..by_carol(), disputed: [id] })
+  edit_vote(edit state, id, vote => {
+    vote.is_disputed = true
+    vote.rectifications.push("d")
+  })
+}
+
+test "a vote is disputed only by a rectification that names it, and that changes no more of it" {
+  state = council_after_rejection()
+  expect broken_by(state, "carol", after => mark_disputed(edit after, "strike")) == ""
+  entered = Vote { ..motion_on(february, ayes()), is_disputed: true }
+  broken = broken_by(state, "carol", after => {
+    mark_disputed(edit after, "strike")
+    match each(0..5) {
+      0 => after.rectifications.put("d", by_carol())
+      1 => after.rectifications.put("d", Rectification { ..by_carol(), rolls: [ann_was_away()] })
+      2 => edit_vote(edit after, "strike", vote => { vote.roll = away() })
+      3 => edit_vote(edit after, "strike", vote => { vote.is_void = true })
+      else => after.votes.insert("second", entered)
+    }
+  })
+
+  expect broken == trail_rule
+}
+
+test "no other rectification adds a dispute or takes one away" {
+  var state = council_after_rejection()
+  was_disputed = each(false, true)
+  if was_disputed { mark_disputed(edit state, "strike") }
+  broken = broken_by(state, "carol", after => {
+    if each(false, true) { mark_away(edit after) } else { mark_void(edit after, "strike") }
+    edit_vote(edit after, "strike", vote => { vote.is_disputed = not was_disputed })
+  })
+
+  expect broken == trail_rule
 }
 
 fn ann_joined_late() -> SeatChange {

@@ -24,7 +24,8 @@ pub type Subject = motion(Motion) | proposal(ProposalRef) | approval(VersionRef)
 pub Subject is Json { tag = :member("type") }
 
 // `meeting_id` and `date` are those of the meeting at which the vote was taken. `rectifications`
-// has the ids of those that named it, oldest first. A void vote counts for nothing.
+// has the ids of those that named it, oldest first. A void vote counts for nothing, but
+// one that's disputed counts as any other does.
 pub data Vote {
   meeting_id: Text,
   date: Date,
@@ -33,6 +34,7 @@ pub data Vote {
   entered_by: Text,
   entered_at: Moment,
   is_void: Bool = false,
+  is_disputed: Bool = false,
   rectifications: List<Text> = [],
 }
 

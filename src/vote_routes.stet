@@ -28,6 +28,7 @@ data VoteView is Json {
   entered_by: Text,
   entered_at: Moment,
   void: Bool,
+  disputed: Bool,
   rectifications: List<Text>,
 }
 
@@ -42,6 +43,7 @@ fn view(id: Str, vote: Vote) -> VoteView {
     entered_by: vote.entered_by,
     entered_at: vote.entered_at,
     void: vote.is_void,
+    disputed: vote.is_disputed,
     rectifications: vote.rectifications,
   }
 }
