@@ -81,9 +81,10 @@ Votes:
 - No vote on a draft, carried or lost, is dated after the vote that approved it, unless it's void.
 
 Rectifications:
-- Only a rectification replaces a vote's roll or voids the vote. The vote then lists that rectification, which says who made it and when. Every earlier roll is kept.
+- Only a rectification replaces a vote's roll, voids the vote or disputes it. The vote then lists that rectification, which says who made it and when. Every earlier roll is kept.
 - Nothing else about a vote ever changes, including whether it carried, and a void vote never changes again.
 - A rectification does all that it lists, and changes no wording, version or approval.
+- A vote is marked as disputed just if a rectification has disputed it, and stays so. Disputing a vote doesn't change its roll or void it.
 - A vote that changed or approved minutes is never void. Just which other votes can be voided is only tested.
 
 Amendments, approval and corrections:
@@ -109,7 +110,7 @@ Who may write:
 - A proposal has the kind, action, passage and wording that were asked for.
 - A respelling that's saved replaces each match and changes no other words. The passages keep their order, and one whose words are the same keeps its id. Which characters count as letters, marks and digits is only tested.
 - A respelling adds exactly one version, with the clerk's name, to just that meeting's minutes, and changes nothing else in the register. One that's refused changes nothing.
-- Minutes are shown with their true `status` and current passages. Once they're corrected, `original` has the passages that were approved.
+- Minutes are shown with their true `status` and current passages. Once they're corrected, `original` has the passages that were approved. `disputed_votes` has just the disputed votes on them that aren't void. Their order is only tested.
 - A proposal is shown as `adopted` or `rejected` just as its vote went, leaving out any vote that's void. With no such vote, it's shown as `lapsed`, with the approval as its vote, if that named it. Otherwise it's `open` if its passage is unchanged, and `outdated` if not.
 
 **Where the proofs stop.** Which meeting took a vote, and how each member voted, rest on the clerk's word. In particular, a vote may be dated before the proposal or the clerk's version that it's on was written. The proofs trust the library's store, and say nothing of a request that panics or runs out of time, memory or disk. What they say of the whole history assumes a register that began empty, and has only been changed under these rules. Data from before a rule was added isn't checked against it.
@@ -118,4 +119,4 @@ Who may write:
 
 **Checked by the compiler:** only src/state.stet and its parts can read the tokens' hashes, and the only other module that may look one up is src/access.stet. No walk over a table copies its rows with `value`, `values`, `to_list` or `to_map`.
 
-**Only tested:** that a valid rectification or respelling is accepted, and which refusal any other gets, that other valid requests are accepted and saved as sent, what other replies show, who may read, telling clerks and members by their tokens, that a token isn't saved, logged or usable once revoked, that no reply tells another member whether it still works, that a vote with nobody seated is refused, and the size limits. The tests include a plain model, races, crashes and disk faults, a bad change for each rule to refuse, and on the built server, the longest minutes and their respelling, the largest rectification and an approval that lapses 6,400 amendments. slow/long_history.stet, which is run by hand, changes and rectifies the seats after 40,000 votes of a council of 1,000.
+**Only tested:** that a valid rectification or respelling is accepted, and which refusal any other gets, that other valid requests are accepted and saved as sent, what other replies show, who may read, telling clerks and members by their tokens, that a token isn't saved, logged or usable once revoked, that no reply tells another member whether it still works, that a vote with nobody seated is refused, and the size limits. The tests include a plain model, races, crashes and disk faults, a bad change for each rule to refuse, and on the built server, the longest minutes and their respelling, the largest rectification, a dispute of 1,000 votes and an approval that lapses 6,400 amendments. slow/long_history.stet, which is run by hand, changes and rectifies the seats after 40,000 votes of a council of 1,000.

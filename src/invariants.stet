@@ -17,6 +17,8 @@ pub proof fn new_state_is_sound() {
   claim State {}.ends_drafts_at_approval()
   claim State {}.never_lapses_timely_amendment()
   claim State {}.explains_every_void()
+  claim State {}.shows_every_dispute()
+  claim State {}.explains_every_dispute()
 }
 
 // Every standing vote, however old, agrees with the seats as they're recorded now.
@@ -240,6 +242,28 @@ spec fn State.explains_every_void(self) -> Bool {
         and made.void.has(vote_id)
     }
   }
+}
+
+// Each vote that a rectification has ever disputed is still marked so, and lists it.
+spec fn State.shows_every_dispute(self) -> Bool {
+  every vote_id: Text, id: Text {
+    if @disputes(id, vote_id) {
+      @votes.row(vote_id) is some(vote) and vote.is_disputed and vote.rectifications.has(id)
+    }
+  }
+}
+
+// No other vote is marked as disputed.
+spec fn State.explains_every_dispute(self) -> Bool {
+  every vote_id: Text {
+    if @votes.row(vote_id) is some(vote) and vote.is_disputed {
+      any id: Text { vote.rectifications.has(id) and @disputes(id, vote_id) }
+    }
+  }
+}
+
+spec fn State.disputes(self, rectification_id: Text, vote_id: Text) -> Bool {
+  @rectifications.row(rectification_id) is some(made) and made.disputed.has(vote_id)
 }
 
 // Returns the subject of the decision's vote, if that's standing, has its date and carried.

@@ -190,13 +190,31 @@ test "when a vote is given two rolls at once, none of its three is lost" {
   })
 }
 
+test "when a vote is disputed and given a roll at once, neither is lost" {
+  with_server(() => {
+    council = seat_council()
+    id = vote(add_meeting("2027-01-04"), motion, council.tie()).text_at("id")
+    _ = simulate(only: [], () => tasks.map_index(2, i => if i == 0 {
+      send_rectification(disputed: [id])
+    } else {
+      send_rectification(rolls: [(id, council.all_against())])
+    }))
+
+    shown = clerk().get("/votes/{id}")
+    expect shown.json_at("disputed") == "true" and shown.int_at("rectifications.size") == 2
+    expect shown.json_at("roll") == json.encode(council.all_against())
+  })
+}
+
 test "whatever fails, a rectification is saved whole, and only once" {
   with_server(() => {
     council = seat_council()
     meeting = add_meeting("2027-01-04")
     votes = List.filled_by(2, _ => vote(meeting, motion, council.ayes()).text_at("id"))
     without_cy = Roll { ..council.ayes(), against: [] }
-    body = rectification_json([(votes[0], without_cy)], [votes[1]], [(council.cy.id, "[]")])
+    disputed = vote(add_meeting("2026-12-07"), motion, council.ayes()).text_at("id")
+    seats: List<(Text, Str)> = [(council.cy.id, `[{"from":"2020-01-01","through":"2026-12-31"}]`)]
+    body = rectification_json([(votes[0], without_cy)], [votes[1]], seats, [disputed])
     sender = clerk().with_header("idempotency-key", "k")
 
     reply = simulate(() => sender.post("/rectifications", body))
@@ -204,6 +222,7 @@ test "whatever fails, a rectification is saved whole, and only once" {
     if reply.end is :status(201) { expect saved == 1 }
     expect clerk().get("/votes/{votes[0]}").int_at("roll.against.size") == 1 - saved
     expect clerk().get("/votes/{votes[1]}").json_at("void") == "{saved == 1}"
+    expect clerk().get("/votes/{disputed}").json_at("disputed") == "{saved == 1}"
     expect clerk().get("/seats/2027-01-04").int_at("items.size") == 3 - saved
 
     expect sender.post("/rectifications", body).status() == 201
@@ -302,6 +321,7 @@ fn set_up_member(name: Str) -> Customer {
   expect send_rectification(rolls: [(lost, Roll { absent: [member.id] })]).status() == 201
   expect send_rectification(void: [vote(second, motion, ayes).text_at("id")]).status() == 201
   expect send_rectification(seats: [(member.id, terms)]).status() == 201
+  expect send_rectification(disputed: [lost]).status() == 201
 
   Customer {
     people: [member.client],

@@ -196,6 +196,8 @@ pub State is saved_state.Stored {
       proved require loses_no_roll(before, after)
       proved require keeps_every_outcome(before, after)
       proved require if before.explains_every_void() { after.explains_every_void() }
+      proved require if before.shows_every_dispute() { after.shows_every_dispute() }
+      proved require if before.explains_every_dispute() { after.explains_every_dispute() }
       proved require if before.never_lapses_timely_amendment() {
         after.never_lapses_timely_amendment()
       }
@@ -269,11 +271,12 @@ fn versions_follow_on(before: State, after: State) -> Bool {
     })
 }
 
-// A vote takes its meeting's date as it's entered, and other rules then keep both as they are.
+// A vote takes its meeting's date as it's entered, and other rules then keep both as they are. They
+// also keep its seats for as long as it has the same roll.
 fn votes_add_up(before: State, after: State) -> Bool {
   after.votes.all_changes(before.votes, (_, was, new) => {
     vote = new else return true
-    if vote.is_void { return true }
+    if vote.is_void or was?.roll == vote.roll { return true }
     (was is not none or after.meetings.get(vote.meeting_id)?.date == vote.date)
       and vote.roll.miscount(seated_on(after.members, vote.date)) is none
   })

@@ -1,6 +1,6 @@
 // Takes the longest minutes that are allowed through every stage on the built server, with a
 // council of 1,000, and then reads them back after a kill. It also lapses as many amendments as one
-// request can name, and makes the largest rectification and the largest respellings.
+// request can name, and makes the largest rectifications and the largest respellings.
 import exec
 import json { Json }
 import settings
@@ -10,7 +10,14 @@ pub data Made is Json { id: Text }
 pub data Issued is Json { token: Text }
 data Passage is Json { text: Text }
 data Version is Json { version: Int, passages: List<Passage> }
-data Minutes is Json { status: Text, current: Version, original: Version? }
+
+data Minutes is Json {
+  status: Text,
+  disputed_votes: List<Text>,
+  current: Version,
+  original: Version?,
+}
+
 data Proposal is Json { status: Text }
 data Roll is Json { against: List<Text> }
 data TrueRoll is Json { vote: Text, roll: Roll }
@@ -122,6 +129,21 @@ fn largest_rectification(clerk: web.Client, members: [Text]) -> Rectification {
   }
 }
 
+// Disputes as many votes on one draft as a rectification may name.
+fn dispute_many(clerk: web.Client, members: [Text]) {
+  meeting = add_meeting(clerk, "2025-06-02")
+  path: Url = "/meetings/{meeting}"
+  _ = clerk.post_json<Minutes>("{path}/minutes", `{"passages":["Opened."]}`)
+  (approval, noes) = (about("approval", meeting).put("version", 1), Roll { against: members })
+  body = json.object().object("subject", approval).put("roll", noes).finish()
+  votes = List.filled_by(1_000, _ => clerk.post_json<Made>("{path}/votes", body).id)
+  dispute = json.object().put("reason", "Misheard").put("disputed", votes.reversed()).finish()
+  _ = clerk.post_json<Made>("/rectifications", dispute)
+  if clerk.get_json<Minutes>("{path}/minutes").disputed_votes != votes {
+    panic("a dispute is lost")
+  }
+}
+
 fn main() {
   var server = start()
   clerk = signed_in(clerk_token)
@@ -179,5 +201,6 @@ fn main() {
 
   lapse_many(clerk, members)
   respell_longest(clerk)
+  dispute_many(clerk, members)
   if exec.stop(server, :term, 10s) is not :exited(0) { panic("the server didn't stop cleanly") }
 }
