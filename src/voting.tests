@@ -3,7 +3,7 @@ import server/scenarios
 import ./council {
   add_meeting, amend, change, clerk, correct, dearer_tea, draft, drafted_meeting, first_quarter,
   is_conflict, minutes_of, motion, on_approval, on_proposal, Quarter, revise_draft, seat_council,
-  status_of, texts_at, vote, with_server, wording_of,
+  later_opening, Spring, spring, status_of, texts_at, vote, with_server, wording_of,
 }
 import ./roll { Roll }
 
@@ -257,5 +257,77 @@ test "later votes on other business don't stop an approval" {
     }
 
     expect vote(february, on_approval(january, 1), council.all_for()).status() == 201
+  })
+}
+
+test "amendments to different passages are entered in any order, and approved after both" {
+  with_server(() => {
+    Spring { council, january, february, march, .. } = spring()
+    (a, b) =
+      (amend(council.ann, january, later_opening()), amend(council.bo, january, dearer_tea()))
+    expect vote(march, on_proposal(january, b), council.all_for()).status() == 201
+    expect minutes_of(january).int_at("current.version") == 2
+    expect vote(february, on_proposal(january, a), council.all_for()).status() == 201
+    expect minutes_of(january).int_at("current.version") == 3
+    expect wording_of(january) == ["Opened at 8.", "Paid $60 for tea.", "Closed at 9."]
+    expect status_of(january, a) == "adopted" and status_of(january, b) == "adopted"
+
+    expect is_conflict(vote(february, on_approval(january, 3), council.all_for()), "out_of_order")
+    expect vote(march, on_approval(january, 3), council.all_for()).status() == 201
+  })
+}
+
+test "a meeting can't adopt a change that names a passage which a later one put in" {
+  with_server(() => {
+    Spring { council, january, february, march, .. } = spring()
+    ayes = council.all_for()
+    (a, b) =
+      (amend(council.ann, january, later_opening()), amend(council.bo, january, dearer_tea()))
+    expect vote(march, on_proposal(january, b), ayes).status() == 201
+    expect vote(february, on_proposal(january, a), ayes).status() == 201
+
+    c = amend(council.cy, january, change("replace", 4, ["Paid $70 for tea."]))
+    d = amend(council.cy, january, change("insert_after", 4, ["Tea was served."]))
+    e = amend(council.cy, january, change("strike", 3))
+    for early in [c, d] {
+      expect is_conflict(vote(february, on_proposal(january, early), ayes), "out_of_order")
+    }
+
+    expect vote(february, on_proposal(january, e), ayes).status() == 201
+    expect vote(march, on_proposal(january, c), ayes).status() == 201
+    expect minutes_of(january).int_at("current.version") == 5
+    expect wording_of(january) == ["Opened at 8.", "Paid $70 for tea."]
+
+    expect status_of(january, d) == "outdated"
+    expect is_conflict(vote(february, on_proposal(january, d), ayes), "out_of_order")
+    expect is_conflict(vote(march, on_proposal(january, d), ayes), "outdated")
+    expect vote(february, on_proposal(january, d), council.all_against()).status() == 201
+  })
+}
+
+test "a change whose passage a later meeting took out is outdated, and not out of order" {
+  with_server(() => {
+    Spring { council, january, february, march, .. } = spring()
+    rival = on_proposal(january, amend(council.ann, january, change("strike", 2)))
+    b = on_proposal(january, amend(council.bo, january, dearer_tea()))
+    expect vote(march, b, council.all_for()).status() == 201
+    expect is_conflict(vote(february, rival, council.all_for()), "outdated")
+  })
+}
+
+test "corrections to different passages are entered in any order, once the minutes are approved" {
+  with_server(() => {
+    Spring { council, january, february, march, april } = spring()
+    ayes = council.all_for()
+    expect vote(february, on_approval(january, 1), ayes).status() == 201
+    a = on_proposal(january, correct(council.ann, january, later_opening()))
+    b = on_proposal(january, correct(council.bo, january, dearer_tea()))
+    expect vote(april, b, ayes).status() == 201
+    expect is_conflict(vote(february, a, ayes), "not_a_later_meeting")
+    expect vote(march, a, ayes).status() == 201
+
+    shown = minutes_of(january)
+    expect shown.text_at("status") == "corrected" and shown.int_at("current.version") == 3
+    expect shown.int_at("original.version") == 1
   })
 }
