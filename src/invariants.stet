@@ -86,8 +86,25 @@ spec fn State.has_true_quotes(self) -> Bool {
   }
 }
 
-spec fn State.shows(self, meeting_id: Text, number: Int, passage: Passage) -> Bool {
+pub spec fn State.shows(self, meeting_id: Text, number: Int, passage: Passage) -> Bool {
   @versions.row((meeting_id, number)) is some(version) and version.passages.has(passage)
+}
+
+// Whether this version has the passage, and didn't get it from the one before.
+spec fn State.puts_in(self, meeting_id: Text, number: Int, passage: Passage) -> Bool {
+  @shows(meeting_id, number, passage)
+    and (number <= 1 or not @shows(meeting_id, number - 1, passage))
+}
+
+// Whether a vote with a later date than this put the passage in.
+pub spec fn State.was_put_in_after(self, meeting_id: Text, passage: Passage, date: Date) -> Bool {
+  any number: Int {
+    @puts_in(meeting_id, number, passage) and @was_adopted_after(meeting_id, number, date)
+  }
+}
+
+spec fn State.was_adopted_after(self, meeting_id: Text, number: Int, date: Date) -> Bool {
+  @versions.row((meeting_id, number))?.origin is some(:adopted(decision)) and decision.date > date
 }
 
 // If any version had the id of a current passage, then every version since has had that passage,

@@ -42,6 +42,7 @@ type Step =
   | crash
 
 type Steps = List<Step> where it.size <= 24
+type Adoptions = List<(Edit, Pick, Month)> where it.size <= 12
 
 data Proposed {
   how: Edit,
@@ -68,7 +69,7 @@ data Entered {
 data Model {
   history: List<List<Text>> = [["Opened.", "Paid $50.", "Closed."]],
   proposals: List<Proposed> = [],
-  last_adopted_in: Int? = none,
+  adopted_in: Map<Text, Int> = Map(),  // by each adopted proposal's new text, even a strike's
   approved_in: Int? = none,
   approved_version: Int = 0,
   votes: List<Entered> = [],
@@ -154,7 +155,7 @@ fn Model.revise(edit self, world: World, how: Edit, pick: Pick) {
   (at, new_text) = (pick % @now().size, @new_text())
   reply = revise_draft(world.meetings[1], world.change_at(at, how, new_text))
   texts = @edited(how, @now()[at], new_text)
-  is_clerks = @approved_in is none and @last_adopted_in is none
+  is_clerks = @approved_in is none and @adopted_in.is_empty()
   is_contested = how is :replace | :strike
     and @proposals.any(proposed => proposed.old_text == @now()[at] and @status(proposed) == "open")
   if agrees(reply, is_clerks and not is_contested and texts is not none) and texts is some(it) {
@@ -169,7 +170,7 @@ fn Model.respell(edit self, world: World, pick: Pick, is_whole_word: Bool) {
   (from, to) = (if is_whole_word { word } else { word[1..] }, @new_text().replace(" ", ""))
   reply = send_respelling(world.meetings[1], from, to)
   texts = before.map(text => if first_word(text) == from { to + text[from.size..] } else { text })
-  is_clerks = @approved_in is none and @last_adopted_in is none
+  is_clerks = @approved_in is none and @adopted_in.is_empty()
   is_contested =
     @proposals.any(proposed => @status(proposed) == "open" and not texts.has(proposed.old_text))
   if agrees(reply, is_clerks and not is_contested and texts != before) { @history.push(texts) }
@@ -212,7 +213,7 @@ fn Model.decide(edit self, world: World, pick: Pick, month: Month, tally: Tally)
     month >= 1
   }
 
-  can_apply = texts is not none and month >= (@last_adopted_in else 0)
+  can_apply = texts is not none and month >= (@adopted_in.get(proposed.old_text) else 0)
   may_vote = tally is not :miscounted and proposed.result is none and is_in_season
   if not agrees(reply, may_vote and (can_apply or not tally.wins())) { return }
 
@@ -220,7 +221,7 @@ fn Model.decide(edit self, world: World, pick: Pick, month: Month, tally: Tally)
   @proposals[at].result = if tally.wins() { "adopted" } else { "rejected" }
   if tally.wins() and texts is some(it) {
     @history.push(it)
-    @last_adopted_in = month
+    @adopted_in[proposed.new_text] = month
   }
 }
 
@@ -392,8 +393,7 @@ fn Model.compare(self, world: World) {
   }
 }
 
-test "the server agrees with a plain model of the minutes" (steps: Steps) with scenarios {
-  set_time_limit(120s)
+fn try_steps(steps: [Step]) {
   with_server(() => {
     meetings: List<Text> = [
       add_meeting(dates[0]),
@@ -437,4 +437,15 @@ test "the server agrees with a plain model of the minutes" (steps: Steps) with s
       model.compare(world)
     }
   })
+}
+
+test "the server agrees with a plain model of the minutes" (steps: Steps) with scenarios {
+  set_time_limit(120s)
+  try_steps(steps)
+}
+
+// With no approval or revision in the way, adoptions often meet in every order.
+test "it agrees on adoptions that are entered in any order" (adoptions: Adoptions) with scenarios {
+  set_time_limit(120s)
+  try_steps(adoptions.map(((how, pick, month)) => Step.propose_and_decide(how, pick, month)))
 }

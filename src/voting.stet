@@ -124,12 +124,12 @@ spec fn is_in_order(state: State, subject: Subject, date: Date) -> Bool {
   meeting = state.meetings.row(id) else return false
   minutes = state.minutes.row(id) else return false
   if date < meeting.date { return false }
-  if minutes.current.origin is :adopted(last) and date < last.date { return false }
   match subject {
     :motion(_) => true
     :approval(it) => minutes.approval is none
       and it.version == minutes.current.number
       and state.versions.row((id, it.version)) is not none
+      and not (minutes.current.origin is :adopted(last) and date < last.date)
       and not state.has_vote_after(id, date)
       and state.names_only_late_ones(it, minutes, date)
       and every other: Text {
@@ -137,6 +137,8 @@ spec fn is_in_order(state: State, subject: Subject, date: Date) -> Bool {
       }
     :proposal(it) => state.proposals.row((id, it.id)) is some(proposal)
       and not state.is_decided((id, it.id))
+      and state.shows(id, proposal.version, proposal.change.target)
+      and not state.was_put_in_after(id, proposal.change.target, date)
       and match proposal.kind {
         :amendment => minutes.approval is none
         :correction => minutes.approval is some(approval) and approval.decision.date < date
