@@ -19,6 +19,7 @@
 13. A respelling changes no words but its matches, and only in that meeting's minutes.
 14. A respelling is done whole, in exactly one new version, or it's refused and saves nothing.
 15. A dispute is never lost, and changes no roll, outcome, wording or approval.
+16. No vote that carries is dated before a vote that put in the wording that it acts on.
 
 ## Other rules that a user would notice
 - A term includes its first and last days. A member whose terms overlap still has one vote.
@@ -34,7 +35,8 @@
 - The clerk can't revise a draft once an amendment is adopted. A revision that's refused for that, or for any other reason, gets that refusal and not `amendments_open`.
 - A respelling gets the first of these refusals that applies: `no_change`, `bad_length`, `already_approved`, `already_amended`, `amendments_open`.
 - "A later meeting", for a correction, is one on a later date than the meeting that approved the minutes.
-- Minutes may be amended and approved at their own meeting or a later one. A vote that carries can't be dated before the one that adopted the current wording, though one that's lost can.
+- Minutes may be amended and approved at their own meeting or a later one. A vote that's lost may be dated before the one that put in its wording.
+- A carried proposal whose passage a later meeting took out gets `outdated`, unless a later meeting had also put that passage in, when it gets `out_of_order`.
 - A meeting's date and title are fixed by any vote that's taken at it, or on its minutes, and isn't void.
 - Members and meetings are never deleted. A former member can read until a clerk revokes their token.
 - A clerk sees each token that they issue, so clerks are trusted not to propose in a member's name.

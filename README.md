@@ -45,7 +45,7 @@ Anyone who is signed in may read everything. Amendments and corrections come fro
 | `POST …/minutes/respellings` | `from` and `to`, to respell a name throughout a draft |
 | `POST …/minutes/amendments`, `…/minutes/corrections` | A member's proposed change to a draft, or to approved minutes |
 | `GET …/minutes` | `status` (`draft`, `approved` or `corrected`), `approval`, `disputed_votes`, `current` and, once corrected, `original` |
-| `GET …/minutes/versions`, `…/versions/:number` | Each version, with the clerk or the vote that made it |
+| `GET …/minutes/versions`, `…/versions/:number` | Each version, with the clerk or the vote that made it. They're numbered in the order of entry, which may not be that of the meetings |
 | `GET …/minutes/proposals`, `…/proposals/:id` | Amendments and corrections, each `open`, `outdated`, `adopted`, `rejected` or `lapsed` |
 | `POST /meetings/:id/votes` | `subject` and `roll`, of a vote taken at this meeting |
 | `GET /meetings/:id/votes`, `/votes/:id` | Each vote's roll, whether it `carried`, whether it's `void`, whether it's `disputed`, and the ids of the `rectifications` that named it, oldest first |
@@ -58,7 +58,7 @@ A list has `items` and `next`, and takes `?limit=` (up to 200) and `?from=` with
 
 **A respelling** puts `to` in place of each match of `from`, in one new version with the clerk's name on it. Each has 1 to 400 bytes and isn't blank, and the two differ. A match is exact, in case and accents too, and has no letter, combining mark or decimal digit just before or after it in the old wording. Each passage is searched once, from its start, and one with no match keeps its id. It gets 409 `no_change` if nothing matches, and `bad_length` if a passage or the minutes would become too long. As with a revision, it gets 409 `already_approved` on approved minutes, `already_amended` once an amendment has been adopted, and `amendments_open` if it would reword a passage that an open amendment names.
 
-**A vote's** `subject` is a `proposal` or an `approval`, as above, or any other business, as in `{"type": "motion", "text": "…"}`. Its `roll` lists members' ids under `for`, `against`, `abstaining` and `absent`. Unless it has just the members seated on the meeting's date, once each, it gets 422, which names a `member` at fault. It carries if more are for than against, and over half of the seated members are present. A tie is lost.
+**A vote's** `subject` is a `proposal` or an `approval`, as above, or any other business, as in `{"type": "motion", "text": "…"}`. Its `roll` lists members' ids under `for`, `against`, `abstaining` and `absent`. Unless it has just the members seated on the meeting's date, once each, it gets 422, which names a `member` at fault. It carries if more are for than against, and over half of the seated members are present. A tie is lost. Votes on amendments, or on corrections, may be entered in any order. But one that carries gets 409 `out_of_order` if a later meeting's vote put in the passage that it names.
 
 **An approval** that carries gets 409 `out_of_order` if any vote on those minutes, carried or lost, has a later date. It gets 409 `amendments_open` while an amendment is open, unless its subject lists that one's id in `lapsing`. That's for amendments that came too late for the meeting. If the vote carries, each is `lapsed`, with the approval as its `vote`: it changes nothing and can't be voted on, and its author may propose it again as a correction. If the vote is lost, they stay open. Either way, it gets 409 `cannot_lapse` unless each is an open amendment to those minutes, is named once, and was sent no earlier than 10:00 UTC on the day before the meeting, when its date began somewhere on Earth. The register doesn't know the hour of a meeting, so it can't stop a clerk from naming one that was sent between that moment and the meeting itself.
 
@@ -77,7 +77,7 @@ A list has `items` and `next`, and takes `?limit=` (up to 200) and `?from=` with
 Votes:
 - Each vote that isn't void has its meeting's date, and counts every member seated on that date once, and nobody else. No later change to the seats makes that false.
 - A vote carries just as described above, and one that carries on a proposal or an approval takes effect.
-- A vote isn't entered before its date has begun somewhere on Earth. A vote on a meeting's minutes isn't dated before that meeting, and if it carries, it isn't dated before the vote that adopted the wording that it acts on.
+- A vote isn't entered before its date has begun somewhere on Earth. A vote on a meeting's minutes isn't dated before that meeting, and if it carries, it isn't dated before a vote that put in the wording that it acts on. For a proposal that's the passage that it names, and for an approval it's the whole draft.
 - No vote on a draft, carried or lost, is dated after the vote that approved it, unless it's void.
 
 Rectifications:
@@ -105,7 +105,7 @@ Who may write:
 - A proposal has the time at which it was saved, and isn't saved if it takes its member past their monthly allowance (NOTES.md). Working out its size and its month is only tested.
 
 **Proved of the functions that the routes call.** That a route passes on what it was sent, and sends back the answer, is only tested.
-- A proper vote is accepted. That's one that's dated today or earlier, counts the one or more members who were seated, and could take effect if it carried. It may be an approval that lapses every open amendment, if they all came too late.
+- A proper vote is accepted. That's one that's dated today or earlier, counts the one or more members who were seated, and could take effect if it carried. It may be an adoption that's entered after a later meeting's, if that didn't put in its passage, or an approval that lapses every open amendment, if they all came too late.
 - A vote is saved with the subject and roll that were given, and a rectification with the reason and the four lists.
 - A proposal has the kind, action, passage and wording that were asked for.
 - A respelling that's saved replaces each match and changes no other words. The passages keep their order, and one whose words are the same keeps its id. Which characters count as letters, marks and digits is only tested.

@@ -15,6 +15,8 @@ pub proof fn new_state_is_sound() {
   claim State {}.leaves_no_amendment_open()
   claim State {}.silences_no_proposal()
   claim State {}.ends_drafts_at_approval()
+  claim State {}.adopts_nothing_before_its_passage()
+  claim State {}.approves_nothing_before_its_wording()
   claim State {}.never_lapses_timely_amendment()
   claim State {}.explains_every_void()
   claim State {}.shows_every_dispute()
@@ -94,6 +96,14 @@ pub spec fn State.shows(self, meeting_id: Text, number: Int, passage: Passage) -
 spec fn State.puts_in(self, meeting_id: Text, number: Int, passage: Passage) -> Bool {
   @shows(meeting_id, number, passage)
     and (number <= 1 or not @shows(meeting_id, number - 1, passage))
+}
+
+spec fn State.puts_in_once(self, meeting_id: Text, passage: Passage) -> Bool {
+  every number: Int, other: Int {
+    if @puts_in(meeting_id, number, passage) and @puts_in(meeting_id, other, passage) {
+      number == other
+    }
+  }
 }
 
 // Whether a vote with a later date than this put the passage in.
@@ -197,6 +207,47 @@ spec fn State.ends_drafts_at_approval(self) -> Bool {
         and @minutes.row(id)?.approval is some(approval)
         and vote.date > approval.decision.date {
       vote.subject is :proposal(it) and @proposals.row((id, it.id))?.kind == Kind.correction
+    }
+  }
+}
+
+// No proposal is adopted at a meeting before the one that put in the passage which it names.
+spec fn State.adopts_nothing_before_its_passage(self) -> Bool {
+  every vote_id: Text {
+    if @votes.row(vote_id) is some(vote) and vote.roll.carries() and vote.subject is :proposal(it) {
+      @proposals.row((it.minutes_of, it.id)) is some(proposal)
+        and not @was_put_in_after(it.minutes_of, proposal.change.target, vote.date)
+    }
+  }
+}
+
+// Just one version put in each current passage.
+proof fn puts_passages_in_once(state: State) {
+  claim if state.has_whole_histories() and state.never_revives_passages() {
+    every id: Text, passage: Passage {
+      if state.minutes.row(id) is some(minutes) and minutes.current.passages.has(passage) {
+        state.puts_in_once(id, passage)
+      }
+    }
+  }
+}
+
+// A change puts in no passage that an earlier version had.
+spec fn puts_in_nothing_old(before: State, after: State) -> Bool {
+  every id: Text, passage: Passage, seen_in: Int, number: Int {
+    if before.shows(id, seen_in, passage) and after.puts_in(id, number, passage) {
+      before.puts_in(id, number, passage)
+        and after.versions.row((id, number)) == before.versions.row((id, number))
+    }
+  }
+}
+
+// No minutes are approved at a meeting before one that amended them, in whatever order those were
+// entered.
+spec fn State.approves_nothing_before_its_wording(self) -> Bool {
+  every id: Text, number: Int {
+    if @minutes.row(id)?.approval is some(approval) and number <= approval.version {
+      not @was_adopted_after(id, number, approval.decision.date)
     }
   }
 }

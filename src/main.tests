@@ -36,6 +36,22 @@ test "when rival amendments are adopted at once, only one takes effect" {
   })
 }
 
+test "when two meetings' amendments to different passages are entered at once, both take effect" {
+  with_server(() => {
+    council = seat_council()
+    meetings = [drafted_meeting("2027-01-04"), add_meeting("2027-02-01")]
+    subjects = [1, 3].map(passage => {
+      on_proposal(meetings[0], amend(council.ann, meetings[0], change("strike", passage)))
+    })
+
+    _ = simulate(only: [], () => {
+      tasks.map_index(2, i => vote(meetings[i], subjects[i], council.ayes()))
+    })
+
+    expect wording_of(meetings[0]) == ["Paid $50."]
+  })
+}
+
 test "a revision or an amendment that races the final vote doesn't slip past it" {
   with_server(() => {
     council = seat_council()

@@ -110,14 +110,13 @@ pub fn Minutes.adopt(edit self, proposal: Proposal, decision: Decision, now: Mom
   claim if fails { identical(self, old self) }
 
   @check_may_vote(proposal.kind, decision.date)
-  @check_order(decision.date)
   @apply(proposal.change, :adopted(decision), now)
 }
 
 pub fn Minutes.approve(edit self, version: Int, decision: Decision) {
   @check_is_draft()
   if version != @current.number { fail Refusal.version_changed }
-  @check_order(decision.date)
+  if @current.origin is :adopted(last) and decision.date < last.date { fail Refusal.out_of_order }
   @approval = Approval { version, decision }
 }
 
@@ -138,11 +137,6 @@ pub fn Minutes.check_may_vote(self, kind: Kind, date: Date) {
   if @approval is some(approval) and date <= approval.decision.date {
     fail Refusal.not_a_later_meeting
   }
-}
-
-// A meeting can't have acted on wording that was adopted after it.
-fn Minutes.check_order(self, date: Date) {
-  if @current.origin is :adopted(last) and date < last.date { fail Refusal.out_of_order }
 }
 
 pub fn Minutes.has_target_of(self, change: Change) -> Bool { @current.passages.has(change.target) }

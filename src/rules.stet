@@ -192,6 +192,25 @@ pub State is saved_state.Stored {
       }
 
       proved require if before.ends_drafts_at_approval() { after.ends_drafts_at_approval() }
+      proved require if before.has_whole_histories() and before.never_revives_passages() {
+        puts_in_nothing_old(before, after)
+      }
+
+      proof puts_passages_in_once(before)
+      proved require if before.has_whole_histories()
+          and before.has_true_quotes()
+          and before.never_revives_passages()
+          and before.adopts_nothing_before_its_passage() {
+        after.adopts_nothing_before_its_passage()
+      }
+
+      proved require if before.has_whole_histories()
+          and before.overwrites_nothing_newer()
+          and before.only_corrects_after_approval()
+          and before.approves_nothing_before_its_wording() {
+        after.approves_nothing_before_its_wording()
+      }
+
       proved require loses_no_name(before, after)
       proved require loses_no_roll(before, after)
       proved require keeps_every_outcome(before, after)
@@ -527,8 +546,14 @@ fn dates_votes_in_order(before: State, after: State) -> Bool {
     minutes = before.minutes.get(id) else return false
     if vote.date < meeting.date { return false }
     if minutes.approval is some(approval) and vote.date <= approval.decision.date { return false }
+    if not vote.roll.carries() { return true }
+    if vote.subject is :proposal(it) {
+      proposal = before.proposals.get((id, it.id)) else return false
+      return not before.names_later_passage(id, proposal, vote.date)
+    }
+
     :adopted(last) = minutes.current.origin else return true
-    last.date <= vote.date or not vote.roll.carries()
+    last.date <= vote.date
   })
 }
 

@@ -188,6 +188,31 @@ pub fn State.disputed_votes_on(self, meeting_id: Str) -> List<Text> {
   @votes.all_with_key(it => it.disputed_on, meeting_id).keys()
 }
 
+// Whether a vote with a later date than this put in the passage that this proposal names.
+pub fn State.names_later_passage(self, meeting_id: Str, proposal: Proposal, date: Date) -> Bool {
+  spec is_quoted = @shows(meeting_id, proposal.version, proposal.change.target)
+  spec is_later = @was_put_in_after(meeting_id, proposal.change.target, date)
+  claim if is_quoted and result { is_later }
+  claim if is_quoted and is_later and @puts_in_once(meeting_id, proposal.change.target) { result }
+
+  // A passage never comes back, so the versions that have it are all in a row, and can be halved.
+  passage = proposal.change.target
+  var lacks = 0, has = proposal.version
+  while lacks + 1 < has {
+    invariant lacks == 0 or (0 < lacks < has and not @shows(meeting_id, lacks, passage))
+    invariant has == proposal.version or @shows(meeting_id, has, passage)
+
+    middle = lacks + (has - lacks) / 2
+    is_there = @versions.read((meeting_id, middle), version => version.passages.has(passage))
+    if is_there == true { has = middle } else { lacks = middle }
+  }
+
+  prove if is_quoted { @puts_in(meeting_id, has, passage) }
+  @versions.read((meeting_id, has), version => {
+    version.origin is :adopted(decision) and decision.date > date
+  }) == true
+}
+
 // Returns the vote that decided this proposal, after its id.
 pub fn State.vote_on(self, key: ProposalKey) -> (Text, Vote)? {
   claim (result is not none) == @is_decided(key)

@@ -550,6 +550,25 @@ test "a vote that carries isn't dated before the wording that it acts on" {
   expect broken_by(state, "carol", after => vote_to_approve(edit after, january, 2, noes())) == ""
 }
 
+test "an adoption isn't dated before the vote that put in its passage, but may be before others" {
+  var state = small_council()
+  vote_on_strike(edit state, february, ayes())
+  adopt(edit state, february, sign_off())
+  (at, date, rule) = each((2, january, order_rule), (2, february, ""), (0, january, ""))
+  change = Change { ..strike(0), target: minutes_in(state).current.passages[at] }
+  state.votes.remove("strike")
+  state.proposals.put(("{january}", "strike"), Proposal {
+    ..proposal_by("ann"),
+    change,
+    version: 2,
+  })
+
+  expect broken_by(state, "carol", after => {
+    vote_on_strike(edit after, date, ayes())
+    adopt(edit after, date, change)
+  }) == rule
+}
+
 test "the final vote is the last on a draft" {
   var state = small_council()
   match each(0..2) {

@@ -79,6 +79,10 @@ fn decide_proposal(
   minutes.check_may_vote(proposal.kind, decision.date)
   if not is_carried { return }
 
+  if state.names_later_passage(wanted.minutes_of, proposal, decision.date) {
+    fail error.conflict("a later meeting put in that proposal's passage", code: "out_of_order")
+  }
+
   minutes.adopt(proposal, decision, now)
   state.save_version(wanted.minutes_of, minutes)
 }

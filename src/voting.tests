@@ -54,10 +54,10 @@ test "a meeting can't amend minutes or wording that came after it" {
   with_server(() => {
     council = seat_council()
     (december, january) = (add_meeting("2026-12-07"), drafted_meeting("2027-01-04"))
-    first = on_proposal(january, amend(council.ann, january, change("strike", 1)))
-    second = on_proposal(january, amend(council.ann, january, change("strike", 2)))
+    first = on_proposal(january, amend(council.ann, january, change("replace", 1, ["Began."])))
     expect vote(december, first, council.ayes()).text_at("error") == "out_of_order"
     expect vote(add_meeting("2027-02-01"), first, council.ayes()).status() == 201
+    second = on_proposal(january, amend(council.ann, january, change("strike", 4)))
     expect vote(january, second, council.ayes()).text_at("error") == "out_of_order"
 
     moved = clerk().put("/meetings/{january}", `{"date":"2027-02-15","title":"Moved"}`)
