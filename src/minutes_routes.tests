@@ -3,8 +3,8 @@ import server/scenarios { kill, start }
 import ./council {
   add_meeting, add_member, amend, change, clerk, dearer_tea, draft, drafted_meeting, first_quarter,
   is_conflict, minutes_of, on_approval, on_approval_lapsing, on_proposal, Quarter,
-  quarter_with_draft, respelling_json, revise_draft, send_respelling, status_of, texts_at, vote,
-  with_server, wording_of,
+  quarter_with_draft, respelling_json, revise_draft, send_respelling, spring, status_of, texts_at,
+  vote, with_server, wording_of,
 }
 
 with scenarios
@@ -257,5 +257,20 @@ test "a respelling waits for the open amendments on the passages that it would c
     _ = vote(february, on_proposal(january, in_the_way), council.all_against())
     expect texts_at(send_respelling(january, "Smyth", "Smith"), "current") == with_smith
     expect status_of(january, elsewhere) == "open"
+  })
+}
+
+test "a respelling leaves alone a longer word that has an unseen character in it" {
+  with_server(() => {
+    march = spring().march
+    joined = "Ann\u{200c}a, Ann\u{200d}a, Jo\u{2060}Ann"
+    _ = draft(march, ["Ann read the Ann\u{ad}ual report.", "{joined}, Mary-Ann", "王明和王明。"])
+    expect send_respelling(march, "Ann", "Bo").status() == 201
+    expect wording_of(march)
+      == ["Bo read the Ann\u{ad}ual report.", "{joined}, Mary-Bo", "王明和王明。"]
+
+    expect send_respelling(march, "Ann\u{ad}ual", "Yearly").status() == 201
+    expect wording_of(march)[0] == "Bo read the Yearly report."
+    expect is_conflict(send_respelling(march, "王明", "王铭"), "no_change")
   })
 }
