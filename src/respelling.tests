@@ -65,3 +65,23 @@ test "it agrees with a plain model" (gaps: List<Glyph?>, from: Glyphs, to: Glyph
 
   expect respell(written(text), written(from), written(to)) == written(expected)
 }
+
+// What a reader sees as one word may have any of these in it, anywhere.
+table WordPart | char: Str {
+  letter       | "a"
+  accent       | "\u{301}"
+  soft_hyphen  | "\u{ad}"
+  non_joiner   | "\u{200c}"
+  joiner       | "\u{200d}"
+  word_joiner  | "\u{2060}"
+}
+
+type Word = List<WordPart> where 1 <= it.size <= 4
+
+fn spelled(word: [WordPart]) -> Text { word.map(part => part.char).join("") }
+
+test "a name is respelled as a whole word, and never inside a longer one" (name: Word, rest: Word) {
+  (from, more) = ("A{spelled(name)}", spelled(rest))  // A name can't be blank.
+  longer = "{from}{more} {more}{from} {more}{from}{more}"
+  expect respell("{from} {longer} {from}", from, "Bo") == "Bo {longer} Bo"
+}
