@@ -41,9 +41,11 @@ fn Respelling.matches_at(self, text: Str, at: Int) -> Bool {
   not is_part_of_word(before.next_back()) and not is_part_of_word(after.next_char())
 }
 
+// A soft hyphen and the three joiners are unseen, and stand inside words.
 fn is_part_of_word(neighbor: Char?) -> Bool {
   char = neighbor else return false
   unicode.is_letter(char)
+    or char is '\u{ad}' | '\u{200c}' | '\u{200d}' | '\u{2060}'
     or unicode.is_digit(char)
     or unicode.category(char) is :nonspacing_mark | :spacing_mark | :enclosing_mark
 }

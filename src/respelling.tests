@@ -16,7 +16,7 @@ test "a letter, a mark or a decimal digit of any script spoils a match beside it
 }
 
 test "no other neighbor spoils a match" {
-  neighbor = each("_", "'", "’", "-", "\n", "\u{a0}", "\u{200d}", "²", "Ⅷ", "Ⓐ", "。", "🙂")
+  neighbor = each("_", "'", "’", "-", "\n", "\u{a0}", "\u{200b}", "²", "Ⅷ", "Ⓐ", "。", "🙂")
   expect respell("{neighbor}Ann{neighbor}", "Ann", "Anne") == "{neighbor}Anne{neighbor}"
 }
 
