@@ -1,5 +1,8 @@
-import server/scenarios
-import ./council { add_meeting, add_member, clerk, with_server }
+import server/scenarios { kill, start }
+import ./council {
+  add_meeting, add_member, clerk, is_conflict, meeting_json, on_approval, set_clock, Spring, spring,
+  vote, with_server,
+}
 
 with scenarios
 
@@ -16,5 +19,57 @@ test "a clerk adds and edits meetings, and members read them with the latest fir
     expect clerk().put("/meetings/{january}", moved).status() == 200
     expect ann.get("/meetings").text_at("items.0.title") == "Postponed"
     expect ann.get("/meetings/{january}").text_at("date") == "2027-02-15"
+  })
+}
+
+fn move_meeting(id: Str, date: Str, title: Str) -> scenarios.Reply {
+  clerk().put("/meetings/{id}", meeting_json(date, title))
+}
+
+test "a meeting that's moved shows each date and title that it had, and who changed them when" {
+  with_server(() => {
+    Spring { council, january, february, .. } = spring()
+    path = "/meetings/{january}"
+    expect clerk().get(path).json_at("formerly") == "[]"
+    for (time, date) in [
+      ("13:00", "2020-03-03"),
+      ("14:00", "2020-03-03"),
+      ("15:00", "2026-01-05"),
+    ] {
+      set_clock("2026-04-10T{time}:00Z")
+      moved = move_meeting(january, date, "Other")
+      expect moved.status() == 200 and moved.body == clerk().get(path).body
+    }
+
+    if each(false, true) {
+      kill()
+      start([])
+    }
+
+    shown = council.ann.client.get(path)
+    expect shown.int_at("formerly.size") == 2
+    expected = [("2026-01-05", "January", "13:00"), ("2020-03-03", "Other", "15:00")]
+    for at, (date, title, time) in expected {
+      expect shown.text_at("formerly.{at}.date") == date
+      expect shown.text_at("formerly.{at}.title") == title
+      expect shown.text_at("formerly.{at}.until").starts_with("2026-04-10T{time}:00")
+      expect shown.text_at("formerly.{at}.clerk") == "carol"
+    }
+
+    expect clerk().get("/meetings").json_at("items.3") == shown.body
+    expect vote(february, on_approval(january, 1), council.all_for()).status() == 201
+    expect is_conflict(move_meeting(january, "2026-01-05", "January"), "contradicts_vote")
+    expect clerk().get(path).body == shown.body
+  })
+}
+
+test "no request sets or removes what a meeting formerly was" {
+  with_server(() => {
+    id = add_meeting("2027-01-04")
+    moved = move_meeting(id, "2027-01-04", "Budget")
+    body = `{"date":"2027-01-04","title":"Budget","formerly":[]}`
+    expect clerk().post("/meetings", body).status() == 400
+    expect clerk().put("/meetings/{id}", body).status() == 400
+    expect clerk().get("/meetings/{id}").body == moved.body and moved.int_at("formerly.size") == 1
   })
 }
