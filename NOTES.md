@@ -20,6 +20,7 @@
 14. A respelling is done whole, in exactly one new version, or it's refused and saves nothing.
 15. A dispute is never lost, and changes no roll, outcome, wording or approval.
 16. No vote that carries is dated before a vote that put in the wording that it acts on.
+17. No date or title that a meeting has had is ever lost.
 
 ## Other rules that a user would notice
 - A term includes its first and last days. A member whose terms overlap still has one vote.
@@ -41,6 +42,6 @@
 - Members and meetings are never deleted. A former member can read until a clerk revokes their token.
 - A clerk sees each token that they issue, so clerks are trusted not to propose in a member's name.
 - A change is refused if it would leave no passages, or replaces a passage with the same words.
-- Data from before rules 7, 9 and 10 stands as it is. An amendment that a clerk had outdated stays so and needs no vote, a vote keeps its date, and a name that had been replaced isn't among the former names.
+- Data from before rules 7, 9, 10 and 17 stands as it is. An amendment that a clerk had outdated stays so and needs no vote, a vote keeps its date, and a name, a date or a title that had been replaced isn't among the former ones.
 - Toward a member's monthly allowance, a proposal counts the passage that it quotes and each that it adds, at their bytes plus 100 each. Past it, they get 409 `over_allowance` until the next month.
 - Minutes have up to 5,000 passages and 1,000,000 bytes, and a passage up to 20,000 bytes. A name or a title has up to 400 bytes, and a motion 4,000. A member has up to 100 terms, and may make 200 proposals on one meeting's minutes. A request's body is up to 256 KiB, or 8 MB (8,000,000 bytes) for a first draft or a rectification. So an approval can name about 6,400 lapsing amendments beside a roll of 1,000.

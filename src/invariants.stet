@@ -275,6 +275,19 @@ spec fn State.knows_as(self, member_id: Text, name: Text) -> Bool {
     and (member.name == name or any former in member.former_names { former.name == name })
 }
 
+// Any date and title that a meeting had ever had before a change can still be read after it.
+spec fn loses_no_date_or_title(before: State, after: State) -> Bool {
+  every id: Text, date: Date, title: Text {
+    if before.knows_meeting_as(id, date, title) { after.knows_meeting_as(id, date, title) }
+  }
+}
+
+spec fn State.knows_meeting_as(self, meeting_id: Text, date: Date, title: Text) -> Bool {
+  @meetings.row(meeting_id) is some(meeting)
+    and ((meeting.date == date and meeting.title == title)
+      or any former in meeting.formerly { former.date == date and former.title == title })
+}
+
 // Any roll that a vote had ever had before a change can still be read after it, either on the vote
 // or on a rectification that the vote lists.
 spec fn loses_no_roll(before: State, after: State) -> Bool {

@@ -138,6 +138,12 @@ pub State is saved_state.Stored {
       tx.keeps_rule("a member's former names are kept", keeps_former_names(before, after, tx))
     proved require kept_names
 
+    kept_titles = tx.keeps_rule(
+      "a meeting's former dates and titles are kept",
+      keeps_former_meetings(before, after, tx),
+    )
+    proved require kept_titles
+
     kept_allowance = tx.keeps_rule(
       "a member stores no more than their allowance",
       keeps_to_allowances(before, after, tx),
@@ -212,6 +218,7 @@ pub State is saved_state.Stored {
       }
 
       proved require loses_no_name(before, after)
+      proved require loses_no_date_or_title(before, after)
       proved require loses_no_roll(before, after)
       proved require keeps_every_outcome(before, after)
       proved require if before.explains_every_void() { after.explains_every_void() }
@@ -582,6 +589,17 @@ fn keeps_former_names(before: State, after: State, tx: Tx) -> Bool {
     if now.name == was.name { return now.former_names == was.former_names }
     now.former_names
       == was.former_names + [FormerName { name: was.name, until: tx.now, clerk: tx.user_id }]
+  })
+}
+
+// A change of date or title adds the old ones, and nothing else adds, edits or removes any.
+fn keeps_former_meetings(before: State, after: State, tx: Tx) -> Bool {
+  after.meetings.all_changes(before.meetings, (_, old_meeting, new_meeting) => {
+    now = new_meeting else return false
+    was = old_meeting else return now.formerly.is_empty()
+    if now.date == was.date and now.title == was.title { return now.formerly == was.formerly }
+    former = FormerMeeting { date: was.date, title: was.title, until: tx.now, clerk: tx.user_id }
+    now.formerly == was.formerly + [former]
   })
 }
 

@@ -3,6 +3,7 @@
 part rules, invariants
 
 import error
+import json { Json }
 import time { Date }
 import server/saved_state { Tx }
 import server/store
@@ -17,7 +18,11 @@ import ./wording { Passage }
 pub const member_role = 0
 pub const clerk_role = 1
 
-pub data Meeting { date: Date, title: Name }
+// A date and a title that stood until this clerk changed one or both.
+pub data FormerMeeting is Json { date: Date, title: Name, until: Moment, clerk: Text }
+
+// The oldest of what it formerly was comes first.
+pub data Meeting { date: Date, title: Name, formerly: List<FormerMeeting> = [] }
 
 // The id of the meeting whose minutes it would change, and its own.
 pub type ProposalKey = (Text, Text)

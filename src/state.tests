@@ -131,8 +131,12 @@ test "the seats and the meeting behind a vote stay fixed" {
   expect broken_by_clerk(state => state.members.insert("bo", seated_from(february))) == ""
 }
 
+fn replaced_by_carol(date: Date, title: Name) -> FormerMeeting {
+  FormerMeeting { date, title, until: february.start_of_day(), clerk: "carol" }
+}
+
 test "a meeting stays fixed when the only votes are on its minutes" {
-  moved = Meeting { date: february, title: "Moved" }
+  moved = Meeting { date: february, title: "Moved", formerly: [replaced_by_carol(january, "M")] }
   var state = small_council()
   state.votes.remove("first")
   expect broken_by(state, "carol", after => after.meetings.put("{january}", moved)) == ""
@@ -639,6 +643,35 @@ test "a member's former names are kept" {
 
   expect broken_by(state, "carol", after => after.members.put(id, member))
     == "a member's former names are kept"
+}
+
+test "a meeting's former dates and titles are kept" {
+  (first, second) = (replaced_by_carol(january, "A"), replaced_by_carol(february, "B"))
+  was = Meeting { date: february, title: "B", formerly: [first] }
+  moved = Meeting { ..was, date: january, formerly: [first, second] }
+  var state = small_council()
+  state.meetings.put("m", was)
+  expect broken_by(state, "carol", after => after.meetings.put("m", moved)) == ""
+
+  (id, meeting) = each(
+    ("m", Meeting { ..was, date: january }),
+    ("m", Meeting { ..was, title: "C" }),
+    ("m", Meeting { ..was, formerly: [] }),
+    ("m", Meeting { ..was, formerly: [first, second] }),
+    ("m", Meeting { ..moved, formerly: [second] }),
+    ("m", Meeting { ..moved, formerly: [second, first] }),
+    ("m", Meeting { ..moved, formerly: [first, FormerMeeting { ..second, date: january }] }),
+    ("m", Meeting { ..moved, formerly: [first, FormerMeeting { ..second, title: "A" }] }),
+    (
+      "m",
+      Meeting { ..moved, formerly: [first, FormerMeeting { ..second, until: Moment.epoch() }] },
+    ),
+    ("m", Meeting { ..moved, formerly: [first, FormerMeeting { ..second, clerk: "dave" }] }),
+    ("new", was),
+  )
+
+  expect broken_by(state, "carol", after => after.meetings.put(id, meeting))
+    == "a meeting's former dates and titles are kept"
 }
 
 const allowance_rule = "a member stores no more than their allowance"
