@@ -39,7 +39,7 @@ Anyone who is signed in may read everything. Amendments and corrections come fro
 | `GET /members`, `/members/:id`, `/seats/:date` | All members, one, or those seated on a date. Each has `former_names`, oldest first, with the `name`, the moment `until` which it stood and the `clerk` who changed it |
 | `POST`, `DELETE /members/:id/token` | Issues a token in place of any earlier one, or revokes it |
 | `POST /meetings`, `PUT /meetings/:id` | `date`, `title` |
-| `GET /meetings`, `/meetings/:id` | The latest comes first |
+| `GET /meetings`, `/meetings/:id` | The latest comes first. Each has `formerly`, oldest first, with each `date` and `title` that an update replaced, the moment `until` which they stood and the `clerk` who changed them |
 | `POST /meetings/:id/minutes` | `passages`, a list of texts |
 | `POST …/minutes/revisions` | A clerk's change to a draft, which applies at once |
 | `POST …/minutes/respellings` | `from` and `to`, to respell a name throughout a draft |
@@ -99,6 +99,7 @@ The record:
 - No version, proposal or rectification is ever edited or removed, and no vote, member or meeting is removed.
 - No two passages of a version share an id, and once a passage is reworded or struck, its id never comes back.
 - No name that a member has had is lost. A change of name adds the old one to their former names, with its time and its clerk, and nothing else adds, edits or removes one.
+- In the same way, no date or title that a meeting has had is lost.
 
 Who may write:
 - Only clerks change members, tokens, meetings, minutes and votes, or make rectifications. A proposal is saved only in the name of the seated member whose token sent it.

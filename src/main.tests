@@ -6,9 +6,9 @@ import server/request_search
 import server/scenarios { Reply }
 import ./council {
   add_meeting, add_member, draft, rectification_json, amend, change, clerk, correct,
-  drafted_meeting, member_json, minutes_of, motion, on_approval, on_approval_lapsing, on_proposal,
-  respelling_json, revise_draft, seat_council, send_rectification, send_respelling, set_terms,
-  status_of, vote, vote_json, with_server, wording_of,
+  drafted_meeting, meeting_json, member_json, minutes_of, motion, on_approval, on_approval_lapsing,
+  on_proposal, respelling_json, revise_draft, seat_council, send_rectification, send_respelling,
+  set_terms, status_of, vote, vote_json, with_server, wording_of,
 }
 import ./roll { Roll }
 
@@ -126,6 +126,18 @@ test "when a member is renamed twice at once, neither name is lost" {
     expect shown.text_at("former_names.0.name") == "Ann"
     expect [shown.text_at("former_names.1.name"), shown.text_at("name")].sorted()
       == ["Ann Lee", "Zed"]
+  })
+}
+
+test "when a meeting is retitled twice at once, neither title is lost" {
+  with_server(() => {
+    path = "/meetings/{add_meeting("2027-01-04", "January")}"
+    bodies = ["Budget", "Roads"].map(title => meeting_json("2027-01-04", title))
+    _ = simulate(only: [], () => tasks.map_index(2, i => clerk().put(path, bodies[i])))
+    shown = clerk().get(path)
+    expect shown.text_at("formerly.0.title") == "January"
+    expect [shown.text_at("formerly.1.title"), shown.text_at("title")].sorted()
+      == ["Budget", "Roads"]
   })
 }
 

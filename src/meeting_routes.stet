@@ -6,7 +6,7 @@ import server/http { Created, Reply, Request, Response, SignedIn, Staff }
 import server/verbs { Verbs }
 import ./paging { Listing, listing, Paging }
 import ./seats { Name }
-import ./state { database, Meeting }
+import ./state { database, FormerMeeting, Meeting }
 
 pub fn add_routes(edit router: http.Router<Text>) {
   router.write("POST /meetings", add)
@@ -16,10 +16,10 @@ pub fn add_routes(edit router: http.Router<Text>) {
 }
 
 data MeetingInput is Json { date: Date, title: Name }
-data MeetingView is Json { id: Text, date: Date, title: Text }
+data MeetingView is Json { id: Text, date: Date, title: Text, formerly: List<FormerMeeting> }
 
 fn view(id: Str, meeting: Meeting) -> MeetingView {
-  MeetingView { id, date: meeting.date, title: meeting.title }
+  MeetingView { id, date: meeting.date, title: meeting.title, formerly: meeting.formerly }
 }
 
 fn add(clerk: Staff<Text>, request: Request, input: MeetingInput) -> Response {
@@ -43,13 +43,13 @@ fn show(_: SignedIn<Text>, request: Request, id: Str) -> MeetingView {
 }
 
 fn update(clerk: Staff<Text>, request: Request, id: Str, input: MeetingInput) -> Response {
-  database.write(request, clerk, (state, _) => {
-    if not state.meetings.has(id) { fail error.not_found() }
+  database.write(request, clerk, (state, tx) => {
+    var meeting = error.found(state.meetings.get(id))
     if state.has_votes_on(id) {
       fail error.conflict("a recorded vote relies on this meeting", code: "contradicts_vote")
     }
 
-    meeting = Meeting { date: input.date, title: input.title }
+    meeting.update(input.date, input.title, tx.user_id, tx.now)
     state.meetings.put(id, meeting)
     http.json_of(200, view(id, meeting))
   })
