@@ -10,4 +10,7 @@ limits src/main.stet
   // These copy each row of a walk, and a change gets only about a second. Use the row's `read`.
   only deps/server may use store.IterRow.value, store.IndexRow.value, store.Iter.values
   only deps/server may use store.Iter.to_list, store.Iter.to_map
+  // A meeting's proposals and versions pile up for good, so they're only walked a page at a time.
+  // A change finds those that it needs by key or by an index.
+  only src/minutes_routes, src/proposal_routes, deps/server may use store.Iter.under
   only src/access, src/state may use src/state.State.token_holder
