@@ -118,6 +118,6 @@ Who may write:
 
 **Checked as it runs:** each write is also tested against the named rules in src/rules.stet, and saves nothing if it breaks one. That a proposal has only one vote that isn't void is checked on every write, and isn't proved.
 
-**Checked by the compiler:** only src/state.stet and its parts can read the tokens' hashes, and the only other module that may look one up is src/access.stet. No walk over a table copies its rows with `value`, `values`, `to_list` or `to_map`.
+**Checked by the compiler:** only src/state.stet and its parts can read the tokens' hashes, and the only other module that may look one up is src/access.stet. No walk over a table copies its rows with `value`, `values`, `to_list` or `to_map`. Only the routes that list a meeting's proposals or versions walk them with `under`, so the rest have to look them up.
 
-**Only tested:** that a valid rectification or respelling is accepted, and which refusal any other gets, that other valid requests are accepted and saved as sent, what other replies show, who may read, telling clerks and members by their tokens, that a token isn't saved, logged or usable once revoked, that no reply tells another member whether it still works, that a vote with nobody seated is refused, and the size limits. The tests include a plain model, races, crashes and disk faults, a bad change for each rule to refuse, and on the built server, the longest minutes and their respelling, the largest rectification, a dispute of 1,000 votes and an approval that lapses 6,400 amendments. slow/long_history.stet, which is run by hand, changes and rectifies the seats after 40,000 votes of a council of 1,000.
+**Only tested:** that a valid rectification or respelling is accepted, and which refusal any other gets, that other valid requests are accepted and saved as sent, what other replies show, who may read, telling clerks and members by their tokens, that a token isn't saved, logged or usable once revoked, that no reply tells another member whether it still works, that a vote with nobody seated is refused, and the size limits. The tests include a plain model, races, crashes and disk faults, a bad change for each rule to refuse, and on the built server, the longest minutes and their respelling, the largest rectification, a dispute of 1,000 votes and an approval that lapses 6,400 amendments. Two scripts are run by hand, each with a council of 1,000. slow/long_history.stet changes and rectifies the seats after 40,000 votes, and slow/many_amendments.stet approves minutes after 200,000 amendments to a long passage.

@@ -93,11 +93,16 @@ pub VoteIndexes is store.Indexes<Text, Vote> {
   }
 }
 
-pub data ProposalIndexes { author: store.Index<(Text, Text)>, allowance: store.Index<(Text, Date)> }
+pub data ProposalIndexes {
+  author: store.Index<(Text, Text)>,
+  passage: store.Index<(Text, Int)>,
+  allowance: store.Index<(Text, Date)>,
+}
 
 ProposalIndexes is store.Indexes<ProposalKey, Proposal> {
   fn add_keys(edit self, key: ProposalKey, proposal: Proposal) {
     @author.add((key.0, proposal.member_id))
+    @passage.add((key.0, proposal.change.target.id))
     @allowance.add_amount(proposal.charged_to(), proposal.stored_bytes())
   }
 }
@@ -315,24 +320,24 @@ pub fn State.has_open_proposal(self, meeting_id: Str, minutes: Minutes, except: 
     @is_waiting((meeting_id, id), minutes) and not except.has(id)
   }
 
-  passages = Set.of(minutes.current.passages)
+  // This never visits an outdated proposal, and there may be very many.
   excepted = Set.of(except)
-  for row in @proposals.all().under(meeting_id) {
-    // None that's been seen is open. The prover finds this by itself, but only by a long search.
-    invariant every id: Text {
-      if @proposals.row((meeting_id, id)) is some(seen)
-          and not _rest.rows_left().has((meeting_id, id)) {
-        @is_decided((meeting_id, id)) or not passages.has(seen.change.target) or excepted.has(id)
-      }
-    }
+  minutes.current.passages.any(passage => @has_open_proposal_on(meeting_id, passage, excepted))
+}
 
-    has_passage = row.read(proposal => passages.has(proposal.change.target))
-    if has_passage and not excepted.has(row.key().1) and not @has_had_vote(row.key()) {
-      return true
-    }
+fn State.has_open_proposal_on(self, meeting_id: Str, passage: Passage, except: Set<Text>) -> Bool {
+  claim result == any id: Text {
+    @proposals.row((meeting_id, id))?.change.target == passage
+      and not @is_decided((meeting_id, id))
+      and not except.has(id)
   }
 
-  false
+  // The passage is compared last, since it may be long.
+  @proposals_on(meeting_id, passage.id).any(key => {
+    not except.has(key.1)
+      and not @has_had_vote(key)
+      and @proposals.read(key, proposal => proposal.change.target == passage) == true
+  })
 }
 
 // Whether a proposal on these minutes names one of these passages, and has had no vote.
@@ -343,20 +348,16 @@ pub fn State.awaits_vote_on(self, meeting_id: Str, passage_ids: Set<Int>) -> Boo
       and not @is_decided((meeting_id, id))
   }
 
-  if passage_ids.is_empty() { return false }
-  for row in @proposals.all().under(meeting_id) {
-    invariant every id: Text {
-      if @proposals.row((meeting_id, id)) is some(seen)
-          and not _rest.rows_left().has((meeting_id, id)) {
-        @is_decided((meeting_id, id)) or not passage_ids.has(seen.change.target.id)
-      }
-    }
+  passage_ids.any(id => @proposals_on(meeting_id, id).any(key => not @has_had_vote(key)))
+}
 
-    names_it = row.read(proposal => passage_ids.has(proposal.change.target.id))
-    if names_it and not @has_had_vote(row.key()) { return true }
+// Returns the keys of the proposals on these minutes that name this passage.
+fn State.proposals_on(self, meeting_id: Str, passage_id: Int) -> List<ProposalKey> {
+  claim every key: ProposalKey {
+    result.has(key) == (key.0 == meeting_id and @proposals.row(key)?.change.target.id == passage_id)
   }
 
-  false
+  @proposals.all_with_key(it => it.passage, (meeting_id, passage_id)).keys()
 }
 
 // Whether this vote changed no minutes, and any proposal that it rejected could be open again.
