@@ -1,7 +1,7 @@
 # Notes
 
 ## Open questions about the spec
-- Should a respelling reach minutes that a clerk can't revise? Its ticket makes no exception, but doesn't lift rules 2 and 7 either, or the rule that only votes change an amended draft. So for now it's refused on approved minutes, once an amendment has been adopted, and if it would reword the passage of an open amendment. In the first two cases, a name still takes a proposal and a vote for each passage.
+None.
 
 ## Rules that must always hold
 1. A vote that isn't void counts each member who was seated on its date exactly once, and nobody else.
@@ -34,6 +34,7 @@
 - Nobody can withdraw an amendment. An open one holds up approval even if it would now leave the minutes empty or too long.
 - A meeting may adopt a proposal that was sent after its date, by any length of time. The record shows both dates.
 - The clerk can't revise a draft once an amendment is adopted. A revision that's refused for that, or for any other reason, gets that refusal and not `amendments_open`.
+- A respelling never reaches minutes that a clerk can't revise. There, a name takes a proposal and a vote for each passage.
 - A respelling gets the first of these refusals that applies: `no_change`, `bad_length`, `already_approved`, `already_amended`, `amendments_open`.
 - "A later meeting", for a correction, is one on a later date than the meeting that approved the minutes.
 - Minutes may be amended and approved at their own meeting or a later one. A vote that's lost may be dated before the one that put in its wording.
