@@ -101,10 +101,7 @@ fn replace_terms(edit members: Members, wanted: [TrueTerms]) -> List<SeatChange>
   claim if succeeds { has_replaced_terms(old members, members, result) }
 
   var changes = List<SeatChange>()
-  for at, entry in wanted {
-    invariant has_terms_as_sent(changes, wanted[..at])
-    invariant has_replaced_terms(old members, members, changes)
-
+  for entry in wanted {
     var member = error.found(members.get(entry.member))
     was = replace(edit member.terms, entry.terms)
     members.put(entry.member, member)

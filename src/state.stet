@@ -225,7 +225,6 @@ pub fn State.names_later_passage(self, meeting_id: Str, proposal: Proposal, date
     if is_there == true { has = middle } else { lacks = middle }
   }
 
-  prove if is_quoted { @puts_in(meeting_id, has, passage) }
   @versions.read((meeting_id, has), version => {
     version.origin is :adopted(decision) and decision.date > date
   }) == true
