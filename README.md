@@ -58,7 +58,7 @@ A list has `items` and `next`, and takes `?limit=` (up to 200) and `?from=` with
 
 **A respelling** puts `to` in place of each match of `from`, in one new version with the clerk's name on it. Each has 1 to 400 bytes and isn't blank, and the two differ. A match is exact, in case and accents too, and has no letter, combining mark or decimal digit just before or after it in the old wording. A soft hyphen (U+00AD) and the unseen joiners U+200C, U+200D and U+2060 count as letters there. So a name isn't found inside text that's written without spaces, such as 王明 in "王明和王明。". Each passage is searched once, from its start, and one with no match keeps its id. It gets 409 `no_change` if nothing matches, and `bad_length` if a passage or the minutes would become too long. As with a revision, it gets 409 `already_approved` on approved minutes, `already_amended` once an amendment has been adopted, and `amendments_open` if it would reword a passage that an open amendment names.
 
-**A vote's** `subject` is a `proposal` or an `approval`, as above, or any other business, as in `{"type": "motion", "text": "…"}`. Its `roll` lists members' ids under `for`, `against`, `abstaining` and `absent`. Unless it has just the members seated on the meeting's date, once each, it gets 422, which names a `member` at fault. It carries if more are for than against, and over half of the seated members are present. A tie is lost. Votes on amendments, or on corrections, may be entered in any order. But one that carries gets 409 `out_of_order` if a later meeting's vote put in the passage that it names.
+**A vote's** `subject` is a `proposal` or an `approval`, as above, or any other business, as in `{"type": "motion", "text": "…"}`. Its `roll` lists members' ids under `for`, `against`, `abstaining` and `absent`. Unless it has just the members seated on the meeting's date, once each, it gets 422, which names a `member` at fault. It carries if more are for than against, and over half of the seated members are present. A tie is lost. Votes on changes to different passages may be entered in any order. But one that carries gets 409 `out_of_order` if a later meeting's vote put in the passage that it names.
 
 **An approval** that carries gets 409 `out_of_order` if any vote on those minutes, carried or lost, has a later date. It gets 409 `amendments_open` while an amendment is open, unless its subject lists that one's id in `lapsing`. That's for amendments that came too late for the meeting. If the vote carries, each is `lapsed`, with the approval as its `vote`: it changes nothing and can't be voted on, and its author may propose it again as a correction. If the vote is lost, they stay open. Either way, it gets 409 `cannot_lapse` unless each is an open amendment to those minutes, is named once, and was sent no earlier than 10:00 UTC on the day before the meeting, when its date began somewhere on Earth. The register doesn't know the hour of a meeting, so it can't stop a clerk from naming one that was sent between that moment and the meeting itself.
 
@@ -84,7 +84,7 @@ Rectifications:
 - Only a rectification replaces a vote's roll, voids the vote or disputes it. The vote then lists that rectification, which says who made it and when. Every earlier roll is kept.
 - Nothing else about a vote ever changes, including whether it carried, and a void vote never changes again.
 - A rectification does all that it lists, and changes no wording, version or approval.
-- A vote is marked as disputed just if a rectification has disputed it, and stays so. Disputing a vote doesn't change its roll or void it.
+- A vote is marked as disputed just if a rectification has disputed it, and stays so. A dispute doesn't change the vote's roll or void it.
 - A vote that changed or approved minutes is never void. Just which other votes can be voided is only tested.
 
 Amendments, approval and corrections:

@@ -198,6 +198,8 @@ pub State is saved_state.Stored {
       }
 
       proved require if before.ends_drafts_at_approval() { after.ends_drafts_at_approval() }
+
+      // The first two of these are steps toward the third.
       proved require if before.has_whole_histories() and before.never_revives_passages() {
         puts_in_nothing_old(before, after)
       }
