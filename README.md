@@ -56,7 +56,7 @@ A list has `items` and `next`, and takes `?limit=` (up to 200) and `?from=` with
 
 **A change** has an `action` (`replace`, `strike`, `insert_before` or `insert_after`), the id of a `passage`, and unless it's a strike, `wording`, a list of new passages. A passage keeps its id when it moves, and gets a new one when it's reworded. So a change whose passage has been reworded or struck is refused with 409 `outdated`, both when it's sent and when a vote would adopt it. Its author can propose it again against the new wording. A clerk can't bring that about: a revision that replaces or strikes a passage gets 409 `amendments_open` while an open amendment names it, though inserting beside it is allowed.
 
-**A respelling** puts `to` in place of each match of `from`, in one new version with the clerk's name on it. Each has 1 to 400 bytes and isn't blank, and the two differ. A match is exact, in case and accents too, and has no letter, combining mark or decimal digit just before or after it in the old wording. A soft hyphen (U+00AD) and the unseen joiners U+200C, U+200D and U+2060 count as letters there. So a name isn't found inside text that's written without spaces, such as 王明 in "王明和王明。". Each passage is searched once, from its start, and one with no match keeps its id. It gets 409 `no_change` if nothing matches, and `bad_length` if a passage or the minutes would become too long. As with a revision, it gets 409 `already_approved` on approved minutes, `already_amended` once an amendment has been adopted, and `amendments_open` if it would reword a passage that an open amendment names.
+**A respelling** puts `to` in place of each match of `from`, in one new version with the clerk's name on it. Each has 1 to 400 bytes and isn't blank, and the two differ. A match is exact, in case and accents too, and has no letter, combining mark or decimal digit just before or after it in the old wording. A soft hyphen (U+00AD) and the unseen joiners U+200C, U+200D and U+2060 count as letters there. A name isn't found inside text that's written without spaces, such as 王明 in "王明和王明。". Each passage is searched once, from its start, and one with no match keeps its id. It gets 409 `no_change` if nothing matches, and `bad_length` if a passage or the minutes would become too long. As with a revision, it gets 409 `already_approved` on approved minutes, `already_amended` once an amendment has been adopted, and `amendments_open` if it would reword a passage that an open amendment names.
 
 **A vote's** `subject` is a `proposal` or an `approval`, as above, or any other business, as in `{"type": "motion", "text": "…"}`. Its `roll` lists members' ids under `for`, `against`, `abstaining` and `absent`. Unless it has just the members seated on the meeting's date, once each, it gets 422, which names a `member` at fault. It carries if more are for than against, and over half of the seated members are present. A tie is lost. Votes on changes to different passages may be entered in any order. But one that carries gets 409 `out_of_order` if a later meeting's vote put in the passage that it names.
 
