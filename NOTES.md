@@ -7,20 +7,17 @@ None.
 1. A vote that isn't void counts each member who was seated on its date exactly once, and nobody else.
 2. Approved wording changes only by a correction that carried at a later meeting.
 3. An amendment never overwrites wording that it wasn't written against. So it quotes a passage of the version that was current, and a passage's id is never shared or used again.
-4. Every version and every rectification stays readable, just as it was recorded. That includes the minutes as first approved. So does every vote, apart from what rule 11 allows. Versions are numbered without gaps, and the last is the current one.
+4. Nothing in the record is lost.
+   - Every version, vote and rectification stays readable as it was recorded, including the minutes as first approved. Versions are numbered without gaps, and the last is the current one.
+   - Only a rectification replaces a vote's roll, voids it or disputes it. Every earlier roll and every dispute stays readable, and so does who made each rectification, when and why.
+   - Every name that a member has had, and every date and title that a meeting has had, stays readable.
 5. An amendment takes effect, and minutes are approved, only by a recorded vote that carried. Such a vote is never void.
 6. Only clerks keep seats, draft minutes, and enter and rectify votes, and only seated members propose changes.
 7. When minutes are approved, each amendment has been voted on, been outdated by an adopted one, or lapsed by name in that vote. One that was sent before that meeting's date began never lapses. A void vote doesn't count here. Amendments are only to drafts, and corrections only to approved minutes.
 8. No member can fill the store. Their proposals take at most 5,000,000 bytes in a calendar month, in UTC, on all minutes together.
-9. No vote on a draft is dated after the vote that approved it, unless it's void.
-10. No name that a member has had is ever lost.
-11. Nothing about a vote changes unseen. Only a rectification replaces its roll, voids it or disputes it, and every roll that it has had stays readable, with who replaced, voided or disputed it, when and why.
-12. A rectification never changes any wording, version or approval, or whether a vote carried.
-13. A respelling changes no words but its matches, and only in that meeting's minutes.
-14. A respelling is done whole, in exactly one new version, or it's refused and saves nothing.
-15. A dispute is never lost, and changes no roll, outcome, wording or approval.
-16. No vote that carries is dated before a vote that put in the wording that it acts on.
-17. No date or title that a meeting has had is ever lost.
+9. Votes are dated in order. None that carries is dated before a vote that put in the wording that it acts on. None on a draft is dated after the vote that approved it, unless it's void.
+10. A rectification never changes any wording, version or approval, or whether a vote carried. A dispute changes no roll either.
+11. A respelling changes no words but its matches, and only in that meeting's minutes. It's done whole, in exactly one new version, or it's refused and saves nothing.
 
 ## Other rules that a user would notice
 - A term includes its first and last days. A member whose terms overlap still has one vote.
@@ -43,6 +40,5 @@ None.
 - Members and meetings are never deleted. A former member can read until a clerk revokes their token.
 - A clerk sees each token that they issue, so clerks are trusted not to propose in a member's name.
 - A change is refused if it would leave no passages, or replaces a passage with the same words.
-- Data from before rules 7, 9, 10 and 17 stands as it is. An amendment that a clerk had outdated stays so and needs no vote, a vote keeps its date, and a name, a date or a title that had been replaced isn't among the former ones.
 - Toward a member's monthly allowance, a proposal counts the passage that it quotes and each that it adds, at their bytes plus 100 each. Past it, they get 409 `over_allowance` until the next month.
 - Minutes have up to 5,000 passages and 1,000,000 bytes, and a passage up to 20,000 bytes. A name or a title has up to 400 bytes, and a motion 4,000. A member has up to 100 terms, and may make 200 proposals on one meeting's minutes. A request's body is up to 256 KiB, or 8 MB (8,000,000 bytes) for a first draft or a rectification. So an approval can name about 6,400 lapsing amendments beside a roll of 1,000.
