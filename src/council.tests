@@ -2,7 +2,7 @@
 // on 2027-03-01, just after 09:00 UTC.
 import json
 import time
-import server/scenarios { Reply, TestClient, as_user, move_clock }
+import server/scenarios { Reply, TestClient, as_user, kill, move_clock, start }
 import ./main
 import ./roll { Roll }
 
@@ -10,6 +10,12 @@ const clerk_token = "a-long-token-for-the-clerk"
 
 pub fn with_server(scene: fn()) {
   scenarios.run(main.main, settings: ["CLERK_TOKENS=carol:{clerk_token}"], scene)
+}
+
+// Kills the server, and starts it again on the same data.
+pub fn restart() {
+  kill()
+  start([])
 }
 
 pub fn clerk() -> TestClient {
@@ -43,6 +49,10 @@ pub fn add_meeting(date: Str, title: Str = "Regular meeting") -> Text {
   clerk().post("/meetings", meeting_json(date, title)).text_at("id")
 }
 
+pub fn move_meeting(id: Str, date: Str, title: Str = "Moved") -> Reply {
+  clerk().put("/meetings/{id}", meeting_json(date, title))
+}
+
 pub fn meeting_json(date: Str, title: Str) -> Text {
   json.object().put("date", date).put("title", title).finish()
 }
@@ -72,6 +82,8 @@ pub fn vote(meeting: Str, subject: Str, roll: Roll) -> Reply {
   clerk().post("/meetings/{meeting}/votes", vote_json(subject, roll))
 }
 
+pub fn shown_vote(id: Str) -> Reply { clerk().get("/votes/{id}") }
+
 // Each of the seats is a member's id, and their terms as JSON.
 pub fn rectification_json(
   rolls: [(Text, Roll)] = [],
@@ -82,9 +94,15 @@ pub fn rectification_json(
 ) -> Text {
   true_rolls = rolls.map(((id, roll)) => json.object().put("vote", id).put("roll", roll).finish())
   true_terms = seats.map(((id, terms)) => "\{\"member\":{json.quote(id)},\"terms\":{terms}}")
-  var lists = "\"rolls\":[{true_rolls.join(",")}],\"seats\":[{true_terms.join(",")}]"
-  if not disputed.is_empty() { lists.add(",\"disputed\":{json.encode(disputed)}") }
-  "\{\"reason\":{json.quote(reason)},\"void\":{json.encode(void)},{lists}}"
+  fields = [
+    "\"reason\":{json.quote(reason)}",
+    "\"rolls\":[{true_rolls.join(",")}]",
+    "\"void\":{json.encode(void)}",
+    "\"disputed\":{json.encode(disputed)}",
+    "\"seats\":[{true_terms.join(",")}]",
+  ]
+
+  "\{{fields.join(",")}}"
 }
 
 pub fn send_rectification(
@@ -152,13 +170,11 @@ pub fn on_proposal(meeting: Str, proposed: Reply) -> Text {
   json.object().put("type", "proposal").put("minutes_of", meeting).put("id", id).finish()
 }
 
-pub fn on_approval(meeting: Str, version: Int) -> Text {
-  json.object().put("type", "approval").put("minutes_of", meeting).put("version", version).finish()
-}
-
-pub fn on_approval_lapsing(meeting: Str, version: Int, lapsing: [Text]) -> Text {
-  subject = json.object().put("type", "approval").put("minutes_of", meeting).put("version", version)
-  subject.put("lapsing", lapsing).finish()
+pub fn on_approval(meeting: Str, version: Int, lapsing: [Text]? = none) -> Text {
+  var subject =
+    json.object().put("type", "approval").put("minutes_of", meeting).put("version", version)
+  if lapsing is some(ids) { subject = subject.put("lapsing", ids) }
+  subject.finish()
 }
 
 pub fn correct(member: Councillor, meeting: Str, body: Str) -> Reply {

@@ -1,19 +1,15 @@
 // A clerk's warning that a vote is wrong, where the vote itself has to stand.
 import json
-import server/scenarios { Reply, kill, start }
+import server/scenarios { Reply }
 import ./council {
   amend, clerk, correct, draft, is_conflict, later_opening, minutes_of, motion, on_approval,
-  on_proposal, send_rectification, Spring, spring, status_of, vote, with_server,
+  on_proposal, restart, send_rectification, shown_vote, Spring, spring, status_of, vote,
+  with_server,
 }
 
 with scenarios
 
-fn dispute(ids: [Text]) -> Reply {
-  body = json.object().put("reason", "Bo voted against.").put("disputed", ids).finish()
-  clerk().post("/rectifications", body)
-}
-
-fn shown_vote(id: Str) -> Reply { clerk().get("/votes/{id}") }
+fn dispute(ids: [Text]) -> Reply { send_rectification(disputed: ids) }
 
 fn lists_disputed(meeting: Str, ids: [Text]) -> Bool {
   minutes_of(meeting).json_at("disputed_votes") == json.encode(ids)
@@ -39,10 +35,7 @@ test "a disputed approval stands, and warns whoever reads the vote or the minute
     correction = on_proposal(january, correct(council.ann, january, later_opening()))
     expect vote(march, correction, council.all_for()).status() == 201
 
-    if each(false, true) {
-      kill()
-      start([])
-    }
+    if each(false, true) { restart() }
 
     shown = shown_vote(v)
     expect shown.json_at("disputed") == "true" and shown.json_at("carried") == "true"
@@ -60,8 +53,7 @@ test "a disputed rejection stands until it's void, and then the minutes no longe
     a = amend(council.ann, january, later_opening())
     v = vote(february, on_proposal(january, a), council.all_against()).text_at("id")
     m = vote(february, motion, council.all_for()).text_at("id")
-    both = json.object().put("reason", "Misheard").put("disputed", [v]).put("void", [v]).finish()
-    expect clerk().post("/rectifications", both).status() == 400
+    expect send_rectification(void: [v], disputed: [v]).status() == 400
     expect dispute([v, "nothing"]).status() == 404 and shown_vote(v).json_at("disputed") == "false"
 
     expect dispute([m, v]).status() == 201

@@ -1,8 +1,8 @@
 // Amendments that came too late for the meeting that approved the minutes.
-import server/scenarios { kill, start }
+import server/scenarios
 import ./council {
   amend, change, clerk, correct, dearer_tea, draft, first_quarter, is_conflict, minutes_of,
-  on_approval, on_approval_lapsing, on_proposal, Quarter, reread, set_clock, status_of, vote,
+  on_approval, on_proposal, Quarter, reread, restart, set_clock, shown_vote, status_of, vote,
   with_server,
 }
 
@@ -17,7 +17,7 @@ test "a late amendment lapses in the approval that names it, and may return as a
       "amendments_open",
     )
 
-    subject = on_approval_lapsing(january, 1, [late.text_at("id")])
+    subject = on_approval(january, 1, [late.text_at("id")])
     approval = vote(february, subject, council.all_for())
     expect approval.status() == 201 and approval.json_at("subject") == subject
     approved = minutes_of(january)
@@ -34,10 +34,9 @@ test "a late amendment lapses in the approval that names it, and may return as a
     expect minutes_of(january).text_at("status") == "corrected"
     expect reread(january, late).body == lapsed.body
 
-    kill()
-    start([])
+    restart()
     expect clerk().get("/meetings/{january}/minutes/proposals").json_at("items.0") == lapsed.body
-    expect clerk().get("/votes/{approval.text_at("id")}").body == approval.body
+    expect shown_vote(approval.text_at("id")).body == approval.body
   })
 }
 
@@ -50,7 +49,7 @@ test "an amendment lapses only if it was sent once the meeting's date had begun 
     set_clock("2026-03-10T12:00:00Z")
 
     roll = each(council.all_for(), council.all_against())
-    approval = vote(february, on_approval_lapsing(january, 1, [id]), roll)
+    approval = vote(february, on_approval(january, 1, [id]), roll)
     expect if is_late { approval.status() == 201 } else { is_conflict(approval, "cannot_lapse") }
     saved = clerk().get("/meetings/{february}/votes").int_at("items.size")
     expect saved == if is_late { 1 } else { 0 }
@@ -64,21 +63,18 @@ test "an approval names each open amendment once, and a lost one leaves them ope
     strike = amend(council.bo, january, change("strike", 3))
     (a, b) = (tea.text_at("id"), strike.text_at("id"))
     (ayes, noes) = (council.all_for(), council.all_against())
-    expect is_conflict(
-      vote(february, on_approval_lapsing(january, 1, [a]), ayes),
-      "amendments_open",
-    )
+    expect is_conflict(vote(february, on_approval(january, 1, [a]), ayes), "amendments_open")
 
     _ = draft(february, ["Opened.", "Closed."])
     elsewhere = amend(council.cy, february, change("strike", 1)).text_at("id")
     for extra in [copy a, "nothing", elsewhere] {
       for roll in [copy ayes, copy noes] {
-        refused = vote(february, on_approval_lapsing(january, 1, [a, extra, b]), roll)
+        refused = vote(february, on_approval(january, 1, [a, extra, b]), roll)
         expect is_conflict(refused, "cannot_lapse")
       }
     }
 
-    both = on_approval_lapsing(january, 1, [a, b])
+    both = on_approval(january, 1, [a, b])
     lost = vote(february, both, noes)
     expect lost.status() == 201 and lost.json_at("carried") == "false"
     expect lost.json_at("subject") == both
@@ -86,7 +82,7 @@ test "an approval names each open amendment once, and a lost one leaves them ope
 
     expect vote(february, on_proposal(january, strike), noes).status() == 201
     expect is_conflict(vote(february, both, ayes), "cannot_lapse")
-    expect vote(february, on_approval_lapsing(january, 1, [a]), ayes).status() == 201
+    expect vote(february, on_approval(january, 1, [a]), ayes).status() == 201
     expect status_of(january, tea) == "lapsed" and status_of(january, strike) == "rejected"
   })
 }
@@ -94,7 +90,7 @@ test "an approval names each open amendment once, and a lost one leaves them ope
 test "an empty list of lapsing amendments is the same as none, and isn't shown" {
   with_server(() => {
     Quarter { council, january, february, .. } = first_quarter()
-    subject = each(on_approval(january, 1), on_approval_lapsing(january, 1, []))
+    subject = each(on_approval(january, 1), on_approval(january, 1, []))
     expect vote(february, subject, council.all_for()).json_at("subject") == on_approval(january, 1)
   })
 }

@@ -5,10 +5,10 @@ import server/access_test { Customer }
 import server/request_search
 import server/scenarios { Reply }
 import ./council {
-  add_meeting, add_member, draft, rectification_json, amend, change, clerk, correct,
-  drafted_meeting, meeting_json, member_json, minutes_of, motion, on_approval, on_approval_lapsing,
-  on_proposal, respelling_json, revise_draft, seat_council, send_rectification, send_respelling,
-  set_terms, status_of, vote, vote_json, with_server, wording_of,
+  add_meeting, add_member, amend, change, clerk, correct, draft, drafted_meeting, meeting_json,
+  member_json, minutes_of, motion, on_approval, on_proposal, rectification_json, respelling_json,
+  revise_draft, seat_council, send_rectification, send_respelling, set_terms, shown_vote, status_of,
+  vote, vote_json, with_server, wording_of,
 }
 import ./roll { Roll }
 
@@ -88,7 +88,7 @@ test "an amendment doesn't both lapse and get a vote, if they're entered at once
     council = seat_council()
     meeting = drafted_meeting("2027-01-04")
     late = amend(council.ann, meeting, change("strike", 1))
-    subjects = [on_approval_lapsing(meeting, 1, [late.text_at("id")]), on_proposal(meeting, late)]
+    subjects = [on_approval(meeting, 1, [late.text_at("id")]), on_proposal(meeting, late)]
     rolls = [council.ayes(), council.tie()]
     winner = only_winner(i => vote(meeting, subjects[i], rolls[i]))
     expect status_of(meeting, late) == if winner == 0 { "lapsed" } else { "rejected" }
@@ -214,7 +214,7 @@ test "when a vote is given two rolls at once, none of its three is lost" {
     [first, second] = replies.sorted_by(reply => reply.text_at("id")) else panic("two were sent")
     expect first.json_at("rolls.0.was") == json.encode(council.tie())
     expect second.json_at("rolls.0.was") == first.json_at("rolls.0.roll")
-    expect clerk().get("/votes/{id}").json_at("roll") == second.json_at("rolls.0.roll")
+    expect shown_vote(id).json_at("roll") == second.json_at("rolls.0.roll")
   })
 }
 
@@ -228,7 +228,7 @@ test "when a vote is disputed and given a roll at once, neither is lost" {
       send_rectification(rolls: [(id, council.all_against())])
     }))
 
-    shown = clerk().get("/votes/{id}")
+    shown = shown_vote(id)
     expect shown.json_at("disputed") == "true" and shown.int_at("rectifications.size") == 2
     expect shown.json_at("roll") == json.encode(council.all_against())
   })
@@ -248,9 +248,9 @@ test "whatever fails, a rectification is saved whole, and only once" {
     reply = simulate(() => sender.post("/rectifications", body))
     saved = clerk().get("/rectifications").int_at("items.size")
     if reply.end is :status(201) { expect saved == 1 }
-    expect clerk().get("/votes/{votes[0]}").int_at("roll.against.size") == 1 - saved
-    expect clerk().get("/votes/{votes[1]}").json_at("void") == "{saved == 1}"
-    expect clerk().get("/votes/{disputed}").json_at("disputed") == "{saved == 1}"
+    expect shown_vote(votes[0]).int_at("roll.against.size") == 1 - saved
+    expect shown_vote(votes[1]).json_at("void") == "{saved == 1}"
+    expect shown_vote(disputed).json_at("disputed") == "{saved == 1}"
     expect clerk().get("/seats/2027-01-04").int_at("items.size") == 3 - saved
 
     expect sender.post("/rectifications", body).status() == 201

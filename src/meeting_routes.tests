@@ -1,7 +1,7 @@
-import server/scenarios { kill, start }
+import server/scenarios
 import ./council {
-  add_meeting, add_member, clerk, is_conflict, meeting_json, on_approval, set_clock, Spring, spring,
-  vote, with_server,
+  add_meeting, add_member, clerk, is_conflict, move_meeting, on_approval, restart, set_clock,
+  Spring, spring, vote, with_server,
 }
 
 with scenarios
@@ -22,10 +22,6 @@ test "a clerk adds and edits meetings, and members read them with the latest fir
   })
 }
 
-fn move_meeting(id: Str, date: Str, title: Str) -> scenarios.Reply {
-  clerk().put("/meetings/{id}", meeting_json(date, title))
-}
-
 test "a meeting that's moved shows each date and title that it had, and who changed them when" {
   with_server(() => {
     Spring { council, january, february, .. } = spring()
@@ -41,10 +37,7 @@ test "a meeting that's moved shows each date and title that it had, and who chan
       expect moved.status() == 200 and moved.body == clerk().get(path).body
     }
 
-    if each(false, true) {
-      kill()
-      start([])
-    }
+    if each(false, true) { restart() }
 
     shown = council.ann.client.get(path)
     expect shown.int_at("formerly.size") == 2

@@ -1,7 +1,7 @@
-import server/scenarios { anonymous, kill, start }
+import server/scenarios { anonymous }
 import ./council {
-  add_member, clerk, drafted_meeting, first_quarter, member_json, set_clock, set_terms, since_2020,
-  with_new_token, with_server,
+  add_member, clerk, drafted_meeting, first_quarter, member_json, restart, set_clock, set_terms,
+  since_2020, with_new_token, with_server,
 }
 
 with scenarios
@@ -88,10 +88,7 @@ test "a member who is renamed keeps their former names, wherever they're shown" 
       expect ann.text_at("former_names.{at}.clerk") == "carol"
     }
 
-    if each(false, true) {
-      kill()
-      start([])
-    }
+    if each(false, true) { restart() }
 
     for list in ["/members", "/seats/2026-02-02"] {
       expect clerk().get(list).json_at("items.0") == ann.body

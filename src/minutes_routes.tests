@@ -1,10 +1,10 @@
 import json
-import server/scenarios { kill, start }
+import server/scenarios
 import ./council {
   add_meeting, add_member, amend, change, clerk, dearer_tea, draft, drafted_meeting, first_quarter,
-  is_conflict, minutes_of, on_approval, on_approval_lapsing, on_proposal, Quarter,
-  quarter_with_draft, respelling_json, revise_draft, send_respelling, spring, status_of, texts_at,
-  vote, with_server, wording_of,
+  is_conflict, minutes_of, motion, on_approval, on_proposal, Quarter, quarter_with_draft,
+  respelling_json, restart, revise_draft, send_respelling, spring, status_of, texts_at, vote,
+  with_server, wording_of,
 }
 
 with scenarios
@@ -94,7 +94,7 @@ test "only an adopted amendment outdates another, which then needs no vote and c
     expect vote(february, on_proposal(january, strike), council.all_for()).status() == 201
     expect status_of(january, served) == "outdated"
 
-    naming_it = on_approval_lapsing(january, 2, [served.text_at("id")])
+    naming_it = on_approval(january, 2, [served.text_at("id")])
     expect is_conflict(vote(february, naming_it, council.all_for()), "cannot_lapse")
     expect vote(february, on_approval(january, 2), council.all_for()).status() == 201
   })
@@ -141,10 +141,7 @@ test "a respelling makes one version, of just that meeting's minutes" {
     expect reply.int_at("current.version") == 2 and reply.text_at("current.clerk") == "carol"
     expect texts_at(reply, "current") == with_smith
 
-    if each(false, true) {
-      kill()
-      start([])
-    }
+    if each(false, true) { restart() }
 
     expect refusal_of(january, "Smyth", "Smith") == "no_change"
     expect minutes_of(january).body == reply.body and version_count(january) == 2

@@ -2,11 +2,11 @@
 // them after each. The model knows nothing of passages' ids. Every text that's sent is different,
 // so it just looks for the text that a proposal was written against.
 import json
-import server/scenarios { Reply, kill, start }
+import server/scenarios { Reply }
 import ./council {
-  add_meeting, amend, change, clerk, correct, Council, drafted_meeting, minutes_of,
-  on_approval_lapsing, on_proposal, revise_draft, seat_council, add_member, send_rectification,
-  send_respelling, set_clock, status_of, texts_at, vote, with_server,
+  add_meeting, add_member, amend, change, clerk, correct, Council, drafted_meeting, minutes_of,
+  on_approval, on_proposal, restart, revise_draft, seat_council, send_rectification,
+  send_respelling, set_clock, shown_vote, status_of, texts_at, vote, with_server,
 }
 import ./roll { Roll }
 
@@ -237,7 +237,7 @@ fn Model.approve(edit self, world: World, pick: Pick, month: Month, tally: Tally
   }
 
   ids = named.map(at => @proposals[at].reply.text_at("id"))
-  reply = @vote(world, month, on_approval_lapsing(world.meetings[1], version, ids), tally)
+  reply = @vote(world, month, on_approval(world.meetings[1], version, ids), tally)
   is_ready = version == @history.size
     and @votes.all(other => other.is_void or other.month <= month)
     and open.all(at => named.has(at))
@@ -379,7 +379,7 @@ fn Model.compare(self, world: World) {
   recorded = world.meetings.sum(id => clerk().get("/meetings/{id}/votes").int_at("items.size"))
   expect recorded == @votes.size
   for entered in @votes {
-    seen = clerk().get("/votes/{entered.id}")
+    seen = shown_vote(entered.id)
     expect seen.json_at("roll") == json.encode(world.roll(entered.tally, entered.has_di))
     expect seen.json_at("carried") == "{entered.tally.wins()}"
     expect seen.json_at("void") == "{entered.is_void}"
@@ -428,10 +428,7 @@ fn try_steps(steps: [Step]) {
           model.decide(world, 0, month, :tied)
         }
         :reseat(month, mending) => model.reseat(world, month, mending)
-        :crash => {
-          kill()
-          start([])
-        }
+        :crash => restart()
       }
 
       model.compare(world)

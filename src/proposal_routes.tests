@@ -1,8 +1,8 @@
 import json
-import server/scenarios { kill, start, wait }
+import server/scenarios { wait }
 import ./council {
-  add_meeting, add_member, amend, change, clerk, draft, drafted_meeting, on_proposal, revise_draft,
-  seat_council, status_of, vote, with_server, wording_of,
+  add_meeting, add_member, amend, change, clerk, draft, drafted_meeting, on_proposal, restart,
+  revise_draft, seat_council, status_of, vote, with_server, wording_of,
 }
 
 with scenarios
@@ -85,8 +85,7 @@ test "a member may reword the longest minutes, and use all of the allowance but 
       expect amend(ann, longest, change("replace", 1 + i % 50, [after])).status() == 201
     }
 
-    kill()
-    start([])
+    restart()
     rest = 5_000_000 - 4_984_800 - "Opened.".size - 200
     too_long = change("replace", 1, ["c".repeat(rest + 1)])
     expect amend(ann, short, too_long).text_at("error") == "over_allowance"

@@ -1,10 +1,10 @@
 import json
-import server/scenarios { Reply, kill, start, wait }
+import server/scenarios { Reply, wait }
 import ./council {
-  add_member, amend, member_json, set_terms, change, clerk, correct, on_approval_lapsing,
-  revise_draft, status_of, Councillor, dearer_tea, first_quarter, is_conflict, minutes_of, motion,
-  on_approval, on_proposal, Quarter, rectification_json, reread, send_rectification, vote,
-  with_server,
+  add_member, amend, change, clerk, correct, Councillor, dearer_tea, first_quarter, is_conflict,
+  member_json, minutes_of, motion, move_meeting, on_approval, on_proposal, Quarter,
+  rectification_json, reread, restart, revise_draft, send_rectification, set_terms, shown_vote,
+  status_of, vote, with_server,
 }
 import ./roll { Roll }
 
@@ -46,7 +46,6 @@ fn Board.enter(self, meeting: Str, subject: Str, marks: Str) -> Text {
   vote(meeting, subject, @roll(marks)).text_at("id")
 }
 
-fn shown_vote(id: Str) -> Reply { clerk().get("/votes/{id}") }
 fn rectification_count() -> Int { clerk().get("/rectifications").int_at("items.size") }
 fn give_roll(vote_id: Text, roll: Roll) -> Reply { send_rectification(rolls: [(vote_id, roll)]) }
 
@@ -84,10 +83,7 @@ test "a vote on approved minutes gets its true roll, and each earlier one stays 
     second = give_roll(v, board.roll("yyyy?"))
     expect second.json_at("rolls.0.was") == json.encode(board.roll("yyyyn"))
 
-    if each(false, true) {
-      kill()
-      start([])
-    }
+    if each(false, true) { restart() }
 
     rectified = shown_vote(v)
     expect rectified.json_at("roll") == json.encode(board.roll("yyyy?"))
@@ -205,8 +201,7 @@ test "once its rejection is void, an amendment is open again and can get its tru
     expect is_conflict(revise_draft(january, change("strike", 2)), "amendments_open")
 
     w = board.enter(february, on_proposal(january, tea), "yyyyy")
-    kill()
-    start([])
+    restart()
     expect minutes_of(january).int_at("current.version") == 2
     expect status_of(january, tea) == "adopted" and reread(january, tea).text_at("vote") == w
     expect is_conflict(vote(february, on_proposal(january, tea), ayes), "already_decided")
@@ -257,13 +252,9 @@ test "a late amendment can lapse once its rejection is void" {
     Board { january, february, march, .. } = board
     late = amend(board.ann(), january, dearer_tea())
     expect void_vote(board.enter(march, on_proposal(january, late), "nnnnn")).status() == 201
-    _ = board.enter(february, on_approval_lapsing(january, 1, [late.text_at("id")]), "yyyyy")
+    _ = board.enter(february, on_approval(january, 1, [late.text_at("id")]), "yyyyy")
     expect status_of(january, late) == "lapsed"
   })
-}
-
-fn move_meeting(id: Str, date: Str) -> Reply {
-  clerk().put("/meetings/{id}", json.object().put("date", date).put("title", "Moved").finish())
 }
 
 test "a void vote no longer fixes the order of votes, or a meeting" {
@@ -318,6 +309,25 @@ test "a rectification comes from a clerk, has a reason, and names what exists on
     made = clerk().post("/rectifications", body)
     expect made.status() == 201 and made.json_at("rolls") == "[]"
     expect ann.get("/rectifications/{made.text_at("id")}").body == made.body
+  })
+}
+
+test "a rectification may leave out the lists that it doesn't need" {
+  with_server(() => {
+    board = board_of_five()
+    m = board.enter(board.february, motion, "yyyyy")
+    (list, entry) = each(
+      ("rolls", json.object().put("vote", m).put("roll", board.roll("yyyyn")).finish()),
+      ("void", json.quote(m)),
+      ("disputed", json.quote(m)),
+      ("seats", "\{\"member\":\"{board.ed().id}\",\"terms\":{since_2024}}"),
+    )
+
+    made = clerk().post("/rectifications", "\{\"reason\":\"Misheard\",\"{list}\":[{entry}]}")
+    expect made.status() == 201
+    for shown in ["rolls", "void", "disputed", "seats"] {
+      expect made.int_at("{shown}.size") == if shown == list { 1 } else { 0 }
+    }
   })
 }
 

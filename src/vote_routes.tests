@@ -1,7 +1,7 @@
 import server/scenarios { wait }
 import ./council {
-  add_meeting, add_member, clerk, member_json, motion, seat_council, set_terms, since_2020, vote,
-  with_server,
+  add_meeting, add_member, clerk, member_json, motion, move_meeting, seat_council, set_terms,
+  since_2020, vote, with_server,
 }
 import ./roll { Roll }
 
@@ -71,7 +71,7 @@ test "seats and meetings can't be changed so that a recorded vote stops adding u
       set_terms(council.ann, `[{"from":"2020-01-01","through":"2027-01-31"}]`),
       set_terms(council.ann, "[]"),
       clerk().post("/members", member_json("Di", since_2020)),
-      clerk().put("/meetings/{meeting}", `{"date":"2019-01-01","title":"Moved"}`),
+      move_meeting(meeting, "2019-01-01"),
     ]
 
     expect refusals.all(reply => reply.text_at("error") == "contradicts_vote")

@@ -2,8 +2,8 @@ import json
 import server/scenarios
 import ./council {
   add_meeting, amend, change, clerk, correct, dearer_tea, draft, drafted_meeting, first_quarter,
-  is_conflict, minutes_of, motion, on_approval, on_proposal, Quarter, revise_draft, seat_council,
-  later_opening, Spring, spring, status_of, texts_at, vote, with_server, wording_of,
+  is_conflict, later_opening, minutes_of, motion, move_meeting, on_approval, on_proposal, Quarter,
+  revise_draft, seat_council, Spring, spring, status_of, texts_at, vote, with_server, wording_of,
 }
 import ./roll { Roll }
 
@@ -60,8 +60,7 @@ test "a meeting can't amend minutes or wording that came after it" {
     second = on_proposal(january, amend(council.ann, january, change("strike", 4)))
     expect vote(january, second, council.ayes()).text_at("error") == "out_of_order"
 
-    moved = clerk().put("/meetings/{january}", `{"date":"2027-02-15","title":"Moved"}`)
-    expect moved.text_at("error") == "contradicts_vote"
+    expect is_conflict(move_meeting(january, "2027-02-15"), "contradicts_vote")
   })
 }
 
