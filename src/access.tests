@@ -14,7 +14,7 @@ test "nobody else can tell whether a member's token still works" {
   set_time_limit(120s)
   two_worlds.run(with_server, worlds => {
     (ann, bo) = (add_member("Ann"), add_member("Bo"))
-    (january, february) = (drafted_meeting("2027-01-04"), drafted_meeting("2027-02-01"))
+    (january, february) = (drafted_meeting("2026-01-05"), drafted_meeting("2026-02-02"))
     _ = vote(february, on_approval(january, 1), Roll { in_favor: [ann.id, bo.id] })
     for member in [ann, bo] {
       expect correct(member, january, change("strike", 1)).status() == 201
@@ -47,7 +47,7 @@ test "a token is shown once, and is never saved or logged" {
 test "nothing is saved with a token once it has been revoked" {
   with_server(() => {
     ann = add_member("Ann")
-    meeting = drafted_meeting("2027-01-04")
+    meeting = drafted_meeting("2026-01-05")
     path = "/meetings/{meeting}/minutes/proposals"
 
     // Ann signs in with her headers, and her body only arrives after the token is revoked. After

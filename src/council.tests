@@ -1,5 +1,5 @@
-// Helpers for the tests that run the real server on a simulated network, disk and clock. It starts
-// on 2027-03-01, just after 09:00 UTC.
+// Helpers for the tests that run the real server on a simulated network, disk and clock. They all
+// share one calendar: the council has sat since 2024, and a test begins at noon UTC on 2026-03-10.
 import json
 import time
 import server/scenarios { Reply, TestClient, as_user, kill, move_clock, start }
@@ -9,7 +9,16 @@ import ./roll { Roll }
 const clerk_token = "a-long-token-for-the-clerk"
 
 pub fn with_server(scene: fn()) {
-  scenarios.run(main.main, settings: ["CLERK_TOKENS=carol:{clerk_token}"], scene)
+  scenarios.run(main.main, settings: ["CLERK_TOKENS=carol:{clerk_token}"], () => {
+    set_clock("2026-03-10T12:00:00Z")
+    scene()
+  })
+}
+
+pub fn set_clock(to: Str) {
+  wanted = time.parse(to) else panic("that's a time")
+  move_clock(wanted + 1ms - Clock.now())  // It may stop up to a millisecond short.
+  expect wanted <= Clock.now() <= wanted + 2ms
 }
 
 // Kills the server, and starts it again on the same data.
@@ -24,14 +33,14 @@ pub fn clerk() -> TestClient {
 
 pub data Councillor { id: Text, client: TestClient }
 
-pub const since_2020 = `[{"from":"2020-01-01"}]`
+pub const since_2024 = `[{"from":"2024-01-01","through":null}]`
 
 pub fn member_json(name: Str, terms: Str) -> Text {
   "\{\"name\":{json.quote(name)},\"terms\":{terms}}"
 }
 
 // Adds a member, and signs them in.
-pub fn add_member(name: Str, terms: Str = since_2020) -> Councillor {
+pub fn add_member(name: Str, terms: Str = since_2024) -> Councillor {
   id = clerk().post("/members", member_json(name, terms)).text_at("id")
   Councillor { id, client: with_new_token(name, id) }
 }
@@ -144,10 +153,13 @@ pub fn send_respelling(meeting: Str, from: Str, to: Str) -> Reply {
 pub fn minutes_of(meeting: Str) -> Reply { clerk().get("/meetings/{meeting}/minutes") }
 pub fn wording_of(meeting: Str) -> List<Text> { texts_at(minutes_of(meeting), "current") }
 
-// Adds a meeting whose draft has the passages 1, 2 and 3, and returns its id.
+// Their ids are 1, 2 and 3.
+const usual_passages: [Str] = ["Opened.", "Paid $50.", "Closed."]
+
+// Adds a meeting that has the usual draft, and returns its id.
 pub fn drafted_meeting(date: Str) -> Text {
   meeting = add_meeting(date)
-  expect draft(meeting, ["Opened.", "Paid $50.", "Closed."]).status() == 201
+  expect draft(meeting, usual_passages).status() == 201
   meeting
 }
 
@@ -185,28 +197,12 @@ pub fn is_conflict(reply: Reply, code: Str) -> Bool {
   reply.status() == 409 and reply.text_at("error") == code
 }
 
-pub fn set_clock(to: Str) {
-  wanted = time.parse(to) else panic("that's a time")
-  move_clock(wanted + 1ms - Clock.now())  // It may stop up to a millisecond short.
-  expect wanted <= Clock.now() <= wanted + 2ms
-}
-
 pub data Quarter { council: Council, january: Text, february: Text, march: Text }
 
-pub fn first_quarter() -> Quarter {
-  quarter_with_draft(["Opened at 7.", "Paid $50 for tea.", "Closed at 9."])
-}
-
-// Sets the clock to 2026-03-10, when three meetings have been held, and January's has a draft.
-pub fn quarter_with_draft(passages: [Str]) -> Quarter {
-  set_clock("2026-03-10T12:00:00Z")
-  terms = `[{"from":"2024-01-01"}]`
-  council = Council {
-    ann: add_member("Ann", terms),
-    bo: add_member("Bo", terms),
-    cy: add_member("Cy", terms),
-  }
-
+// Seats the council, adds the three meetings that it has held this year, and drafts January's
+// minutes.
+pub fn first_quarter(passages: [Str] = usual_passages) -> Quarter {
+  council = seat_council()
   january = add_meeting("2026-01-05", "January")
   expect draft(january, passages).status() == 201
   Quarter {
@@ -215,15 +211,6 @@ pub fn quarter_with_draft(passages: [Str]) -> Quarter {
     february: add_meeting("2026-02-02", "February"),
     march: add_meeting("2026-03-02", "March"),
   }
-}
-
-pub data Spring { council: Council, january: Text, february: Text, march: Text, april: Text }
-
-// Goes on from the first quarter to 2026-04-10, when a fourth meeting has been held.
-pub fn spring() -> Spring {
-  Quarter { council, january, february, march } = first_quarter()
-  set_clock("2026-04-10T12:00:00Z")
-  Spring { council, january, february, march, april: add_meeting("2026-04-06", "April") }
 }
 
 pub fn later_opening() -> Text { change("replace", 1, ["Opened at 8."]) }

@@ -2,8 +2,8 @@
 import json
 import server/scenarios { Reply }
 import ./council {
-  amend, clerk, correct, draft, is_conflict, later_opening, minutes_of, motion, on_approval,
-  on_proposal, restart, send_rectification, shown_vote, Spring, spring, status_of, vote,
+  amend, clerk, correct, draft, first_quarter, is_conflict, later_opening, minutes_of, motion,
+  on_approval, on_proposal, Quarter, restart, send_rectification, shown_vote, status_of, vote,
   with_server,
 }
 
@@ -17,7 +17,7 @@ fn lists_disputed(meeting: Str, ids: [Text]) -> Bool {
 
 test "a disputed approval stands, and warns whoever reads the vote or the minutes" {
   with_server(() => {
-    Spring { council, january, february, march, .. } = spring()
+    Quarter { council, january, february, march } = first_quarter()
     entered = vote(february, on_approval(january, 1), council.ayes())
     v = entered.text_at("id")
     expect entered.json_at("disputed") == "false" and lists_disputed(january, [])
@@ -49,7 +49,7 @@ test "a disputed approval stands, and warns whoever reads the vote or the minute
 
 test "a disputed rejection stands until it's void, and then the minutes no longer list it" {
   with_server(() => {
-    Spring { council, january, february, .. } = spring()
+    Quarter { council, january, february, .. } = first_quarter()
     a = amend(council.ann, january, later_opening())
     v = vote(february, on_proposal(january, a), council.all_against()).text_at("id")
     m = vote(february, motion, council.all_for()).text_at("id")
@@ -70,7 +70,7 @@ test "a disputed rejection stands until it's void, and then the minutes no longe
 
 test "minutes list just their own disputed votes, in the order of entry" {
   with_server(() => {
-    Spring { council, january, february, march, .. } = spring()
+    Quarter { council, january, february, march } = first_quarter()
     _ = draft(february, ["Opened."])
     [first, other, second] = [(march, january), (march, february), (february, january)].map(
       ((meeting, of)) => vote(meeting, on_approval(of, 1), council.all_against()).text_at("id")

@@ -24,7 +24,7 @@ fn only_winner(send: concurrent fn(Int) -> Reply) -> Int {
 test "when rival amendments are adopted at once, only one takes effect" {
   with_server(() => {
     council = seat_council()
-    meeting = drafted_meeting("2027-01-04")
+    meeting = drafted_meeting("2026-01-05")
     rivals = ["Paid $60.", "Paid $70."]
     subjects = rivals.map(text => {
       on_proposal(meeting, amend(council.ann, meeting, change("replace", 2, [text])))
@@ -39,7 +39,7 @@ test "when rival amendments are adopted at once, only one takes effect" {
 test "when two meetings' amendments to different passages are entered at once, both take effect" {
   with_server(() => {
     council = seat_council()
-    meetings = [drafted_meeting("2027-01-04"), add_meeting("2027-02-01")]
+    meetings = [drafted_meeting("2026-01-05"), add_meeting("2026-02-02")]
     subjects = [1, 3].map(passage => {
       on_proposal(meetings[0], amend(council.ann, meetings[0], change("strike", passage)))
     })
@@ -55,7 +55,7 @@ test "when two meetings' amendments to different passages are entered at once, b
 test "a revision or an amendment that races the final vote doesn't slip past it" {
   with_server(() => {
     council = seat_council()
-    meeting = drafted_meeting("2027-01-04")
+    meeting = drafted_meeting("2026-01-05")
     is_by_clerk = each(true, false)
     winner = only_winner(i => {
       if i == 0 {
@@ -73,7 +73,7 @@ test "a revision or an amendment that races the final vote doesn't slip past it"
 test "of an amendment and a revision that strikes its passage at once, only one is saved" {
   with_server(() => {
     ann = add_member("Ann")
-    meeting = drafted_meeting("2027-01-04")
+    meeting = drafted_meeting("2026-01-05")
     strike = change("strike", 1)
     _ = only_winner(i => if i == 0 {
       amend(ann, meeting, strike)
@@ -86,7 +86,7 @@ test "of an amendment and a revision that strikes its passage at once, only one 
 test "an amendment doesn't both lapse and get a vote, if they're entered at once" {
   with_server(() => {
     council = seat_council()
-    meeting = drafted_meeting("2027-01-04")
+    meeting = drafted_meeting("2026-01-05")
     late = amend(council.ann, meeting, change("strike", 1))
     subjects = [on_approval(meeting, 1, [late.text_at("id")]), on_proposal(meeting, late)]
     rolls = [council.ayes(), council.tie()]
@@ -98,7 +98,7 @@ test "an amendment doesn't both lapse and get a vote, if they're entered at once
 test "an approval and a later meeting's vote on the draft aren't both saved" {
   with_server(() => {
     council = seat_council()
-    meetings = [drafted_meeting("2027-01-04"), add_meeting("2027-02-01")]
+    meetings = [drafted_meeting("2026-01-05"), add_meeting("2026-02-02")]
     rolls = [council.ayes(), council.tie()]
     _ = only_winner(i => vote(meetings[i], on_approval(meetings[0], 1), rolls[i]))
   })
@@ -107,7 +107,7 @@ test "an approval and a later meeting's vote on the draft aren't both saved" {
 test "a vote and the end of a seat that it counts aren't both saved" {
   with_server(() => {
     council = seat_council()
-    meeting = add_meeting("2027-01-04")
+    meeting = add_meeting("2026-01-05")
     _ = only_winner(i => {
       if i == 0 { vote(meeting, motion, council.ayes()) } else { set_terms(council.ann, "[]") }
     })
@@ -131,8 +131,8 @@ test "when a member is renamed twice at once, neither name is lost" {
 
 test "when a meeting is retitled twice at once, neither title is lost" {
   with_server(() => {
-    path = "/meetings/{add_meeting("2027-01-04", "January")}"
-    bodies = ["Budget", "Roads"].map(title => meeting_json("2027-01-04", title))
+    path = "/meetings/{add_meeting("2026-01-05", "January")}"
+    bodies = ["Budget", "Roads"].map(title => meeting_json("2026-01-05", title))
     _ = simulate(only: [], () => tasks.map_index(2, i => clerk().put(path, bodies[i])))
     shown = clerk().get(path)
     expect shown.text_at("formerly.0.title") == "January"
@@ -145,7 +145,7 @@ test "of two proposals at once, only one gets the last of a member's allowance" 
   set_time_limit(120s)
   with_server(() => {
     ann = add_member("Ann")
-    meetings = [drafted_meeting("2027-01-04"), drafted_meeting("2027-02-01")]
+    meetings = [drafted_meeting("2026-01-05"), drafted_meeting("2026-02-02")]
     text = "w".repeat(20_000)
     large = change("replace", 1, List.filled(13, text[..]))
     for _ in 0..19 { expect amend(ann, meetings[0], large).status() == 201 }
@@ -157,7 +157,7 @@ test "of two proposals at once, only one gets the last of a member's allowance" 
 test "whatever fails, a vote and its amendment are saved together, and only once" {
   with_server(() => {
     council = seat_council()
-    meeting = drafted_meeting("2027-01-04")
+    meeting = drafted_meeting("2026-01-05")
     amendment = amend(council.ann, meeting, change("insert_after", 3, ["Signed."]))
     body = vote_json(on_proposal(meeting, amendment), council.ayes())
     (sender, path) = (clerk().with_header("idempotency-key", "k"), "/meetings/{meeting}/votes")
@@ -176,7 +176,7 @@ test "whatever fails, a vote and its amendment are saved together, and only once
 test "a rejection isn't voided as its passage is struck or its minutes are approved" {
   with_server(() => {
     council = seat_council()
-    meeting = drafted_meeting("2027-01-04")
+    meeting = drafted_meeting("2026-01-05")
     proposed = amend(council.ann, meeting, change("strike", 1))
     rejection = vote(meeting, on_proposal(meeting, proposed), council.tie()).text_at("id")
     is_approval = each(true, false)
@@ -196,7 +196,7 @@ test "a rejection isn't voided as its passage is struck or its minutes are appro
 test "a vote and a rectification that ends a seat that it counts aren't both saved" {
   with_server(() => {
     council = seat_council()
-    meeting = add_meeting("2027-01-04")
+    meeting = add_meeting("2026-01-05")
     _ = only_winner(i => {
       if i == 0 { return vote(meeting, motion, council.ayes()) }
       send_rectification(seats: [(council.ann.id, "[]")])
@@ -207,7 +207,7 @@ test "a vote and a rectification that ends a seat that it counts aren't both sav
 test "when a vote is given two rolls at once, none of its three is lost" {
   with_server(() => {
     council = seat_council()
-    id = vote(add_meeting("2027-01-04"), motion, council.tie()).text_at("id")
+    id = vote(add_meeting("2026-01-05"), motion, council.tie()).text_at("id")
     rolls = [council.all_against(), Roll { absent: council.all_against().against }]
     replies =
       simulate(only: [], () => tasks.map_index(2, i => send_rectification([(id, rolls[i])])))
@@ -221,7 +221,7 @@ test "when a vote is given two rolls at once, none of its three is lost" {
 test "when a vote is disputed and given a roll at once, neither is lost" {
   with_server(() => {
     council = seat_council()
-    id = vote(add_meeting("2027-01-04"), motion, council.tie()).text_at("id")
+    id = vote(add_meeting("2026-01-05"), motion, council.tie()).text_at("id")
     _ = simulate(only: [], () => tasks.map_index(2, i => if i == 0 {
       send_rectification(disputed: [id])
     } else {
@@ -237,11 +237,11 @@ test "when a vote is disputed and given a roll at once, neither is lost" {
 test "whatever fails, a rectification is saved whole, and only once" {
   with_server(() => {
     council = seat_council()
-    meeting = add_meeting("2027-01-04")
+    meeting = add_meeting("2026-01-05")
     votes = List.filled_by(2, _ => vote(meeting, motion, council.ayes()).text_at("id"))
     without_cy = Roll { ..council.ayes(), against: [] }
-    disputed = vote(add_meeting("2026-12-07"), motion, council.ayes()).text_at("id")
-    seats: List<(Text, Str)> = [(council.cy.id, `[{"from":"2020-01-01","through":"2026-12-31"}]`)]
+    disputed = vote(add_meeting("2025-12-01"), motion, council.ayes()).text_at("id")
+    seats: List<(Text, Str)> = [(council.cy.id, `[{"from":"2020-01-01","through":"2025-12-31"}]`)]
     body = rectification_json([(votes[0], without_cy)], [votes[1]], seats, [disputed])
     sender = clerk().with_header("idempotency-key", "k")
 
@@ -251,7 +251,7 @@ test "whatever fails, a rectification is saved whole, and only once" {
     expect shown_vote(votes[0]).int_at("roll.against.size") == 1 - saved
     expect shown_vote(votes[1]).json_at("void") == "{saved == 1}"
     expect shown_vote(disputed).json_at("disputed") == "{saved == 1}"
-    expect clerk().get("/seats/2027-01-04").int_at("items.size") == 3 - saved
+    expect clerk().get("/seats/2026-01-05").int_at("items.size") == 3 - saved
 
     expect sender.post("/rectifications", body).status() == 201
     expect clerk().get("/rectifications").int_at("items.size") == 1
@@ -261,7 +261,7 @@ test "whatever fails, a rectification is saved whole, and only once" {
 test "a respelling isn't saved along with a rival, an amendment or the final vote" {
   with_server(() => {
     council = seat_council()
-    meeting = drafted_meeting("2027-01-04")
+    meeting = drafted_meeting("2026-01-05")
     rival = each(0..3)
     winner = only_winner(i => {
       if i == 0 { return send_respelling(meeting, "Paid", "Spent") }
@@ -278,7 +278,7 @@ test "a respelling isn't saved along with a rival, an amendment or the final vot
 
 test "when two words of a passage are respelled at once, neither change is lost" {
   with_server(() => {
-    meeting = drafted_meeting("2027-01-04")
+    meeting = drafted_meeting("2026-01-05")
     (from, to) = (["Paid", "50"], ["Spent", "60"])
     _ = simulate(only: [], () => tasks.map_index(2, i => send_respelling(meeting, from[i], to[i])))
     expect wording_of(meeting) == ["Opened.", "Spent $60.", "Closed."]
@@ -288,7 +288,7 @@ test "when two words of a passage are respelled at once, neither change is lost"
 
 test "whatever fails, a respelling is saved whole, and only once" {
   with_server(() => {
-    meeting = add_meeting("2027-01-04")
+    meeting = add_meeting("2026-01-05")
     _ = draft(meeting, ["Lee came.", "Lee left."])
     (path, body) = ("/meetings/{meeting}/minutes", respelling_json("Lee", "Jo Lee"))
     sender = clerk().with_header("idempotency-key", "k")
@@ -307,13 +307,13 @@ test "whatever fails, a respelling is saved whole, and only once" {
 test "a text or a list may reach its limit, and not pass it" {
   with_server(() => {
     ayes = seat_council().ayes()
-    meeting = drafted_meeting("2027-01-04")
+    meeting = drafted_meeting("2026-01-05")
     (extra, status) = each((0, 201), (1, 400))
     name = "n".repeat(400 + extra)
     terms = List.filled(100 + extra, `{"from":"2030-01-01"}`).join(",")
     long_motion =
       json.object().put("type", "motion").put("text", "m".repeat(4_000 + extra)).finish()
-    titled = json.object().put("date", "2027-02-01").put("title", name).finish()
+    titled = json.object().put("date", "2026-02-02").put("title", name).finish()
 
     expect clerk().post("/members", member_json(name, "[]")).status() == status
     expect clerk().post("/members", member_json("Di", "[{terms}]")).status() == status
@@ -333,7 +333,7 @@ test "a text or a list may reach its limit, and not pass it" {
 fn set_up_member(name: Str) -> Customer {
   // Each sits in a year of their own, so that their seat doesn't contradict another's votes.
   year = 2000 + clerk().get("/members").int_at("items.size")
-  terms = "[\{\"from\":\"{year}-01-01\",\"through\":\"{year}-12-31\"},\{\"from\":\"2027-01-01\"}]"
+  terms = "[\{\"from\":\"{year}-01-01\",\"through\":\"{year}-12-31\"},\{\"from\":\"2026-01-01\"}]"
   member = add_member(name, terms)
   ayes = Roll { in_favor: [member.id] }
   (first, second) = (drafted_meeting("{year}-01-04"), drafted_meeting("{year}-02-01"))

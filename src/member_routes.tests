@@ -1,17 +1,17 @@
 import server/scenarios { anonymous }
 import ./council {
-  add_member, clerk, drafted_meeting, first_quarter, member_json, restart, set_clock, set_terms,
-  since_2020, with_new_token, with_server,
+  add_member, clerk, drafted_meeting, member_json, restart, set_clock, set_terms, since_2024,
+  with_new_token, with_server,
 }
 
 with scenarios
 
 test "a clerk adds a member, and a stranger can't" {
   with_server(() => {
-    added = clerk().post("/members", member_json("Ann", since_2020))
+    added = clerk().post("/members", member_json("Ann", since_2024))
     expect added.status() == 201 and added.text_at("name") == "Ann"
-    expect clerk().post("/members", member_json(" ", since_2020)).status() == 400
-    expect anonymous().post("/members", member_json("Bo", since_2020)).status() == 401
+    expect clerk().post("/members", member_json(" ", since_2024)).status() == 400
+    expect anonymous().post("/members", member_json("Bo", since_2024)).status() == 401
   })
 }
 
@@ -23,7 +23,7 @@ test "a member reads the list of members a page at a time, and can't change it" 
     second = ann.client.get("/members?limit=1&from={first.text_at("next")}")
     expect second.text_at("items.0.id") == bo.id and second.json_at("next") == "null"
 
-    expect ann.client.post("/members", member_json("Cy", since_2020)).status() == 403
+    expect ann.client.post("/members", member_json("Cy", since_2024)).status() == 403
     expect ann.client.post("/members/{bo.id}/token", "").status() == 403
     expect ann.client.delete("/members/{bo.id}/token").status() == 403
     expect anonymous().get("/members").status() == 401
@@ -56,27 +56,26 @@ test "a clerk ends a term, and the seats on each date follow" {
 
     expect set_terms(ann, `[{"from":"2020-01-02","through":"2020-01-01"}]`).status() == 400
     expect set_terms(ann, `[{"from":"2021-02-29"}]`).status() == 400
-    expect ann.client.put("/members/{ann.id}", member_json("Ann", since_2020)).status() == 403
-    expect clerk().put("/members/nobody", member_json("Ann", since_2020)).status() == 404
+    expect ann.client.put("/members/{ann.id}", member_json("Ann", since_2024)).status() == 403
+    expect clerk().put("/members/nobody", member_json("Ann", since_2024)).status() == 404
   })
 }
 
 test "a former member can still read" {
   with_server(() => {
     former = add_member("Ann", `[{"from":"2020-01-01","through":"2020-12-31"}]`)
-    expect former.client.get("/meetings/{drafted_meeting("2027-01-04")}/minutes").status() == 200
+    expect former.client.get("/meetings/{drafted_meeting("2026-01-05")}/minutes").status() == 200
   })
 }
 
 test "a member who is renamed keeps their former names, wherever they're shown" {
   with_server(() => {
-    id = first_quarter().council.ann.id
-    (path, terms) = ("/members/{id}", `[{"from":"2024-01-01"}]`)
+    path = "/members/{add_member("Ann").id}"
     expect clerk().get(path).json_at("former_names") == "[]"
 
     for (hour, name) in [(13, "Ann Lee"), (14, "Ann Lee"), (15, "Ann")] {
       set_clock("2026-03-10T{hour}:00:00Z")
-      updated = clerk().put(path, member_json(name, terms))
+      updated = clerk().put(path, member_json(name, since_2024))
       expect updated.text_at("name") == name and updated.body == clerk().get(path).body
     }
 
@@ -102,7 +101,7 @@ test "no request sets or removes a former name" {
   with_server(() => {
     ann = add_member("Ann")
     path = "/members/{ann.id}"
-    renamed = clerk().put(path, member_json("Zed", since_2020))
+    renamed = clerk().put(path, member_json("Zed", since_2024))
     forged = each(
       `{"name":"Zed","terms":[],"former_names":[]}`,
       `{"name":"Zed","terms":[],"former_names":[{"name":"Al","until":"2020-01-01T00:00:00Z","clerk":"x"}]}`,

@@ -2,9 +2,8 @@ import json
 import server/scenarios
 import ./council {
   add_meeting, add_member, amend, change, clerk, dearer_tea, draft, drafted_meeting, first_quarter,
-  is_conflict, minutes_of, motion, on_approval, on_proposal, Quarter, quarter_with_draft,
-  respelling_json, restart, revise_draft, send_respelling, spring, status_of, texts_at, vote,
-  with_server, wording_of,
+  is_conflict, minutes_of, motion, on_approval, on_proposal, Quarter, respelling_json, restart,
+  revise_draft, send_respelling, status_of, texts_at, vote, with_server, wording_of,
 }
 
 with scenarios
@@ -12,7 +11,7 @@ with scenarios
 test "a clerk drafts a meeting's minutes once, and members read them" {
   with_server(() => {
     ann = add_member("Ann").client
-    meeting = add_meeting("2027-01-04")
+    meeting = add_meeting("2026-01-05")
     path = "/meetings/{meeting}/minutes"
     expect ann.get(path).status() == 404
     expect ann.post(path, `{"passages":["Mine"]}`).status() == 403
@@ -31,7 +30,7 @@ test "a clerk drafts a meeting's minutes once, and members read them" {
 
 test "each revision makes a version, and the earlier ones stay as they were" {
   with_server(() => {
-    meeting = drafted_meeting("2027-01-04")
+    meeting = drafted_meeting("2026-01-05")
     first = clerk().get("/meetings/{meeting}/minutes/versions/1").body
     revisions = [
       change("replace", 2, ["Paid $60.", "Took a break."]),
@@ -49,7 +48,7 @@ test "each revision makes a version, and the earlier ones stay as they were" {
 
 test "a revision is refused if its passage has changed, or if it makes no sense" {
   with_server(() => {
-    meeting = drafted_meeting("2027-01-04")
+    meeting = drafted_meeting("2026-01-05")
     for passage in [2, 3] { _ = revise_draft(meeting, change("strike", passage)) }
     refused = [
       (change("replace", 2, ["Paid $70."]), "outdated"),
@@ -113,7 +112,7 @@ const with_smith: List<Text> = [
 ]
 
 fn misspelt_quarter() -> Quarter {
-  quarter = quarter_with_draft(with_smyth)
+  quarter = first_quarter(with_smyth)
   expect draft(quarter.february, ["Smyth was away."]).status() == 201
   quarter
 }
@@ -259,7 +258,7 @@ test "a respelling waits for the open amendments on the passages that it would c
 
 test "a respelling leaves alone a longer word that has an unseen character in it" {
   with_server(() => {
-    march = spring().march
+    march = first_quarter().march
     joined = "Ann\u{200c}a, Ann\u{200d}a, Jo\u{2060}Ann"
     _ = draft(march, ["Ann read the Ann\u{ad}ual report.", "{joined}, Mary-Ann", "王明和王明。"])
     expect send_respelling(march, "Ann", "Bo").status() == 201

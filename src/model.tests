@@ -21,7 +21,7 @@ type Naming = nothing | all_open | latest_open | one_more(Pick)
 // What a rectification of Di's seat does about the votes that it touches.
 type Mending = recount_all | void_all | void_latest | dispute_latest | miss_latest
 
-const dates: List<Text> = ["2026-12-07", "2027-01-04", "2027-02-01", "2027-03-01"]
+const dates: List<Text> = ["2025-12-01", "2026-01-05", "2026-02-02", "2026-03-02"]
 
 type Step =
   | revise(Edit, Pick)

@@ -4,13 +4,11 @@ import ./council {
   add_member, amend, change, clerk, correct, Councillor, dearer_tea, first_quarter, is_conflict,
   member_json, minutes_of, motion, move_meeting, on_approval, on_proposal, Quarter,
   rectification_json, reread, restart, revise_draft, send_rectification, set_terms, shown_vote,
-  status_of, vote, with_server,
+  since_2024, status_of, vote, with_server,
 }
 import ./roll { Roll }
 
 with scenarios
-
-const since_2024 = `[{"from":"2024-01-01","through":null}]`
 
 // The members are Ann, Bo, Cy, Di and Ed.
 data Board { members: List<Councillor>, january: Text, february: Text, march: Text }

@@ -3,7 +3,7 @@ import server/scenarios
 import ./council {
   add_meeting, amend, change, clerk, correct, dearer_tea, draft, drafted_meeting, first_quarter,
   is_conflict, later_opening, minutes_of, motion, move_meeting, on_approval, on_proposal, Quarter,
-  revise_draft, seat_council, Spring, spring, status_of, texts_at, vote, with_server, wording_of,
+  revise_draft, seat_council, set_clock, status_of, texts_at, vote, with_server, wording_of,
 }
 import ./roll { Roll }
 
@@ -11,8 +11,7 @@ with scenarios
 
 test "a vote adopts or rejects an amendment, once" {
   with_server(() => {
-    council = seat_council()
-    (january, february) = (drafted_meeting("2027-01-04"), add_meeting("2027-02-01"))
+    Quarter { council, january, february, .. } = first_quarter()
     lost = amend(council.ann, january, change("strike", 1))
     won = amend(council.bo, january, change("replace", 2, ["Paid $60."]))
     expect vote(february, on_proposal(january, lost), council.tie()).status() == 201
@@ -33,8 +32,7 @@ test "a vote adopts or rejects an amendment, once" {
 
 test "an amendment can't overwrite newer wording, but follows a passage that has only moved" {
   with_server(() => {
-    council = seat_council()
-    (january, february) = (drafted_meeting("2027-01-04"), add_meeting("2027-02-01"))
+    Quarter { council, january, february, .. } = first_quarter()
     first = amend(council.ann, january, change("replace", 2, ["Paid $60.", "Took a break."]))
     rival = amend(council.bo, january, change("replace", 2, ["Paid $70."]))
     other = amend(council.cy, january, change("replace", 3, ["Closed at nine."]))
@@ -53,21 +51,20 @@ test "an amendment can't overwrite newer wording, but follows a passage that has
 test "a meeting can't amend minutes or wording that came after it" {
   with_server(() => {
     council = seat_council()
-    (december, january) = (add_meeting("2026-12-07"), drafted_meeting("2027-01-04"))
+    (december, january) = (add_meeting("2025-12-01"), drafted_meeting("2026-01-05"))
     first = on_proposal(january, amend(council.ann, january, change("replace", 1, ["Began."])))
     expect vote(december, first, council.ayes()).text_at("error") == "out_of_order"
-    expect vote(add_meeting("2027-02-01"), first, council.ayes()).status() == 201
+    expect vote(add_meeting("2026-02-02"), first, council.ayes()).status() == 201
     second = on_proposal(january, amend(council.ann, january, change("strike", 4)))
     expect vote(january, second, council.ayes()).text_at("error") == "out_of_order"
 
-    expect is_conflict(move_meeting(january, "2027-02-15"), "contradicts_vote")
+    expect is_conflict(move_meeting(january, "2026-02-16"), "contradicts_vote")
   })
 }
 
 test "a final vote approves the current version, once no amendment is open" {
   with_server(() => {
-    council = seat_council()
-    (january, february) = (drafted_meeting("2027-01-04"), add_meeting("2027-02-01"))
+    Quarter { council, january, february, .. } = first_quarter()
     amendment = amend(council.ann, january, change("strike", 1))
     rival = amend(council.bo, january, change("replace", 1, ["Began."]))
     expect vote(february, on_approval(january, 1), council.ayes()).text_at("error")
@@ -91,8 +88,7 @@ test "a final vote approves the current version, once no amendment is open" {
 
 test "approved minutes can't be revised, amended or approved again" {
   with_server(() => {
-    council = seat_council()
-    (january, february) = (drafted_meeting("2027-01-04"), add_meeting("2027-02-01"))
+    Quarter { council, january, february, .. } = first_quarter()
     expect vote(february, on_approval(january, 1), council.ayes()).status() == 201
     refused = [
       revise_draft(january, change("strike", 1)),
@@ -108,22 +104,20 @@ test "approved minutes can't be revised, amended or approved again" {
 
 test "a later meeting corrects approved minutes, and the original stays beside them" {
   with_server(() => {
-    council = seat_council()
-    (january, february) = (drafted_meeting("2027-01-04"), add_meeting("2027-02-01"))
+    Quarter { council, january, february, march } = first_quarter()
     sixty = change("replace", 2, ["Paid $60."])
     expect correct(council.ann, january, sixty).text_at("error") == "not_approved"
     _ = vote(february, on_approval(january, 1), council.ayes())
 
     correction = on_proposal(january, correct(council.ann, january, sixty))
     rival = on_proposal(january, correct(council.bo, january, change("strike", 2)))
-    for meeting in [january, february, add_meeting("2027-02-01")] {
+    for meeting in [january, february, add_meeting("2026-02-02")] {
       for roll in [council.ayes(), council.tie()] {
         expect vote(meeting, correction, roll).text_at("error") == "not_a_later_meeting"
       }
     }
 
     expect minutes_of(january).text_at("status") == "approved"
-    march = add_meeting("2027-03-01")
     expect vote(march, correction, council.ayes()).status() == 201
     expect vote(march, rival, council.ayes()).text_at("error") == "outdated"
     second = on_proposal(january, correct(council.cy, january, change("strike", 3)))
@@ -139,18 +133,18 @@ test "a later meeting corrects approved minutes, and the original stays beside t
 test "the record leads from each change to its proposal, its vote and its meeting" {
   with_server(() => {
     council = seat_council()
-    (january, february) = (drafted_meeting("2027-01-04"), drafted_meeting("2027-02-01"))
+    (january, february) = (drafted_meeting("2026-01-05"), drafted_meeting("2026-02-02"))
     _ = amend(council.bo, february, change("strike", 1))  // January's lists leave this out.
     _ = revise_draft(january, change("strike", 1))
     _ = vote(february, on_approval(january, 2), council.ayes())
     proposed = correct(council.ann, january, change("insert_after", 3, ["Signed."]))
-    march = add_meeting("2027-03-01")
+    march = add_meeting("2026-03-02")
     adoption = vote(march, on_proposal(january, proposed), council.ayes())
-    expect adoption.text_at("meeting") == march and adoption.text_at("date") == "2027-03-01"
+    expect adoption.text_at("meeting") == march and adoption.text_at("date") == "2026-03-02"
     expect adoption.json_at("subject") == on_proposal(january, proposed)
 
     shown = minutes_of(january)
-    expect shown.text_at("approval.date") == "2027-02-01" and shown.int_at("approval.version") == 2
+    expect shown.text_at("approval.date") == "2026-02-02" and shown.int_at("approval.version") == 2
     expect shown.int_at("original.version") == 2 and shown.text_at("original.clerk") == "carol"
 
     proposals = clerk().get("/meetings/{january}/minutes/proposals")
@@ -168,7 +162,7 @@ test "the record leads from each change to its proposal, its vote and its meetin
 test "a proposal can't be voted into minutes that it wasn't written for" {
   with_server(() => {
     council = seat_council()
-    (january, february) = (drafted_meeting("2027-01-04"), drafted_meeting("2027-02-01"))
+    (january, february) = (drafted_meeting("2026-01-05"), drafted_meeting("2026-02-02"))
     proposed = amend(council.ann, january, change("strike", 1))
     for minutes in [copy february, "nothing"] {
       for roll in [council.ayes(), council.tie()] {
@@ -182,15 +176,13 @@ test "a proposal can't be voted into minutes that it wasn't written for" {
 
 test "an amendment that would empty the minutes holds up approval until it's voted down" {
   with_server(() => {
-    council = seat_council()
-    (january, february) = (drafted_meeting("2027-01-04"), add_meeting("2027-02-01"))
+    Quarter { council, january, february, march } = first_quarter()
     last = on_proposal(january, amend(council.ann, january, change("strike", 3)))
     for passage in [1, 2] { _ = revise_draft(january, change("strike", passage)) }
     expect vote(february, last, council.ayes()).text_at("error") == "bad_length"
     expect vote(february, on_approval(january, 3), council.ayes()).text_at("error")
       == "amendments_open"
 
-    march = add_meeting("2027-03-01")
     expect vote(march, last, council.tie()).status() == 201
     expect is_conflict(vote(february, on_approval(january, 3), council.ayes()), "out_of_order")
     expect vote(march, on_approval(january, 3), council.ayes()).status() == 201
@@ -201,7 +193,7 @@ test "however three members vote, readers see that roll, and the result that too
   set_time_limit(120s)
   with_server(() => {
     council = seat_council()
-    meeting = drafted_meeting("2027-01-04")
+    meeting = drafted_meeting("2026-01-05")
     for choices in 0..64 {
       var roll = Roll {}
       for at, member in [council.ann.id, council.bo.id, council.cy.id] {
@@ -261,14 +253,14 @@ test "later votes on other business don't stop an approval" {
 
 test "amendments to different passages are entered in any order, and approved after both" {
   with_server(() => {
-    Spring { council, january, february, march, .. } = spring()
+    Quarter { council, january, february, march } = first_quarter()
     (a, b) =
       (amend(council.ann, january, later_opening()), amend(council.bo, january, dearer_tea()))
     expect vote(march, on_proposal(january, b), council.all_for()).status() == 201
     expect minutes_of(january).int_at("current.version") == 2
     expect vote(february, on_proposal(january, a), council.all_for()).status() == 201
     expect minutes_of(january).int_at("current.version") == 3
-    expect wording_of(january) == ["Opened at 8.", "Paid $60 for tea.", "Closed at 9."]
+    expect wording_of(january) == ["Opened at 8.", "Paid $60 for tea.", "Closed."]
     expect status_of(january, a) == "adopted" and status_of(january, b) == "adopted"
 
     expect is_conflict(vote(february, on_approval(january, 3), council.all_for()), "out_of_order")
@@ -278,7 +270,7 @@ test "amendments to different passages are entered in any order, and approved af
 
 test "a meeting can't adopt a change that names a passage which a later one put in" {
   with_server(() => {
-    Spring { council, january, february, march, .. } = spring()
+    Quarter { council, january, february, march } = first_quarter()
     ayes = council.all_for()
     (a, b) =
       (amend(council.ann, january, later_opening()), amend(council.bo, january, dearer_tea()))
@@ -306,7 +298,7 @@ test "a meeting can't adopt a change that names a passage which a later one put 
 
 test "a change whose passage a later meeting took out is outdated, and not out of order" {
   with_server(() => {
-    Spring { council, january, february, march, .. } = spring()
+    Quarter { council, january, february, march } = first_quarter()
     rival = on_proposal(january, amend(council.ann, january, change("strike", 2)))
     b = on_proposal(january, amend(council.bo, january, dearer_tea()))
     expect vote(march, b, council.all_for()).status() == 201
@@ -316,7 +308,9 @@ test "a change whose passage a later meeting took out is outdated, and not out o
 
 test "corrections to different passages are entered in any order, once the minutes are approved" {
   with_server(() => {
-    Spring { council, january, february, march, april } = spring()
+    Quarter { council, january, february, march } = first_quarter()
+    set_clock("2026-04-10T12:00:00Z")
+    april = add_meeting("2026-04-06")
     ayes = council.all_for()
     expect vote(february, on_approval(january, 1), ayes).status() == 201
     a = on_proposal(january, correct(council.ann, january, later_opening()))
