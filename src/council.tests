@@ -66,20 +66,37 @@ pub fn meeting_json(date: Str, title: Str) -> Text {
   json.object().put("date", date).put("title", title).finish()
 }
 
-pub data Council { ann: Councillor, bo: Councillor, cy: Councillor }
+pub data Council { ann: Councillor, bo: Councillor, cy: Councillor, others: List<Councillor> = [] }
 
 pub fn seat_council() -> Council {
   Council { ann: add_member("Ann"), bo: add_member("Bo"), cy: add_member("Cy") }
 }
 
-pub fn Council.ayes(self) -> Roll { Roll { in_favor: [@ann.id, @bo.id], against: [@cy.id] } }
+pub fn Council.members(self) -> List<Councillor> { [@ann, @bo, @cy] + @others }
 
-pub fn Council.all_for(self) -> Roll { Roll { in_favor: [@ann.id, @bo.id, @cy.id] } }
-pub fn Council.all_against(self) -> Roll { Roll { against: [@ann.id, @bo.id, @cy.id] } }
+// Each member has a mark: y is for, n is against, ? is abstaining, and - is absent. Those past the
+// last mark are left out.
+pub fn Council.roll(self, marks: Str) -> Roll {
+  members = @members()
+  var roll = Roll {}
+  for at, mark in marks.bytes {
+    id = members[at].id
+    match mark {
+      'y' => roll.in_favor.push(id)
+      'n' => roll.against.push(id)
+      '?' => roll.abstaining.push(id)
+      else => roll.absent.push(id)
+    }
+  }
 
-pub fn Council.tie(self) -> Roll {
-  Roll { in_favor: [@ann.id], against: [@bo.id], abstaining: [@cy.id] }
+  roll
 }
+
+// These are for a council of three.
+pub fn Council.ayes(self) -> Roll { @roll("yyn") }
+pub fn Council.tie(self) -> Roll { @roll("yn?") }
+pub fn Council.all_for(self) -> Roll { @roll("yyy") }
+pub fn Council.all_against(self) -> Roll { @roll("nnn") }
 
 pub const motion = `{"type":"motion","text":"That the hall be painted"}`
 
@@ -89,6 +106,11 @@ pub fn vote_json(subject: Str, roll: Roll) -> Text {
 
 pub fn vote(meeting: Str, subject: Str, roll: Roll) -> Reply {
   clerk().post("/meetings/{meeting}/votes", vote_json(subject, roll))
+}
+
+// Enters a vote whose roll has these marks, and returns its id.
+pub fn Council.enter(self, meeting: Str, subject: Str, marks: Str) -> Text {
+  vote(meeting, subject, @roll(marks)).text_at("id")
 }
 
 pub fn shown_vote(id: Str) -> Reply { clerk().get("/votes/{id}") }
