@@ -219,6 +219,11 @@ pub fn is_conflict(reply: Reply, code: Str) -> Bool {
   reply.status() == 409 and reply.text_at("error") == code
 }
 
+// Whether it's this conflict, and names this vote as at fault.
+pub fn blames(reply: Reply, code: Str, vote_id: Str) -> Bool {
+  is_conflict(reply, code) and reply.text_at("vote") == vote_id
+}
+
 pub data Quarter { council: Council, january: Text, february: Text, march: Text }
 
 // Seats the council, adds the three meetings that it has held this year, and drafts January's

@@ -1,7 +1,7 @@
 import json
 import server/scenarios { Reply, wait }
 import ./council {
-  add_member, amend, change, clerk, correct, Council, Councillor, dearer_tea, first_quarter,
+  add_member, amend, blames, change, clerk, correct, Council, Councillor, dearer_tea, first_quarter,
   is_conflict, member_json, minutes_of, motion, move_meeting, on_approval, on_proposal, Quarter,
   rectification_json, reread, restart, revise_draft, send_rectification, set_terms, shown_vote,
   since_2024, status_of, vote, with_server,
@@ -21,10 +21,6 @@ fn Council.ed(self) -> Councillor { @others[1] }
 
 fn rectification_count() -> Int { clerk().get("/rectifications").int_at("items.size") }
 fn give_roll(vote_id: Text, roll: Roll) -> Reply { send_rectification(rolls: [(vote_id, roll)]) }
-
-fn blames(reply: Reply, code: Str, vote_id: Str) -> Bool {
-  is_conflict(reply, code) and reply.text_at("vote") == vote_id
-}
 
 test "a vote on approved minutes gets its true roll, and each earlier one stays readable" {
   with_server(() => {
