@@ -56,7 +56,12 @@ test "nothing is saved with a token once it has been revoked" {
     slow = Councillor { ..ann, client: ann.client.with_slow_body(delay) }
     statuses = tasks.map_index(2, i => {
       if i == 0 {
-        return amend(slow, meeting, change("strike", 1)).text_at("error")
+        reply = amend(slow, meeting, change("strike", 1))
+        if delay == 400ms {
+          expect reply.status() == 401 and reply.text_at("message") == refusal
+        }
+
+        return reply.text_at("error")
       }
 
       wait(100ms)

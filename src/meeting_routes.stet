@@ -5,6 +5,7 @@ import time { Date }
 import server/http { Created, Reply, Request, Response, SignedIn, Staff }
 import server/verbs { Verbs }
 import ./paging { Listing, listing, Paging }
+import ./refusals
 import ./seats { Name }
 import ./state { database, FormerMeeting, Meeting }
 
@@ -45,9 +46,7 @@ fn show(_: SignedIn<Text>, request: Request, id: Str) -> MeetingView {
 fn update(clerk: Staff<Text>, request: Request, id: Str, input: MeetingInput) -> Response {
   database.write(request, clerk, (state, tx) => {
     var meeting = error.found(state.meetings.get(id))
-    if state.has_votes_on(id) {
-      fail error.conflict("a recorded vote relies on this meeting", code: "contradicts_vote")
-    }
+    if state.has_votes_on(id) { fail refusals.of(:meeting_relied_on) }
 
     meeting.update(input.date, input.title, tx.user_id, tx.now)
     state.meetings.put(id, meeting)

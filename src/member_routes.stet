@@ -7,6 +7,7 @@ import server/auth
 import server/http { Created, Reply, Request, Response, SignedIn, Staff }
 import server/verbs { Verbs }
 import ./paging { Listing, listing, Paging }
+import ./refusals
 import ./seats { FormerName, Member, Name, Term, Terms }
 import ./state { database, keeps_votes_whole, State }
 
@@ -29,10 +30,7 @@ fn view(id: Str, member: Member) -> MemberView {
 
 fn check_seats(state: State, id: Str, member: Member) {
   if not keeps_votes_whole(state.votes, state.members.get(id), member) {
-    fail error.conflict(
-      "that would change who was seated for a vote that's already recorded",
-      code: "contradicts_vote",
-    )
+    fail refusals.of(:seats_relied_on)
   }
 }
 

@@ -2,23 +2,9 @@
 import time { Date }
 import server/store
 import ./proposal { Kind, Proposal }
+import ./refusals { Refusal }
 import ./respelling { Respelling }
 import ./wording { Change, ChangeRequest, numbered, Passage, PassageText, Respelled }
-
-pub table Refusal     | message: Literal {
-  bad_length          | "minutes have 1 to 5,000 passages, and at most 1,000,000 bytes of text"
-  no_such_passage     | "these minutes have never had a passage with that id"
-  outdated            | "that passage has changed since this was written"
-  no_change           | "that's the wording that the passage already has"
-  already_amended     | "an amendment has been adopted, so only votes can change these minutes"
-  out_of_order        | "the current wording was adopted at a later meeting than that"
-  already_approved    | "these minutes are approved, so only a correction can change them"
-  version_changed     | "that version of the minutes is no longer the current one"
-  amendments_open     | "an amendment to these minutes is still waiting for its vote"
-  cannot_lapse        | "only open amendments sent since that meeting's date began can lapse, once each"
-  not_approved        | "these minutes are still a draft, so propose an amendment"
-  not_a_later_meeting | "a correction needs a later meeting than the one that approved the minutes"
-}
 
 // A vote that carried, and the date of the meeting that took it.
 pub data Decision { vote_id: Text, date: Date }
@@ -59,7 +45,7 @@ pub fn Minutes.change_for(self, request: ChangeRequest) -> Change {
   if not (1 <= request.passage <= @last_passage_id) { fail Refusal.no_such_passage }
   target = @current.passages.first_where(passage => passage.id == request.passage)
     else fail Refusal.outdated
-  if request.action is :replace and request.wording == [target.text] { fail Refusal.no_change }
+  if request.action is :replace and request.wording == [target.text] { fail Refusal.same_wording }
   Change { action: request.action, target, wording: request.wording }
 }
 
@@ -69,9 +55,10 @@ pub fn Minutes.revise(edit self, change: Change, clerk: Str, now: Moment) {
 }
 
 pub fn Minutes.respell(edit self, respelling: Respelling, clerk: Str, now: Moment) {
-  Respelled { passages, last_id } =
-    wording.respelled(@current.passages, respelling, @last_passage_id) else fail Refusal.bad_length
-  if passages == @current.passages { fail Refusal.no_change }
+  Respelled { passages, last_id } = wording.respelled(
+    @current.passages, respelling, @last_passage_id,
+  ) else fail Refusal.respelled_too_long
+  if passages == @current.passages { fail Refusal.no_match }
   @check_clerk_may_change()
   @current = Version { number: @current.number + 1, passages, origin: :clerk(clerk), saved_at: now }
   @last_passage_id = last_id
@@ -116,7 +103,7 @@ pub fn Minutes.adopt(edit self, proposal: Proposal, decision: Decision, now: Mom
 pub fn Minutes.approve(edit self, version: Int, decision: Decision) {
   @check_is_draft()
   if version != @current.number { fail Refusal.version_changed }
-  if @current.origin is :adopted(last) and decision.date < last.date { fail Refusal.out_of_order }
+  if @current.origin is :adopted(last) and decision.date < last.date { fail Refusal.later_wording }
   @approval = Approval { version, decision }
 }
 

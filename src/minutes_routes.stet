@@ -102,9 +102,7 @@ data DraftInput is Json { passages: List<PassageText> }
 fn add_draft(clerk: Staff<Text>, request: Request, meeting: Str, input: DraftInput) -> Response {
   database.write(request, clerk, (state, tx) => {
     if not state.meetings.has(meeting) { fail error.not_found() }
-    if state.minutes.has(meeting) {
-      fail error.conflict("this meeting already has minutes", code: "already_drafted")
-    }
+    if state.minutes.has(meeting) { fail refusals.of(:already_drafted) }
 
     minutes = Minutes.draft(input.passages, tx.user_id, tx.now) catch e { fail refusals.of(e) }
     state.save_version(meeting, minutes)
@@ -148,7 +146,7 @@ fn save_respelled(
   }
 
   var minutes = error.found(state.minutes.get(meeting))
-  minutes.respell(respelling, clerk, now) catch e { fail refusals.of_respelling(e) }
+  minutes.respell(respelling, clerk, now) catch e { fail refusals.of(e) }
   save_revised(edit state, meeting, minutes)
 }
 

@@ -11,7 +11,8 @@ import ./refusals
 import ./state { database, is_on, member_role, ProposalKey, State }
 import ./wording { Change, ChangeRequest }
 
-// This is for each member and each meeting's minutes, since each amendment needs a vote.
+// This is for each member and each meeting's minutes, since each amendment needs a vote. The
+// refusal `too_many_proposals` quotes it.
 const max_proposals = 200
 
 pub fn add_routes(edit router: http.Router<Text>) {
@@ -103,27 +104,17 @@ fn propose(
   database.write(request, caller, (state, tx) => {
     is_seated =
       state.members.get(tx.user_id) is some(member) and member.is_seated_on(time.date(tx.now))
-    if tx.role != member_role or not is_seated {
-      fail error.forbidden("only a member who is seated today may propose", code: "not_seated")
-    }
+    if tx.role != member_role or not is_seated { fail refusals.of(:proposer_not_seated) }
 
     minutes = error.found(state.minutes.get(meeting))
     if state.proposals.count_by(it => it.author, (meeting, tx.user_id)) >= max_proposals {
-      fail error.conflict(
-        "you've made {max_proposals} on these minutes",
-        code: "too_many_proposals",
-      )
+      fail refusals.of(:too_many_proposals)
     }
 
     proposal = minutes.propose(kind, input, tx.user_id, tx.now) catch e { fail refusals.of(e) }
     id = tx.new_id()
     state.proposals.insert((meeting, id), proposal)
-    if not state.is_within_allowance(proposal) {
-      fail error.conflict(
-        "that would take your proposals past this month's allowance of text",
-        code: "over_allowance",
-      )
-    }
+    if not state.is_within_allowance(proposal) { fail refusals.of(:over_allowance) }
 
     Created(find(state, meeting, id)).respond()
   })

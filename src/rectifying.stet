@@ -144,7 +144,7 @@ fn check_roll(vote: Vote, wanted: TrueRoll, seated: Set<Text>) {
   if seated.is_empty() { fail refusals.of_vote(id, :nobody_seated) }
   if roll.miscount(seated) is some(miscount) { fail refusals.of_miscount(miscount, vote_id: id) }
   if roll.carries() != vote.roll.carries() { fail refusals.of_vote(id, :outcome_changed) }
-  if roll.is_same_as(vote.roll) { fail refusals.of_vote(id, :no_change) }
+  if roll.is_same_as(vote.roll) { fail refusals.of_vote(id, :same_roll) }
 }
 
 spec fn has_rolls_as_sent(changes: [RollChange], wanted: [TrueRoll]) -> Bool {

@@ -6,7 +6,7 @@ pub State is saved_state.Stored {
   // A token may be revoked while a request that used it is waiting for its turn.
   fn check_caller(self, user: saved_state.AppUser, _now: Moment) {
     hash = user.key_hash else return
-    if @token_holder(hash) is none { fail error.new(401, code: "token_revoked") }
+    if @token_holder(hash) is none { fail refusals.of(:token_revoked) }
   }
 
   fn rules(before: State, after: State, edit tx: Tx) {

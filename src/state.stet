@@ -2,7 +2,6 @@
 // called standing if it isn't void.
 part rules, invariants
 
-import error
 import json { Json }
 import time { Date }
 import server/saved_state { Tx }
@@ -10,6 +9,7 @@ import server/store
 import ./minutes { Decision, Minutes, Origin, Version }
 import ./proposal { Kind, monthly_allowance, Proposal }
 import ./rectification { Rectification, RollChange, SeatChange }
+import ./refusals
 import ./roll { Roll }
 import ./seats { FormerName, Member, Name }
 import ./vote { earliest_zone_offset, Subject, VersionRef, Vote }

@@ -2,8 +2,8 @@
 import error
 import time { Date }
 import server/saved_state { Tx }
-import ./minutes { Decision, Minutes, Refusal }
-import ./refusals
+import ./minutes { Decision, Minutes }
+import ./refusals { Refusal }
 import ./roll { Roll }
 import ./state { seated_on, State }
 import ./vote { earliest_zone_offset, ProposalRef, Subject, VersionRef, Vote }
@@ -27,19 +27,15 @@ pub fn enter(
   }
 
   date = date_of(state, meeting_id)
-  if date > time.date(tx.now + earliest_zone_offset) {
-    fail error.conflict("that meeting hasn't been held yet", code: "meeting_not_held")
-  }
+  if date > time.date(tx.now + earliest_zone_offset) { fail refusals.of(:meeting_not_held) }
 
   seated = seated_on(state.members, date)
-  if seated.is_empty() {
-    fail error.conflict("nobody was seated then", code: "nobody_seated")
-  }
+  if seated.is_empty() { fail refusals.of(:nobody_seated) }
 
   if roll.miscount(seated) is some(miscount) { fail refusals.of_miscount(miscount) }
 
   if subject.minutes_of() is some(earlier_id) and date < date_of(state, earlier_id) {
-    fail error.conflict("those minutes are of a later meeting", code: "out_of_order")
+    fail refusals.of(:later_minutes)
   }
 
   id = tx.new_id()
@@ -71,16 +67,14 @@ fn decide_proposal(
 ) {
   key = (wanted.minutes_of, wanted.id)
   proposal = error.found(state.proposals.get(key))
-  if state.vote_on(key) is not none {
-    fail error.conflict("that proposal has already been voted on", code: "already_decided")
-  }
+  if state.vote_on(key) is not none { fail Refusal.already_decided }
 
   var minutes = error.found(state.minutes.get(wanted.minutes_of))
   minutes.check_may_vote(proposal.kind, decision.date)
   if not is_carried { return }
 
   if state.names_later_passage(wanted.minutes_of, proposal, decision.date) {
-    fail error.conflict("a later meeting put in that proposal's passage", code: "out_of_order")
+    fail Refusal.later_passage
   }
 
   minutes.adopt(proposal, decision, now)
@@ -95,9 +89,7 @@ fn decide_approval(edit state: State, wanted: VersionRef, decision: Decision, is
   if not is_carried { return }
 
   minutes.approve(wanted.version, decision)
-  if state.has_vote_after(wanted.minutes_of, decision.date) {
-    fail error.conflict("a later meeting has voted on these minutes", code: "out_of_order")
-  }
+  if state.has_vote_after(wanted.minutes_of, decision.date) { fail Refusal.later_vote }
 
   if state.has_open_proposal(wanted.minutes_of, minutes, except: wanted.lapsing) {
     fail Refusal.amendments_open
