@@ -103,7 +103,6 @@ pub fn Minutes.adopt(edit self, proposal: Proposal, decision: Decision, now: Mom
 pub fn Minutes.approve(edit self, version: Int, decision: Decision) {
   @check_is_draft()
   if version != @current.number { fail Refusal.version_changed }
-  if @current.origin is :adopted(last) and decision.date < last.date { fail Refusal.later_wording }
   @approval = Approval { version, decision }
 }
 

@@ -561,8 +561,10 @@ fn dates_votes_in_order(before: State, after: State) -> Bool {
       return not before.names_later_passage(id, proposal, vote.date)
     }
 
-    :adopted(last) = minutes.current.origin else return true
-    last.date <= vote.date
+    // This made the current version, but another adoption may have a later date. The next rule
+    // covers those, by `has_vote_after`.
+    :adopted(adoption) = minutes.current.origin else return true
+    adoption.date <= vote.date
   })
 }
 

@@ -7,6 +7,7 @@ import ./refusals { Refusal }
 import ./roll { Roll }
 import ./state { seated_on, State }
 import ./vote { earliest_zone_offset, ProposalRef, Subject, VersionRef, Vote }
+import ./vote_order
 import ./wording
 
 // Records a vote that was taken at this meeting, and returns its id.
@@ -26,17 +27,14 @@ pub fn enter(
       and saved.entered_by == tx.user_id
   }
 
-  date = date_of(state, meeting_id)
+  date = error.found(state.meetings.get(meeting_id)).date
   if date > time.date(tx.now + earliest_zone_offset) { fail refusals.of(:meeting_not_held) }
 
   seated = seated_on(state.members, date)
   if seated.is_empty() { fail refusals.of(:nobody_seated) }
 
   if roll.miscount(seated) is some(miscount) { fail refusals.of_miscount(miscount) }
-
-  if subject.minutes_of() is some(earlier_id) and date < date_of(state, earlier_id) {
-    fail refusals.of(:later_minutes)
-  }
+  if subject.minutes_of() is some(minutes_of) { vote_order.check_vote(state, minutes_of, date) }
 
   id = tx.new_id()
   decision = Decision { vote_id: id, date }
@@ -51,10 +49,6 @@ pub fn enter(
   vote = Vote { meeting_id, date, subject, roll, entered_by: tx.user_id, entered_at: tx.now }
   state.votes.insert(id, vote)
   id
-}
-
-fn date_of(state: State, meeting_id: Str) -> Date {
-  error.found(state.meetings.get(meeting_id)).date
 }
 
 // An outdated proposal can still be voted down, but a vote that would adopt it is refused.
@@ -73,10 +67,7 @@ fn decide_proposal(
   minutes.check_may_vote(proposal.kind, decision.date)
   if not is_carried { return }
 
-  if state.names_later_passage(wanted.minutes_of, proposal, decision.date) {
-    fail Refusal.later_passage
-  }
-
+  vote_order.check_adoption(state, wanted.minutes_of, proposal, decision.date)
   minutes.adopt(proposal, decision, now)
   state.save_version(wanted.minutes_of, minutes)
 }
@@ -89,8 +80,7 @@ fn decide_approval(edit state: State, wanted: VersionRef, decision: Decision, is
   if not is_carried { return }
 
   minutes.approve(wanted.version, decision)
-  if state.has_vote_after(wanted.minutes_of, decision.date) { fail Refusal.later_vote }
-
+  vote_order.check_approval(state, wanted.minutes_of, minutes, decision.date)
   if state.has_open_proposal(wanted.minutes_of, minutes, except: wanted.lapsing) {
     fail Refusal.amendments_open
   }
@@ -125,7 +115,7 @@ spec fn is_in_order(state: State, subject: Subject, date: Date) -> Bool {
     :approval(it) => minutes.approval is none
       and it.version == minutes.current.number
       and state.versions.row((id, it.version)) is not none
-      and not (minutes.current.origin is :adopted(last) and date < last.date)
+      and not (minutes.current.origin is :adopted(adoption) and date < adoption.date)
       and not state.has_vote_after(id, date)
       and state.names_only_late_ones(it, minutes, date)
       and every other: Text {
