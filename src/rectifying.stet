@@ -23,14 +23,18 @@ pub fn rectify(edit state: State, edit tx: Tx, wanted: RectificationRequest) -> 
 
   proof names_each_once(wanted)
   id = tx.new_id()
+
+  // A vote that's already void passes here, and `mark_votes` refuses it. So a 404 or `cannot_void`
+  // for any vote in the list comes before `already_void`. The store's rules are no longer proved if
+  // this loop moves to a function of its own, even one with a claim.
   for vote_id in wanted.void {
     if not error.found(state.votes.read(vote_id, vote => vote.is_void or state.can_void(vote))) {
       fail refusals.of_vote(vote_id, :cannot_void)
     }
   }
 
-  void_votes(edit state.votes, wanted.void, id)
-  dispute_votes(edit state.votes, wanted.disputed, id)
+  mark_votes(edit state.votes, wanted.void, :void, id)
+  mark_votes(edit state.votes, wanted.disputed, :disputed, id)
   seats = replace_terms(edit state.members, wanted.seats)
   rolls = replace_rolls(edit state.votes, state.members, wanted.rolls, id)
   rectification = Rectification {
@@ -53,6 +57,7 @@ pub fn rectify(edit state: State, edit tx: Tx, wanted: RectificationRequest) -> 
 
 proof fn names_each_once(wanted: RectificationRequest) {
   claim wanted.rolls.all_distinct(it => it.vote)
+  claim wanted.void.all_distinct(id => id)
   claim wanted.disputed.all_distinct(id => id)
   claim every id in wanted.disputed {
     every it in wanted.rolls { it.vote != id }
@@ -68,28 +73,21 @@ fn standing_vote(votes: Votes, id: Str) -> Vote {
   vote
 }
 
-fn void_votes(edit votes: Votes, ids: [Text], rectification_id: Str) {
-  claim if succeeds { has_voided(old votes, votes, ids, rectification_id) }
+type Mark = void | disputed
 
-  for at, id in ids {
-    invariant has_voided(old votes, votes, ids[..at], rectification_id)
-
-    var vote = standing_vote(votes, id)
-    vote.is_void = true
-    vote.rectifications.push(rectification_id)
-    votes.put(id, vote)
-  }
-}
-
-fn dispute_votes(edit votes: Votes, ids: [Text], rectification_id: Str) {
+fn mark_votes(edit votes: Votes, ids: [Text], mark: Mark, rectification_id: Str) {
   proved require ids.all_distinct(id => id)
-  claim if succeeds { has_disputed(old votes, votes, ids, rectification_id) }
+  claim if succeeds { has_marked(old votes, votes, ids, mark, rectification_id) }
 
   for at, id in ids {
-    invariant has_disputed(old votes, votes, ids[..at], rectification_id)
+    invariant has_marked(old votes, votes, ids[..at], mark, rectification_id)
 
     var vote = standing_vote(votes, id)
-    vote.is_disputed = true
+    match mark {
+      :void => vote.is_void = true
+      :disputed => vote.is_disputed = true
+    }
+
     vote.rectifications.push(rectification_id)
     votes.put(id, vote)
   }
@@ -159,30 +157,21 @@ spec fn has_terms_as_sent(changes: [SeatChange], wanted: [TrueTerms]) -> Bool {
   }
 }
 
-// These four say exactly what each step does to its table, which the rules' proofs rely on.
-spec fn has_voided(before: Votes, after: Votes, ids: [Text], rectification_id: Text) -> Bool {
+// These three say exactly what each step does to its table, which the rules' proofs rely on.
+spec fn has_marked(
+  before: Votes,
+  after: Votes,
+  ids: [Text],
+  mark: Mark,
+  rectification_id: Text,
+) -> Bool {
   every id: Text {
     if ids.has(id) {
       before.row(id) is some(was)
         and after.row(id) is some(now)
         and is_rectified(was, now, rectification_id)
-        and now.is_void
-        and now.is_disputed == was.is_disputed
-        and now.roll == was.roll
-    } else {
-      after.row(id) == before.row(id)
-    }
-  }
-}
-
-spec fn has_disputed(before: Votes, after: Votes, ids: [Text], rectification_id: Text) -> Bool {
-  every id: Text {
-    if ids.has(id) {
-      before.row(id) is some(was)
-        and after.row(id) is some(now)
-        and is_rectified(was, now, rectification_id)
-        and not now.is_void
-        and now.is_disputed
+        and now.is_void == (mark is :void)
+        and now.is_disputed == (was.is_disputed or mark is :disputed)
         and now.roll == was.roll
     } else {
       after.row(id) == before.row(id)
