@@ -4,10 +4,11 @@ import json { Json }
 import time { Date }
 import server/http { Created, Reply, Request, Response, SignedIn, Staff }
 import server/verbs { Verbs }
+import ./meeting { FormerMeeting, Meeting }
 import ./paging { Listing, listing, Paging }
 import ./refusals
 import ./seats { Name }
-import ./state { database, FormerMeeting, Meeting }
+import ./state { database }
 
 pub fn add_routes(edit router: http.Router<Text>) {
   router.write("POST /meetings", add)
