@@ -47,7 +47,7 @@ fn show(_: SignedIn<Text>, request: Request, id: Str) -> MeetingView {
 fn update(clerk: Staff<Text>, request: Request, id: Str, input: MeetingInput) -> Response {
   database.write(request, clerk, (state, tx) => {
     var meeting = error.found(state.meetings.get(id))
-    if state.has_votes_on(id) { fail refusals.of(:meeting_relied_on) }
+    if state.is_meeting_relied_on(id) { fail refusals.of(:meeting_relied_on) }
 
     meeting.update(input.date, input.title, tx.user_id, tx.now)
     state.meetings.put(id, meeting)

@@ -152,11 +152,11 @@ fn save_respelled(
 
 // Saves a clerk's new version, unless that would outdate an open amendment.
 fn save_revised(edit state: State, meeting: Str, take revised: Minutes) {
-  lost = error.found(state.minutes.read(meeting, stored => {
-    wording.lost_ids(stored.current.passages, revised.current.passages)
+  would_outdate = error.found(state.minutes.read(meeting, stored => {
+    state.would_outdate_proposal(meeting, stored.current.passages, revised.current.passages)
   }))
 
-  if state.awaits_vote_on(meeting, lost) { fail refusals.of(:amendments_open) }
+  if would_outdate { fail refusals.of(:amendments_open) }
   state.save_version(meeting, revised)
 }
 

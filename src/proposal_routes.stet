@@ -8,7 +8,7 @@ import ./minutes { Minutes }
 import ./paging { Listing, listing, Paging }
 import ./proposal { Kind, Proposal }
 import ./refusals
-import ./state { database, is_on, member_role, ProposalKey, State }
+import ./state { database, decides, member_role, ProposalKey, State }
 import ./wording { Change, ChangeRequest }
 
 // This is for each member and each meeting's minutes, since each amendment needs a vote. The
@@ -49,11 +49,11 @@ fn view(state: State, minutes: Minutes, key: ProposalKey, proposal: Proposal) ->
   claim if state.is_decided(key) {
     result.vote is some(id)
       and state.votes.row(id) is some(vote)
-      and is_on(vote, key)
+      and decides(vote, key)
       and (result.status is :adopted) == vote.roll.carries()
   }
 
-  (status, vote_id): (Status, Text?) = match state.vote_on(key) {
+  (status, vote_id): (Status, Text?) = match state.deciding_vote(key) {
     some((id, vote)) => (if vote.roll.carries() { :adopted } else { :rejected }, id)
     none if state.has_lapsed(minutes, key.1) => (:lapsed, minutes.approval?.decision.vote_id)
     none => (if minutes.has_target_of(proposal.change) { :open } else { :outdated }, none)

@@ -320,7 +320,7 @@ fn keeps_footing_of_votes(before: State, after: State) -> Bool {
       new is some(made) and vote_contradicted_by(after.votes, made) is none
     })
     and after.meetings.all_changes(before.meetings, (id, was, _) => {
-      was is none or not before.has_votes_on(id)
+      was is none or not before.is_meeting_relied_on(id)
     })
 }
 
@@ -535,7 +535,7 @@ fn outdates_only_by_vote(before: State, after: State) -> Bool {
     was = old_minutes else return true
     now = new_minutes else return false
     if now.current.origin is :adopted(_) { return true }
-    not before.awaits_vote_on(id, wording.lost_ids(was.current.passages, now.current.passages))
+    not before.would_outdate_proposal(id, was.current.passages, now.current.passages)
   })
 }
 
@@ -575,7 +575,8 @@ fn dates_approval_last(before: State, after: State) -> Bool {
   })
 }
 
-// A day begins first where the clocks are 14 hours ahead of UTC.
+// A day begins first where the clocks are 14 hours ahead of UTC. That's written out so that this
+// rule doesn't share a slip in `earliest_zone_offset` with the code that it checks.
 fn dates_no_vote_ahead(before: State, after: State, tx: Tx) -> Bool {
   all_entered_votes(before, after, (_, vote) => { vote.date <= time.date(tx.now + 14h) })
 }

@@ -61,7 +61,7 @@ fn decide_proposal(
 ) {
   key = (wanted.minutes_of, wanted.id)
   proposal = error.found(state.proposals.get(key))
-  if state.vote_on(key) is not none { fail Refusal.already_decided }
+  if state.has_deciding_vote(key) { fail Refusal.already_decided }
 
   var minutes = error.found(state.minutes.get(wanted.minutes_of))
   minutes.check_may_vote(proposal.kind, decision.date)
@@ -119,7 +119,7 @@ spec fn is_in_order(state: State, subject: Subject, date: Date) -> Bool {
       and not state.has_vote_after(id, date)
       and state.names_only_late_ones(it, minutes, date)
       and every other: Text {
-        if state.is_waiting((id, other), minutes) { it.lapsing.has(other) }
+        if state.is_open((id, other), minutes) { it.lapsing.has(other) }
       }
     :proposal(it) => state.proposals.row((id, it.id)) is some(proposal)
       and not state.is_decided((id, it.id))

@@ -1,7 +1,8 @@
 // Which amendments an approval may name as lapsing, and which have lapsed.
 part of state
 
-// Whether this is an amendment that was sent once the date had begun somewhere on Earth.
+// Whether this is an amendment that was sent once the date had begun somewhere on Earth. The 14
+// hours are written out so that a slip in `earliest_zone_offset` fails the proof of `can_lapse`.
 spec fn State.is_late_for(self, key: ProposalKey, date: Date) -> Bool {
   @proposals.row(key) is some(proposal)
     and proposal.kind is :amendment
@@ -15,8 +16,7 @@ pub spec fn State.names_only_late_ones(
   date: Date,
 ) -> Bool {
   approval.lapsing.all_distinct(id => id) and every id in approval.lapsing {
-    @is_waiting((approval.minutes_of, id), minutes)
-      and @is_late_for((approval.minutes_of, id), date)
+    @is_open((approval.minutes_of, id), minutes) and @is_late_for((approval.minutes_of, id), date)
   }
 }
 
@@ -34,7 +34,7 @@ pub fn State.can_lapse(self, approval: VersionRef, minutes: Minutes, date: Date)
         and passages.has(proposal.change.target)
     })
 
-    fits == true and not @has_had_vote(key)
+    fits == true and not @has_deciding_vote(key)
   })
 }
 

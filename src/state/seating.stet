@@ -60,7 +60,7 @@ spec fn contradicts(votes: Votes, made: Rectification, vote_id: Text) -> Bool {
 fn has_seat(member: Member?, date: Date) -> Bool { member is some(it) and it.is_seated_on(date) }
 
 // Whether a standing vote was taken at this meeting, or about its minutes.
-pub fn State.has_votes_on(self, meeting_id: Str) -> Bool {
+pub fn State.is_meeting_relied_on(self, meeting_id: Str) -> Bool {
   claim result == any vote_id: Text {
     @votes.row(vote_id) is some(vote)
       and not vote.is_void
