@@ -1,0 +1,113 @@
+// The rules on votes: their rolls, their effect and their dates.
+part of state
+
+fn keep_rules_on_votes(before: State, after: State, edit tx: Tx) {
+  kept_count = tx.keeps_rule("a vote counts each seated member once", votes_add_up(before, after))
+  proved require kept_count
+
+  kept_footing = tx.keeps_rule(
+    "the seats and the meeting behind a vote stay fixed",
+    keeps_footing_of_votes(before, after),
+  )
+  proved require kept_footing
+
+  kept_effect = tx.keeps_rule("a vote that carries takes effect", votes_take_effect(before, after))
+  proved require kept_effect
+
+  kept_order =
+    tx.keeps_rule("a vote is dated after what it acts on", dates_votes_in_order(before, after))
+  proved require kept_order
+
+  kept_last =
+    tx.keeps_rule("the final vote is the last on a draft", dates_approval_last(before, after))
+  proved require kept_last
+
+  kept_held =
+    tx.keeps_rule("a vote isn't entered before its day", dates_no_vote_ahead(before, after, tx))
+  proved require kept_held
+}
+
+// Whether this is true of each vote that's new, which it's given after its id.
+inline fn all_entered_votes(before: State, after: State, rule: fn(Text, Vote) -> Bool) -> Bool {
+  after.votes.all_changes(before.votes, (id, was, new) => {
+    vote = new else return true
+    was is not none or rule(id, vote)
+  })
+}
+
+// A vote takes its meeting's date as it's entered, and other rules then keep both as they are. They
+// also keep its seats for as long as it has the same roll.
+fn votes_add_up(before: State, after: State) -> Bool {
+  after.votes.all_changes(before.votes, (_, was, new) => {
+    vote = new else return true
+    if vote.is_void or was?.roll == vote.roll { return true }
+    (was is not none or after.meetings.get(vote.meeting_id)?.date == vote.date)
+      and vote.roll.miscount(seated_on(after.members, vote.date)) is none
+  })
+}
+
+// Only a rectification changes seats across a vote, and it has to void that one or replace its
+// roll.
+fn keeps_footing_of_votes(before: State, after: State) -> Bool {
+  after.members.all_changes(before.members, (id, was, now) => {
+    rectifies_seat(before, after, id) or keeps_votes_whole(before.votes, was, now)
+  })
+    and after.rectifications.all_changes(before.rectifications, (_, _, new) => {
+      new is some(made) and vote_contradicted_by(after.votes, made) is none
+    })
+    and after.meetings.all_changes(before.meetings, (id, was, _) => {
+      was is none or not before.is_meeting_relied_on(id)
+    })
+}
+
+// Whether a new rectification names this member.
+fn rectifies_seat(before: State, after: State, member_id: Str) -> Bool {
+  not after.rectifications.all_changes(before.rectifications, (_, _, new) => {
+    made = new else return true
+    made.seats.all(it => it.member != member_id)
+  })
+}
+
+fn votes_take_effect(before: State, after: State) -> Bool {
+  all_entered_votes(before, after, (vote_id, vote) => {
+    decision = Decision { vote_id, date: vote.date }
+    not vote.roll.carries() or match vote.subject {
+      :motion(_) => true
+      :proposal(it) => after.minutes.get(it.minutes_of)?.current.origin == Origin.adopted(decision)
+      :approval(it) => after.minutes.get(it.minutes_of)?.approval?.decision == decision
+    }
+  })
+}
+
+fn dates_votes_in_order(before: State, after: State) -> Bool {
+  all_entered_votes(before, after, (_, vote) => {
+    id = vote.subject.minutes_of() else return true
+    meeting = after.meetings.get(id) else return false
+    minutes = before.minutes.get(id) else return false
+    if vote.date < meeting.date { return false }
+    if minutes.approval is some(approval) and vote.date <= approval.decision.date { return false }
+    if not vote.roll.carries() { return true }
+    if vote.subject is :proposal(it) {
+      proposal = before.proposals.get((id, it.id)) else return false
+      return not before.names_later_passage(id, proposal, vote.date)
+    }
+
+    // This made the current version, but another adoption may have a later date. The rule
+    // `dates_approval_last` covers those, by `has_vote_after`.
+    :adopted(adoption) = minutes.current.origin else return true
+    adoption.date <= vote.date
+  })
+}
+
+fn dates_approval_last(before: State, after: State) -> Bool {
+  after.minutes.all_changes(before.minutes, (id, was, now) => {
+    approval = now?.approval else return true
+    was?.approval == approval or not after.has_vote_after(id, approval.decision.date)
+  })
+}
+
+// A day begins first where the clocks are 14 hours ahead of UTC. That's written out so that this
+// rule doesn't share a slip in `earliest_zone_offset` with the code that it checks.
+fn dates_no_vote_ahead(before: State, after: State, tx: Tx) -> Bool {
+  all_entered_votes(before, after, (_, vote) => { vote.date <= time.date(tx.now + 14h) })
+}
