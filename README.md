@@ -72,7 +72,7 @@ A list has `items` and `next`, and takes `?limit=` (up to 200) and `?from=` with
 
 ## How sure it is
 
-**Proved for every route** that saves, including any that's added later (src/rules.stet and src/invariants.stet).
+**Proved for every route** that saves, including any that's added later (src/rules/).
 
 Votes:
 - Each vote that isn't void has its meeting's date, and counts every member seated on that date once, and nobody else. No later change to the seats makes that false.

@@ -1,8 +1,8 @@
 // The stored data, and its indexes. The parts in state/ answer questions about it, and rules.stet
 // has the rules that every change to it has to follow. A vote is called standing if it isn't void.
 part state/open_proposals, state/lapsing, state/seating, state/vote_dates, state/voiding
-part rules, rules/writers, rules/minutes, rules/proposals, rules/votes, rules/rectifications
-part rules/members_and_meetings, invariants
+part rules, rules/minutes, rules/proposals, rules/votes, rules/rectifications
+part rules/members_and_meetings
 
 import time { Date }
 import server/saved_state { Tx }

@@ -45,3 +45,36 @@ fn keeps_former_meetings(before: State, after: State, tx: Tx) -> Bool {
     now.formerly == was.formerly + [former]
   })
 }
+
+// The invariants that these rules add up to.
+fn keep_invariants_of_members_and_meetings(before: State, after: State, tx: Tx) {
+  if tx.skips_proof { return }
+
+  proved require loses_no_name(before, after)
+  proved require loses_no_date_or_title(before, after)
+}
+
+// Any name that a member had ever had before a change can still be read after it.
+spec fn loses_no_name(before: State, after: State) -> Bool {
+  every id: Text, name: Text {
+    if before.knows_as(id, name) { after.knows_as(id, name) }
+  }
+}
+
+spec fn State.knows_as(self, member_id: Text, name: Text) -> Bool {
+  @members.row(member_id) is some(member)
+    and (member.name == name or any former in member.former_names { former.name == name })
+}
+
+// Any date and title that a meeting had ever had before a change can still be read after it.
+spec fn loses_no_date_or_title(before: State, after: State) -> Bool {
+  every id: Text, date: Date, title: Text {
+    if before.knows_meeting_as(id, date, title) { after.knows_meeting_as(id, date, title) }
+  }
+}
+
+spec fn State.knows_meeting_as(self, meeting_id: Text, date: Date, title: Text) -> Bool {
+  @meetings.row(meeting_id) is some(meeting)
+    and ((meeting.date == date and meeting.title == title)
+      or any former in meeting.formerly { former.date == date and former.title == title })
+}

@@ -139,3 +139,129 @@ fn gives_distinct_ids(before: State, after: State) -> Bool {
     wording.has_distinct_ids(now.current.passages)
   })
 }
+
+// The invariants that these rules add up to.
+fn keep_invariants_of_minutes(before: State, after: State, tx: Tx) {
+  if tx.skips_proof { return }
+
+  proved require if before.has_whole_histories() { after.has_whole_histories() }
+  proved require if before.tells_passages_apart() { after.tells_passages_apart() }
+  proved require if before.has_whole_histories()
+      and before.tells_passages_apart()
+      and before.never_revives_passages() {
+    after.never_revives_passages()
+  }
+
+  proved require if before.has_whole_histories()
+      and before.has_true_quotes()
+      and before.never_revives_passages()
+      and before.overwrites_nothing_newer() {
+    after.overwrites_nothing_newer()
+  }
+
+  proved require if before.has_whole_histories() and before.only_corrects_after_approval() {
+    after.only_corrects_after_approval()
+  }
+}
+
+pub proof fn new_state_has_sound_minutes() {
+  claim State {}.has_whole_histories()
+  claim State {}.tells_passages_apart()
+  claim State {}.never_revives_passages()
+  claim State {}.overwrites_nothing_newer()
+  claim State {}.only_corrects_after_approval()
+}
+
+// Minutes have just the versions from 1 to their current one, each stored under its own number.
+spec fn State.has_whole_histories(self) -> Bool {
+  every id: Text, number: Int {
+    match @versions.row((id, number)) {
+      some(version) => version.number == number and 1 <= number <= @version_count(id)
+      none => not (1 <= number <= @version_count(id))
+    }
+  }
+    and every id: Text {
+      if @minutes.row(id) is some(minutes) {
+        @versions.row((id, minutes.current.number)) == minutes.current
+      }
+    }
+}
+
+spec fn State.version_count(self, meeting_id: Text) -> Int {
+  @minutes.row(meeting_id)?.current.number else 0
+}
+
+// No two of the current passages share an id, and none has an id that's still to be given out.
+spec fn State.tells_passages_apart(self) -> Bool {
+  every id: Text {
+    if @minutes.row(id) is some(minutes) {
+      wording.has_ids_up_to(minutes.current.passages, minutes.last_passage_id)
+    }
+  }
+}
+
+pub spec fn State.shows(self, meeting_id: Text, number: Int, passage: Passage) -> Bool {
+  @versions.row((meeting_id, number)) is some(version) and version.passages.has(passage)
+}
+
+// If any version had the id of a current passage, then every version since has had that passage,
+// word for word. So a passage that's reworded or struck never comes back.
+spec fn State.never_revives_passages(self) -> Bool {
+  every id: Text, number: Int, passage: Passage {
+    if @shows(id, number, passage) and @minutes.row(id) is some(minutes) {
+      passage.id <= minutes.last_passage_id
+        and if minutes.current.passages.any(it => it.id == passage.id) {
+          every since in number..=minutes.current.number { @shows(id, since, passage) }
+        }
+    }
+  }
+}
+
+// Each adopted version is the one before it with just one proposal's change, whose passage had
+// stood untouched ever since the version that its author saw.
+spec fn State.overwrites_nothing_newer(self) -> Bool {
+  every id: Text, number: Int {
+    if @versions.row((id, number)) is some(version) and version.origin is :adopted(decision) {
+      @proposal_behind(id, decision) is some(proposal)
+        and proposal.version < number
+        and every since in proposal.version..number { @shows(id, since, proposal.change.target) }
+        and @versions.row((id, number - 1)) is some(previous)
+        and proposal.change.turns(previous.passages, version.passages)
+    }
+  }
+}
+
+// The version that a vote approved is still stored, and each one since is a correction that
+// carried at a later meeting.
+spec fn State.only_corrects_after_approval(self) -> Bool {
+  every id: Text {
+    if @minutes.row(id)?.approval is some(approval) {
+      @subject_behind(approval.decision) is some(:approval(voted_on))
+        and voted_on.minutes_of == id
+        and voted_on.version == approval.version
+        and @versions.row((id, approval.version)) is not none
+        and every number: Int {
+          if number > approval.version and @versions.row((id, number)) is some(version) {
+            version.origin is :adopted(decision)
+              and decision.date > approval.decision.date
+              and @proposal_behind(id, decision)?.kind == Kind.correction
+          }
+        }
+    }
+  }
+}
+
+// Returns the subject of the decision's vote, if that's standing, has its date and carried.
+spec fn State.subject_behind(self, decision: Decision) -> Subject? {
+  vote = try @votes.row(decision.vote_id)
+  if vote.date == decision.date and vote.roll.carries() and not vote.is_void {
+    vote.subject
+  } else {
+    none
+  }
+}
+
+spec fn State.proposal_behind(self, meeting_id: Text, decision: Decision) -> Proposal? {
+  :proposal(adopted) = try @subject_behind(decision) else return none
+  if adopted.minutes_of == meeting_id { @proposals.row((meeting_id, adopted.id)) } else { none }
+}

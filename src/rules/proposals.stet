@@ -98,3 +98,88 @@ fn lapses_only_late_amendments(before: State, after: State) -> Bool {
     before.can_lapse(approval, minutes, vote.date)
   })
 }
+
+// The invariants that these rules add up to.
+fn keep_invariants_of_proposals(before: State, after: State, tx: Tx) {
+  if tx.skips_proof { return }
+
+  proved require if before.has_whole_histories() and before.has_true_quotes() {
+    after.has_true_quotes()
+  }
+
+  proved require if before.has_whole_histories()
+      and before.has_true_quotes()
+      and before.never_revives_passages()
+      and before.leaves_no_amendment_open() {
+    after.leaves_no_amendment_open()
+  }
+
+  proved require if before.has_whole_histories() and before.silences_no_proposal() {
+    after.silences_no_proposal()
+  }
+
+  proved require if before.never_lapses_timely_amendment() { after.never_lapses_timely_amendment() }
+}
+
+pub proof fn new_state_has_sound_proposals() {
+  claim State {}.has_true_quotes()
+  claim State {}.leaves_no_amendment_open()
+  claim State {}.silences_no_proposal()
+  claim State {}.never_lapses_timely_amendment()
+}
+
+// Each proposal quotes a passage of the version that it names, and corrections are only of
+// approved minutes.
+spec fn State.has_true_quotes(self) -> Bool {
+  every id: Text, proposal_id: Text {
+    if @proposals.row((id, proposal_id)) is some(proposal) {
+      @shows(id, proposal.version, proposal.change.target)
+        and (proposal.kind is :amendment or @minutes.row(id)?.approval is not none)
+    }
+  }
+}
+
+// No amendment is ever left waiting on approved minutes, where it could get no vote.
+spec fn State.leaves_no_amendment_open(self) -> Bool {
+  every id: Text, proposal_id: Text {
+    if @proposals.row((id, proposal_id)) is some(proposal)
+        and proposal.kind is :amendment
+        and @minutes.row(id) is some(minutes)
+        and minutes.approval is not none {
+      @is_decided((id, proposal_id))
+        or not minutes.current.passages.has(proposal.change.target)
+        or @is_lapsed(minutes, proposal_id)
+    }
+  }
+}
+
+// A proposal that has had no vote still has its passage, unless a vote took that away. So once
+// minutes are approved, each amendment was voted on, was outdated by an adopted one, or has lapsed.
+spec fn State.silences_no_proposal(self) -> Bool {
+  every id: Text, proposal_id: Text {
+    if @proposals.row((id, proposal_id)) is some(proposal) and not @is_decided((id, proposal_id)) {
+      @minutes.row(id) is some(minutes)
+        and (minutes.current.passages.has(proposal.change.target)
+          or any number: Int { @was_voted_out(id, number, proposal.change.target) })
+    }
+  }
+}
+
+// Whether this version was adopted by a vote, and lacks a passage that the one before it had.
+spec fn State.was_voted_out(self, meeting_id: Text, number: Int, passage: Passage) -> Bool {
+  @versions.row((meeting_id, number)) is some(version)
+    and version.origin is :adopted(_)
+    and not version.passages.has(passage)
+    and @shows(meeting_id, number - 1, passage)
+}
+
+// No vote names as lapsing a correction, or an amendment that was sent before its meeting's date.
+spec fn State.never_lapses_timely_amendment(self) -> Bool {
+  every vote_id: Text, proposal_id: Text {
+    if @votes.row(vote_id) is some(vote)
+        and vote.subject is :approval(it)
+        and it.lapsing.has(proposal_id) {
+      @is_late_for((it.minutes_of, proposal_id), vote.date)
+    }
+  }
+}

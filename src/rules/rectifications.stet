@@ -89,3 +89,79 @@ fn rectifies_no_minutes(before: State, after: State) -> Bool {
     or (after.minutes.all_changes(before.minutes, (_, _, _) => false)
       and after.versions.all_changes(before.versions, (_, _, _) => false))
 }
+
+// The invariants that these rules add up to.
+fn keep_invariants_of_rectifications(before: State, after: State, tx: Tx) {
+  if tx.skips_proof { return }
+
+  proved require loses_no_roll(before, after)
+  proved require keeps_every_outcome(before, after)
+  proved require if before.explains_every_void() { after.explains_every_void() }
+  proved require if before.shows_every_dispute() { after.shows_every_dispute() }
+  proved require if before.explains_every_dispute() { after.explains_every_dispute() }
+}
+
+pub proof fn new_state_has_sound_rectifications() {
+  claim State {}.explains_every_void()
+  claim State {}.shows_every_dispute()
+  claim State {}.explains_every_dispute()
+}
+
+// Any roll that a vote had ever had before a change can still be read after it, either on the vote
+// or on a rectification that the vote lists.
+spec fn loses_no_roll(before: State, after: State) -> Bool {
+  every vote_id: Text, roll: Roll {
+    if before.shows_roll(vote_id, roll) { after.shows_roll(vote_id, roll) }
+  }
+}
+
+spec fn State.shows_roll(self, vote_id: Text, roll: Roll) -> Bool {
+  @votes.row(vote_id) is some(vote)
+    and (vote.roll == roll or any id: Text {
+      vote.rectifications.has(id)
+        and @rectifications.row(id) is some(made)
+        and any it in made.rolls { it.vote == vote_id and it.was == roll }
+    })
+}
+
+// A vote that was shown as carried or as lost always will be.
+spec fn keeps_every_outcome(before: State, after: State) -> Bool {
+  every id: Text {
+    if before.votes.row(id) is some(was) {
+      after.votes.row(id) is some(now) and now.roll.carries() == was.roll.carries()
+    }
+  }
+}
+
+// A void vote's last rectification is the one that voided it, and so says who did, when and why.
+spec fn State.explains_every_void(self) -> Bool {
+  every vote_id: Text {
+    if @votes.row(vote_id) is some(vote) and vote.is_void {
+      vote.rectifications.last() is some(id)
+        and @rectifications.row(id) is some(made)
+        and made.void.has(vote_id)
+    }
+  }
+}
+
+// Each vote that a rectification has ever disputed is still marked so, and lists it.
+spec fn State.shows_every_dispute(self) -> Bool {
+  every vote_id: Text, id: Text {
+    if @disputes(id, vote_id) {
+      @votes.row(vote_id) is some(vote) and vote.is_disputed and vote.rectifications.has(id)
+    }
+  }
+}
+
+// No other vote is marked as disputed.
+spec fn State.explains_every_dispute(self) -> Bool {
+  every vote_id: Text {
+    if @votes.row(vote_id) is some(vote) and vote.is_disputed {
+      any id: Text { vote.rectifications.has(id) and @disputes(id, vote_id) }
+    }
+  }
+}
+
+spec fn State.disputes(self, rectification_id: Text, vote_id: Text) -> Bool {
+  @rectifications.row(rectification_id) is some(made) and made.disputed.has(vote_id)
+}

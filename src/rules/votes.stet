@@ -111,3 +111,120 @@ fn dates_approval_last(before: State, after: State) -> Bool {
 fn dates_no_vote_ahead(before: State, after: State, tx: Tx) -> Bool {
   all_entered_votes(before, after, (_, vote) => { vote.date <= time.date(tx.now + 14h) })
 }
+
+// The invariants that these rules add up to.
+fn keep_invariants_of_votes(before: State, after: State, tx: Tx) {
+  if tx.skips_proof { return }
+
+  proved require if before.accounts_for_every_vote() { after.accounts_for_every_vote() }
+  proved require if before.keeps_votes_at_meetings() { after.keeps_votes_at_meetings() }
+  proved require if before.ends_drafts_at_approval() { after.ends_drafts_at_approval() }
+
+  // The first two of these are steps toward the third.
+  proved require if before.has_whole_histories() and before.never_revives_passages() {
+    puts_in_nothing_old(before, after)
+  }
+
+  proof puts_passages_in_once(before)
+  proved require if before.has_whole_histories()
+      and before.has_true_quotes()
+      and before.never_revives_passages()
+      and before.adopts_nothing_before_its_passage() {
+    after.adopts_nothing_before_its_passage()
+  }
+
+  proved require if before.has_whole_histories()
+      and before.overwrites_nothing_newer()
+      and before.only_corrects_after_approval()
+      and before.approves_nothing_before_its_wording() {
+    after.approves_nothing_before_its_wording()
+  }
+}
+
+pub proof fn new_state_has_sound_votes() {
+  claim State {}.accounts_for_every_vote()
+  claim State {}.keeps_votes_at_meetings()
+  claim State {}.ends_drafts_at_approval()
+  claim State {}.adopts_nothing_before_its_passage()
+  claim State {}.approves_nothing_before_its_wording()
+}
+
+// Every standing vote, however old, agrees with the seats as they're recorded now.
+spec fn State.accounts_for_every_vote(self) -> Bool {
+  every vote_id: Text, member_id: Text {
+    if @votes.row(vote_id) is some(vote) and not vote.is_void {
+      vote.roll.times_counted(member_id)
+        == if @members.row(member_id) is some(member) and member.is_seated_on(vote.date) {
+          1
+        } else {
+          0
+        }
+    }
+  }
+}
+
+// Every standing vote still has the date of its meeting, and none is on the minutes of a later one.
+spec fn State.keeps_votes_at_meetings(self) -> Bool {
+  every vote_id: Text {
+    if @votes.row(vote_id) is some(vote) and not vote.is_void {
+      @meetings.row(vote.meeting_id)?.date == vote.date
+        and if vote.subject.minutes_of() is some(id) {
+          @meetings.row(id) is some(meeting) and meeting.date <= vote.date
+        }
+    }
+  }
+}
+
+// The only standing votes on minutes that are dated after their approval are on corrections.
+spec fn State.ends_drafts_at_approval(self) -> Bool {
+  every vote_id: Text {
+    if @votes.row(vote_id) is some(vote)
+        and not vote.is_void
+        and vote.subject.minutes_of() is some(id)
+        and @minutes.row(id)?.approval is some(approval)
+        and vote.date > approval.decision.date {
+      vote.subject is :proposal(it) and @proposals.row((id, it.id))?.kind == Kind.correction
+    }
+  }
+}
+
+// No proposal is adopted at a meeting before the one that put in the passage which it names.
+spec fn State.adopts_nothing_before_its_passage(self) -> Bool {
+  every vote_id: Text {
+    if @votes.row(vote_id) is some(vote) and vote.roll.carries() and vote.subject is :proposal(it) {
+      @proposals.row((it.minutes_of, it.id)) is some(proposal)
+        and not @was_put_in_after(it.minutes_of, proposal.change.target, vote.date)
+    }
+  }
+}
+
+// Just one version put in each current passage.
+proof fn puts_passages_in_once(state: State) {
+  claim if state.has_whole_histories() and state.never_revives_passages() {
+    every id: Text, passage: Passage {
+      if state.minutes.row(id) is some(minutes) and minutes.current.passages.has(passage) {
+        state.puts_in_once(id, passage)
+      }
+    }
+  }
+}
+
+// A change puts in no passage that an earlier version had.
+spec fn puts_in_nothing_old(before: State, after: State) -> Bool {
+  every id: Text, passage: Passage, seen_in: Int, number: Int {
+    if before.shows(id, seen_in, passage) and after.puts_in(id, number, passage) {
+      before.puts_in(id, number, passage)
+        and after.versions.row((id, number)) == before.versions.row((id, number))
+    }
+  }
+}
+
+// No minutes are approved at a meeting before one that amended them, in whatever order those were
+// entered.
+spec fn State.approves_nothing_before_its_wording(self) -> Bool {
+  every id: Text, number: Int {
+    if @minutes.row(id)?.approval is some(approval) and number <= approval.version {
+      not @was_adopted_after(id, number, approval.decision.date)
+    }
+  }
+}

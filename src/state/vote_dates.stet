@@ -40,3 +40,28 @@ pub fn State.names_later_passage(self, meeting_id: Str, proposal: Proposal, date
     version.origin is :adopted(decision) and decision.date > date
   }) == true
 }
+
+// Whether a vote with a later date than this put the passage in.
+pub spec fn State.was_put_in_after(self, meeting_id: Text, passage: Passage, date: Date) -> Bool {
+  any number: Int {
+    @puts_in(meeting_id, number, passage) and @was_adopted_after(meeting_id, number, date)
+  }
+}
+
+spec fn State.was_adopted_after(self, meeting_id: Text, number: Int, date: Date) -> Bool {
+  @versions.row((meeting_id, number))?.origin is some(:adopted(decision)) and decision.date > date
+}
+
+// Whether this version has the passage, and didn't get it from the one before.
+spec fn State.puts_in(self, meeting_id: Text, number: Int, passage: Passage) -> Bool {
+  @shows(meeting_id, number, passage)
+    and (number <= 1 or not @shows(meeting_id, number - 1, passage))
+}
+
+spec fn State.puts_in_once(self, meeting_id: Text, passage: Passage) -> Bool {
+  every number: Int, other: Int {
+    if @puts_in(meeting_id, number, passage) and @puts_in(meeting_id, other, passage) {
+      number == other
+    }
+  }
+}
