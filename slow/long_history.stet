@@ -5,20 +5,11 @@
 //     PROGRAM=tmp/main DATA=$(mktemp -d) PORT=8091 URL=http://127.0.0.1:8091 \
 //       stet run slow/long_history.stet
 import exec
-import json { Json }
+import json
 import web
-import /test/largest {
-  about, add_meeting, carry, clerk_token, Issued, Made, replacement, signed_in, start,
-}
-
-const council_size = 1_000
-
-data Term is Json { from: Text }
-data TrueTerms is Json { member: Text, terms: List<Term> }
-
-fn add_member(clerk: web.Client, from: Str) -> Text {
-  terms: List<Term> = [Term { from }]
-  clerk.post_json<Made>("/members", json.object().put("name", "M").put("terms", terms).finish()).id
+import /test/built_server {
+  about, add_meeting, add_member, as_clerk, as_member, carry, Made, replacement, seat_council,
+  start, Term, TrueTerms,
 }
 
 // Returns whether a member can be added after ten years of a busy parliament's votes.
@@ -58,13 +49,13 @@ fn approves_after_many_amendments(clerk: web.Client, members: [Text]) -> Bool {
   wording: List<Text> = List.filled(4_900, "w")
   large = json.object().put("action", "replace").put("passage", 1).put("wording", wording).finish()
   for id in members {
-    member = signed_in(clerk.post_json<Issued>("/members/{id}/token", "\{}").token)
+    member = as_member(clerk, id)
     for _ in 0..10 {
       _ = member.post_json<Made>("/meetings/{meeting}/minutes/amendments", large)
     }
   }
 
-  mover = signed_in(clerk.post_json<Issued>("/members/{members[0]}/token", "\{}").token)
+  mover = as_member(clerk, members[0])
   rival = mover.post_json<Made>("/meetings/{meeting}/minutes/amendments", replacement(1, "Began."))
   carry(clerk, meeting, about("proposal", meeting).put("id", rival.id), members)
   carry(clerk, meeting, about("approval", meeting).put("version", 2), members) catch e {
@@ -77,8 +68,8 @@ fn approves_after_many_amendments(clerk: web.Client, members: [Text]) -> Bool {
 
 fn main() -> u8 {
   server = start()
-  clerk = signed_in(clerk_token)
-  members = List.filled_by(council_size, _ => add_member(clerk, "2020-01-01"))
+  clerk = as_clerk()
+  members = seat_council(clerk)
   can_seat = seats_after_many_votes(clerk, members) and rectifies_seats(clerk, members)
   can_approve = approves_after_many_amendments(clerk, members)
   _ = exec.stop(server, :kill, 0s)

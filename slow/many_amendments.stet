@@ -9,23 +9,20 @@ import exec
 import json { Json }
 import tasks
 import web
-import /test/largest {
-  about, add_meeting, carry, clerk_token, Issued, Made, replacement, signed_in, start,
+import /test/built_server {
+  about, add_meeting, as_clerk, as_member, carry, Made, replacement, seat_council, start,
 }
-
-const council_size = 1_000
 
 data Minutes is Json { status: Text }
 
 // Returns the ids of this member's amendments.
 fn flood(clerk: web.Client, path: Url, member_id: Str) -> List<Text> {
-  member = signed_in(clerk.post_json<Issued>("/members/{member_id}/token", "\{}").token)
+  member = as_member(clerk, member_id)
   List.filled_by(200, _ => member.post_json<Made>("{path}/amendments", replacement(1, "x")).id)
 }
 
 fn approves(clerk: web.Client, passages: [Text]) -> Bool {
-  member = `{"name":"M","terms":[{"from":"2024-01-01"}]}`
-  members = List.filled_by(council_size, _ => clerk.post_json<Made>("/members", member).id)
+  members = seat_council(clerk)
   (march, april) = (add_meeting(clerk, "2026-03-02"), add_meeting(clerk, "2026-04-06"))
   path: Url = "/meetings/{march}/minutes"
   _ = clerk.post_json<Minutes>(path, json.object().put("passages", passages).finish())
@@ -47,7 +44,7 @@ fn main() -> u8 {
   }
 
   server = start()
-  is_approved = approves(signed_in(clerk_token), [long] + rest)
+  is_approved = approves(as_clerk(), [long] + rest)
   _ = exec.stop(server, :kill, 0s)
   if is_approved { 0 } else { 1 }
 }

@@ -1,13 +1,17 @@
-// Takes the longest minutes that are allowed through every stage on the built server, with a
-// council of 1,000, and then reads them back after a kill. It also lapses as many amendments as one
-// request can name, and makes the largest rectifications and the largest respellings.
+// Sends the built server the largest requests that are allowed, with a council of 1,000:
+// - the longest minutes, through every stage, and the largest rectification, both of which are then
+//   read back after a kill
+// - an approval that lapses as many amendments as one request can name
+// - the largest respellings
+// - a dispute of as many votes as a rectification may name
 import exec
 import json { Json }
-import settings
 import web
+import ./built_server {
+  about, add_meeting, as_clerk, as_member, carry, Made, replacement, seat_council, start, Term,
+  TrueTerms,
+}
 
-pub data Made is Json { id: Text }
-pub data Issued is Json { token: Text }
 data Passage is Json { text: Text }
 data Version is Json { version: Int, passages: List<Passage> }
 
@@ -21,8 +25,6 @@ data Minutes is Json {
 data Proposal is Json { status: Text }
 data Roll is Json { against: List<Text> }
 data TrueRoll is Json { vote: Text, roll: Roll }
-data Term is Json { from: Text }
-data TrueTerms is Json { member: Text, terms: List<Term> }
 data Vote is Json { roll: Roll, void: Bool }
 
 data Rectification is Json {
@@ -34,44 +36,70 @@ data Rectification is Json {
 
 data Listing is Json { items: List<Made> }
 
-pub const clerk_token = "a-long-token-for-the-clerk"
-const council_size = 1_000
+// That's 5,000 passages, and 1,000,000 bytes that each take six in JSON.
+fn longest_draft() -> List<Text> {
+  var passages: List<Text> = List.filled(4_900, "\u{1}".repeat(200))
+  passages.extend(List.filled(99, "\u{1}".repeat(1)))
+  passages.push("\u{1}".repeat(19_901))
+  passages
+}
 
-// Starts the server, and waits until it says that it's ready.
-pub fn start() -> exec.Child {
-  program = settings.program("PROGRAM") else panic("PROGRAM isn't set")
-  options = exec.Start {
-    output: :pipe,
-    error: :inherit,
-    env: [exec.Variable { name: "CLERK_TOKENS", value: "carol:{clerk_token}" }],
-    overrides: exec.any_environment(),
+// The longest draft's last passage becomes each of these in turn.
+const amended = "\u{3}".repeat(19_901)
+const corrected = "\u{4}".repeat(19_901)
+
+// Drafts, revises, amends, approves and corrects the longest minutes, and returns their meeting.
+fn take_through_every_stage(clerk: web.Client, member: web.Client, members: [Text]) -> Text {
+  (first, second) = (add_meeting(clerk, "2025-01-06"), add_meeting(clerk, "2025-02-03"))
+  path: Url = "/meetings/{first}/minutes"
+  _ = clerk.post_json<Minutes>(path, json.object().put("passages", longest_draft()).finish())
+  _ = clerk.post_json<Minutes>("{path}/revisions", replacement(1, "\u{2}".repeat(200)))
+
+  amendment = member.post_json<Made>("{path}/amendments", replacement(5_000, amended))
+  carry(clerk, first, about("proposal", first).put("id", amendment.id), members)
+  carry(clerk, first, about("approval", first).put("version", 3), members)
+
+  correction = member.post_json<Made>("{path}/corrections", replacement(5_002, corrected))
+  carry(clerk, second, about("proposal", first).put("id", correction.id), members)
+  first
+}
+
+fn check_every_stage(member: web.Client, meeting: Str) {
+  path: Url = "/meetings/{meeting}"
+  minutes = member.get_json<Minutes>("{path}/minutes")
+  if minutes.current.passages[4_999].text != corrected { panic("the correction is lost") }
+  if minutes.original?.passages[4_999].text != amended { panic("the original is lost") }
+  draft = member.get_json<Version>("{path}/minutes/versions/1")
+  if draft.passages.map(passage => passage.text) != longest_draft() { panic("the draft is lost") }
+  if member.get_json<Listing>("{path}/votes").items.size != 2 { panic("a vote is lost") }
+}
+
+// It names 1,000 votes and 20 members, and its rolls come to nearly the 8 MB that it may have.
+fn largest_rectification(clerk: web.Client, members: [Text]) -> Rectification {
+  path: Url = "/meetings/{add_meeting(clerk, "2025-04-07")}/votes"
+  motion = json.object().put("type", "motion").put("text", "Rise")
+  all_absent = json.object().put("absent", members)
+  body = json.object().object("subject", motion).object("roll", all_absent).finish()
+  votes = List.filled_by(1_000, _ => clerk.post_json<Made>(path, body).id)
+  terms = List.filled(100, Term { from: "2021-01-01" })
+  Rectification {
+    reason: "r".repeat(4_000),
+    rolls: votes[..225].map(vote => TrueRoll { vote, roll: Roll { against: members } }),
+    void: votes[225..],
+    seats: members.first_items(20).map(member => TrueTerms { member, terms }),
+  }
+}
+
+fn check_rectification(member: web.Client, id: Str, sent: Rectification) {
+  if member.get_json<Rectification>("/rectifications/{id}") != sent {
+    panic("the rectification is lost")
   }
 
-  :started(server) = exec.start(program, options) else panic("the server didn't start")
-  if Exec.stream(server, :output)?.next() is none { panic("the server didn't start") }
-  server
-}
+  if member.get_json<Vote>("/votes/{sent.rolls[0].vote}").roll != sent.rolls[0].roll {
+    panic("a true roll is lost")
+  }
 
-pub fn signed_in(token: Str) -> web.Client {
-  url = settings.url("URL") else panic("URL isn't set")
-  web.Client { site: web.site(url), auth: web.bearer_from_secret(copy token, url) }
-}
-
-pub fn replacement(passage: Int, text: Str) -> Text {
-  json.object().put("action", "replace").put("passage", passage).put("wording", [text]).finish()
-}
-
-pub fn add_meeting(clerk: web.Client, date: Str) -> Text {
-  clerk.post_json<Made>("/meetings", json.object().put("date", date).put("title", "M").finish()).id
-}
-
-pub fn carry(clerk: web.Client, meeting: Str, take subject: json.Writer, members: [Text]) {
-  body = json.object().object("subject", subject).object("roll", json.object().put("for", members))
-  _ = clerk.post_json<Made>("/meetings/{meeting}/votes", body.finish())
-}
-
-pub fn about(kind: Str, meeting: Str) -> json.Writer {
-  json.object().put("type", kind).put("minutes_of", meeting)
+  if not member.get_json<Vote>("/votes/{sent.void[0]}").void { panic("a vote isn't void") }
 }
 
 // Their ids and the roll come to nearly the 256 KiB that a request may have.
@@ -81,7 +109,7 @@ fn lapse_many(clerk: web.Client, members: [Text]) {
   _ = clerk.post_json<Minutes>(path, `{"passages":["Opened."]}`)
   var late = List<Text>()
   for id in members.first_items(32) {
-    member = signed_in(clerk.post_json<Issued>("/members/{id}/token", "\{}").token)
+    member = as_member(clerk, id)
     for _ in 0..200 {
       late.push(member.post_json<Made>("{path}/amendments", replacement(1, "Began.")).id)
     }
@@ -113,22 +141,6 @@ fn respell_longest(clerk: web.Client) {
   respell_all(clerk, 50, "{run} {from}", from, to, "{run} {to}")
 }
 
-// It names 1,000 votes and 20 members, and its rolls come to nearly the 8 MB that it may have.
-fn largest_rectification(clerk: web.Client, members: [Text]) -> Rectification {
-  path: Url = "/meetings/{add_meeting(clerk, "2025-04-07")}/votes"
-  motion = json.object().put("type", "motion").put("text", "Rise")
-  all_absent = json.object().put("absent", members)
-  body = json.object().object("subject", motion).object("roll", all_absent).finish()
-  votes = List.filled_by(1_000, _ => clerk.post_json<Made>(path, body).id)
-  terms = List.filled(100, Term { from: "2021-01-01" })
-  Rectification {
-    reason: "r".repeat(4_000),
-    rolls: votes[..225].map(vote => TrueRoll { vote, roll: Roll { against: members } }),
-    void: votes[225..],
-    seats: members.first_items(20).map(member => TrueTerms { member, terms }),
-  }
-}
-
 // Disputes as many votes on one draft as a rectification may name.
 fn dispute_many(clerk: web.Client, members: [Text]) {
   meeting = add_meeting(clerk, "2025-06-02")
@@ -146,58 +158,17 @@ fn dispute_many(clerk: web.Client, members: [Text]) {
 
 fn main() {
   var server = start()
-  clerk = signed_in(clerk_token)
-  var members = List<Text>()
-  for _ in 0..council_size {
-    members.push(
-      clerk.post_json<Made>("/members", `{"name":"M","terms":[{"from":"2020-01-01"}]}`).id
-    )
-  }
+  clerk = as_clerk()
+  members = seat_council(clerk)
+  member = as_member(clerk, members[0])
 
-  member = signed_in(clerk.post_json<Issued>("/members/{members[0]}/token", "\{}").token)
-  (first, second) = (add_meeting(clerk, "2025-01-06"), add_meeting(clerk, "2025-02-03"))
-
-  // That's 5,000 passages, and 1,000,000 bytes that each take six in JSON.
-  var passages: List<Text> = List.filled(4_900, "\u{1}".repeat(200))
-  passages.extend(List.filled(99, "\u{1}".repeat(1)))
-  passages.push("\u{1}".repeat(19_901))
-  draft = json.object().put("passages", passages).finish()
-  _ = clerk.post_json<Minutes>("/meetings/{first}/minutes", draft)
-  revision = replacement(1, "\u{2}".repeat(200))
-  _ = clerk.post_json<Minutes>("/meetings/{first}/minutes/revisions", revision)
-
-  amended = "\u{3}".repeat(19_901)
-  amendment =
-    member.post_json<Made>("/meetings/{first}/minutes/amendments", replacement(5_000, amended))
-  carry(clerk, first, about("proposal", first).put("id", amendment.id), members)
-  carry(clerk, first, about("approval", first).put("version", 3), members)
-
-  corrected = "\u{4}".repeat(19_901)
-  correction =
-    member.post_json<Made>("/meetings/{first}/minutes/corrections", replacement(5_002, corrected))
-  carry(clerk, second, about("proposal", first).put("id", correction.id), members)
-
-  wanted = largest_rectification(clerk, members)
-  rectification = clerk.post_json<Made>("/rectifications", json.encode(wanted))
-
+  meeting = take_through_every_stage(clerk, member, members)
+  rectification = largest_rectification(clerk, members)
+  made = clerk.post_json<Made>("/rectifications", json.encode(rectification))
   _ = exec.stop(server, :kill, 0s)
   server = start()
-  minutes = member.get_json<Minutes>("/meetings/{first}/minutes")
-  if minutes.current.passages[4_999].text != corrected { panic("the correction is lost") }
-  if minutes.original?.passages[4_999].text != amended { panic("the original is lost") }
-  draft_read = member.get_json<Version>("/meetings/{first}/minutes/versions/1")
-  if draft_read.passages.map(passage => passage.text) != passages { panic("the draft is lost") }
-  if member.get_json<Listing>("/meetings/{first}/votes").items.size != 2 { panic("a vote is lost") }
-
-  if member.get_json<Rectification>("/rectifications/{rectification.id}") != wanted {
-    panic("the rectification is lost")
-  }
-
-  if member.get_json<Vote>("/votes/{wanted.rolls[0].vote}").roll.against != members {
-    panic("a true roll is lost")
-  }
-
-  if not member.get_json<Vote>("/votes/{wanted.void[0]}").void { panic("a vote isn't void") }
+  check_every_stage(member, meeting)
+  check_rectification(member, made.id, rectification)
 
   lapse_many(clerk, members)
   respell_longest(clerk)
