@@ -20,25 +20,29 @@ None.
 11. A respelling changes no words but its matches, and only in that meeting's minutes. It's done whole, in exactly one new version, or it's refused and saves nothing.
 
 ## Other rules that a user would notice
+Members and meetings:
 - A term includes its first and last days. A member whose terms overlap still has one vote.
 - Only a rectification changes seats across a vote that isn't void. So a member who was left out of a vote is first added with no terms, and then seated by one.
-- One rectification can't both dispute a vote and replace its roll, since it names each vote once. A disputed vote still has to add up when seats change.
 - A rectification may give a member the terms that they already have. One that would leave a vote with nobody seated has to void it.
-- A vote that should have come before another may be refused until that one is void, or for good if it can't be voided. So enter an approval before any later meeting's vote on that draft.
-- "Today", for who may propose, is the date in UTC. A vote can be entered once its meeting's date has begun anywhere on Earth, and at any time after.
-- A vote without a quorum is recorded as lost. One on a date when nobody was seated is refused.
-- A proposal has at most one vote that isn't void. An outdated one can still be voted down, unless it's an amendment and the minutes have been approved. A lost vote to approve leaves the minutes in draft.
-- Nobody can withdraw an amendment. An open one holds up approval even if it would now leave the minutes empty or too long.
-- A meeting may adopt a proposal that was sent after its date, by any length of time. The record shows both dates.
-- The clerk can't revise a draft once an amendment is adopted. A revision that's refused for that, or for any other reason, gets that refusal and not `amendments_open`.
-- A respelling never reaches minutes that a clerk can't revise. There, a name takes a proposal and a vote for each passage.
-- A respelling gets the first of these refusals that applies: `no_change`, `bad_length`, `already_approved`, `already_amended`, `amendments_open`.
-- "A later meeting", for a correction, is one on a later date than the meeting that approved the minutes.
-- Minutes may be amended and approved at their own meeting or a later one. A vote that's lost may be dated before the one that put in its wording.
-- A carried proposal whose passage a later meeting took out gets `outdated`, unless a later meeting had also put that passage in, when it gets `out_of_order`.
 - A meeting's date and title are fixed by any vote that's taken at it, or on its minutes, and isn't void.
-- Members and meetings are never deleted. A former member can read until a clerk revokes their token.
+- A former member can read until a clerk revokes their token.
 - A clerk sees each token that they issue, so clerks are trusted not to propose in a member's name.
+
+Changes to the wording:
+- "Today", for who may propose, is the date in UTC.
 - A change is refused if it would leave no passages, or replaces a passage with the same words.
+- Nobody can withdraw an amendment. An open one holds up approval even if it would now leave the minutes empty or too long.
+- A revision gets `amendments_open` only if no other refusal applies.
+- A respelling gets the first of these refusals that applies: `no_change`, `bad_length`, `already_approved`, `already_amended`, `amendments_open`.
+
+Votes:
+- A vote that should have come before another may be refused until that one is void, or for good if it can't be voided. So enter an approval before any later meeting's vote on that draft.
+- A vote that's lost may be dated before the one that put in its wording.
+- An outdated proposal can still be voted down, unless it's an amendment and the minutes have been approved.
+- A carried proposal whose passage a later meeting took out gets `outdated`, unless a later meeting had also put that passage in, when it gets `out_of_order`.
+
+Sizes:
+- Minutes have up to 5,000 passages and 1,000,000 bytes, and a passage up to 20,000 bytes. A name or a title has up to 400 bytes, and a motion or a rectification's reason 4,000.
+- A member has up to 100 terms, and may make 200 proposals on one meeting's minutes.
 - Toward a member's monthly allowance, a proposal counts the passage that it quotes and each that it adds, at their bytes plus 100 each. Past it, they get 409 `over_allowance` until the next month.
-- Minutes have up to 5,000 passages and 1,000,000 bytes, and a passage up to 20,000 bytes. A name or a title has up to 400 bytes, and a motion 4,000. A member has up to 100 terms, and may make 200 proposals on one meeting's minutes. A request's body is up to 256 KiB, or 8 MB (8,000,000 bytes) for a first draft or a rectification. So an approval can name about 6,400 lapsing amendments beside a roll of 1,000.
+- A request's body is up to 256 KiB, or 8 MB (8,000,000 bytes) for a first draft or a rectification. So an approval can name about 6,400 lapsing amendments beside a roll of 1,000.
